@@ -1,0 +1,34 @@
+// Lengths, which are whole micrometers everywhere in the program.
+
+const max_length = 1_000_000_000  // A kilometer. It keeps sums and squares exact.
+
+// A distance along the connector's axis. It's negative if it runs backward.
+pub type Length = Int where -max_length <= it <= max_length
+
+// The sizes from `low` to `high`, both included.
+pub data Span { low: Int, high: Int }
+
+type Millimeters = Decimal(3)
+
+// Reads a length with its unit, such as "8.25mm" or "20um". It never rounds.
+pub fn read(word: Str) -> Length? {
+  if word.strip_suffix("mm") is some(number) {
+    return Length.of((try Millimeters.read(number)).units)
+  }
+
+  // The micro sign and the Greek letter look alike, and keyboards have either.
+  number = try ["um", "\u{b5}m", "\u{3bc}m"].filter_map(unit => word.strip_suffix(unit)).first()
+  Length.of(try number.to_int())
+}
+
+pub fn in_mm(micrometers: Int) -> Text { Millimeters.units(micrometers).text() }
+
+expect read("8.25mm") == 8250 and read("-0.001mm") == -1 and read("12mm") == 12_000
+expect read("20um") == 20 and read("20\u{b5}m") == 20 and read("20\u{3bc}m") == 20
+expect read("0.0005mm") is none and read("2.5um") is none
+expect read("8.25") is none and read("mm") is none and read("1000000.001mm") is none
+expect in_mm(8250) == "8.250" and in_mm(-7) == "-0.007"
+
+test "a length reads back as it's printed" (length: Length) {
+  expect read("{in_mm(length)}mm") == length
+}
