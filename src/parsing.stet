@@ -1,0 +1,155 @@
+// Reads a draft from its text, which has one statement on each line. README.md has the format.
+import unicode
+import ./curves { BadCurve, Curve }
+import ./drafts { Clearance, Dimension, Draft, Mate, Sizing, Stacking, Surface }
+import ./lengths { Length, Span }
+
+pub data Mistake { line: Int, reason: Text }
+pub data Mistakes { all: List<Mistake> }
+
+type BadLine { reason: Text }
+
+type Reader {
+  draft: Draft = Draft {},
+  // A curve that has a mistake is none, so that its dimensions aren't blamed for it too.
+  curves: Map<Text, Curve?> = Map(),
+  declared: Set<Text> = Set(),
+  mistakes: List<Mistake> = [],
+}
+
+// Fails with every line that has a mistake, in order.
+pub fn read_draft(text: Str) -> Draft {
+  statements = text.trim_prefix("\u{feff}").lines().map(line => unicode.words(line.cut('#').0))
+  var reader = Reader {}
+
+  // Curves are read first, so that they may stand anywhere.
+  for index, words in statements {
+    if words.first() == "curve" { reader.read_line(index + 1, words) }
+  }
+
+  for index, words in statements {
+    if words.first() is some(keyword) and keyword != "curve" { reader.read_line(index + 1, words) }
+  }
+
+  if not reader.mistakes.is_empty() {
+    fail Mistakes { all: reader.mistakes.sorted_by(mistake => mistake.line) }
+  }
+
+  reader.draft
+}
+
+fn Reader.read_line(edit self, line: Int, words: [Str]) {
+  @read_statement(words) catch e {
+    reason = match e {
+      BadLine(bad) => bad.reason
+      BadCurve(bad) => bad.reason
+    }
+
+    @mistakes.push(Mistake { line, reason })
+  }
+}
+
+fn Reader.read_statement(edit self, words: [Str]) {
+  if words.any(word => word.chars.any(char => char.is_unsafe_to_print())) {
+    fail BadLine { reason: "the line has a control character" }
+  }
+
+  match words {
+    ["stacking", word] => {
+      @declare("the stacking")
+      @draft.stacking = Stacking.all.first_where(stacking => stacking.word == word)
+        else fail BadLine { reason: usage("stacking") }
+    }
+    ["curve", name, ..] => {
+      @declare("curve {name}")
+      @curves[name] = none
+      @curves[name] = Curve.read(words[2..])
+    }
+    ["dimension", name, "from", from, "to", to, "nominal", size, "curve", curve_name] => {
+      nominal = read_length(size)
+      found = @curves.get(curve_name) else fail BadLine { reason: "there's no curve {curve_name}" }
+      if copy found is some(curve) { @add_dimension(name, from, to, :free(nominal, curve)) }
+    }
+    ["dimension", name, "from", from, "to", to, "frozen", low, high] => {
+      limits = Span { low: read_length(low), high: read_length(high) }
+      if limits.low > limits.high {
+        fail BadLine { reason: "the low limit is above the high one" }
+      }
+
+      @add_dimension(name, from, to, :frozen(limits))
+    }
+    ["mate", first, second] => {
+      (from, to) = read_ends(first, second)
+      if from.side == to.side { fail BadLine { reason: "a mate joins two different sides" } }
+      @draft.mates.push(Mate { from, to })
+    }
+    ["clearance", name, "from", first, "to", second, ..] => {
+      @declare("clearance {name}")
+      (from, to) = read_ends(first, second)
+      (min, max) = read_bounds(words[6..])
+      @draft.clearances.push(Clearance { name, from, to, min, max })
+    }
+    else => fail BadLine { reason: usage(words[0]) }
+  }
+}
+
+fn Reader.declare(edit self, what: Str) {
+  if @declared.has(what) { fail BadLine { reason: "{what} is declared twice" } }
+  @declared.add(what)
+}
+
+fn Reader.add_dimension(edit self, name: Str, first: Str, second: Str, take sizing: Sizing) {
+  @declare("dimension {name}")
+  (from, to) = read_ends(first, second)
+  if from.side != to.side {
+    fail BadLine { reason: "dimension {name} spans two sides, so no one maker can hold it" }
+  }
+
+  @draft.dimensions.push(Dimension { name, from, to, sizing })
+}
+
+fn read_ends(first: Str, second: Str) -> (Surface, Surface) {
+  ends = (read_surface(first), read_surface(second))
+  if first == second { fail BadLine { reason: "both ends are {first}" } }
+  ends
+}
+
+fn read_surface(word: Str) -> Surface {
+  if word.cut('.') is (side, some(name)) and not side.is_empty() and not name.is_empty() {
+    return Surface { side, name }
+  }
+
+  fail BadLine { reason: "expected a surface such as plug.tip, but found '{word}'" }
+}
+
+fn read_bounds(words: [Str]) -> (Length?, Length?) {
+  match words {
+    ["min", low] => (read_length(low), none)
+    ["max", high] => (none, read_length(high))
+    ["min", low, "max", high] => {
+      (least, most) = (read_length(low), read_length(high))
+      if least > most { fail BadLine { reason: "the min is above the max" } }
+      (least, most)
+    }
+    else => fail BadLine { reason: usage("clearance") }
+  }
+}
+
+fn read_length(word: Str) -> Length {
+  lengths.read(word) else fail BadLine {
+    reason: "'{word}' isn't a length such as 8.25mm or 20um, in whole micrometers up to 1 km",
+  }
+}
+
+fn usage(keyword: Str) -> Text {
+  match keyword {
+    "stacking" => "expected: stacking worst-case, or stacking statistical"
+    "curve" => "expected: curve NAME TOLERANCE=COST ..."
+    "dimension" => "expected: dimension NAME from SURFACE to SURFACE, "
+      + "then nominal LENGTH curve NAME, or frozen LOW HIGH"
+    "mate" => "expected: mate SURFACE SURFACE"
+    "clearance" =>
+      "expected: clearance NAME from SURFACE to SURFACE, " + "then min LENGTH, max LENGTH or both"
+    else => "expected stacking, curve, dimension, mate or clearance, but found '{keyword}'"
+  }
+}

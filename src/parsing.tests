@@ -1,0 +1,71 @@
+const sample = """
+  stacking statistical  # A comment
+  dimension nose from plug.shoulder to plug.tip nominal 8mm curve turned
+
+  dimension bore from socket.face to socket.floor frozen 8.2mm 8255um
+  mate plug.shoulder socket.face
+  clearance tip-gap from plug.tip to socket.floor min 0.05mm max 0.4mm
+  curve turned 10um=5 40um=1
+  """
+
+fn mistakes(text: Str) -> List<Text> {
+  _ = read_draft(text) catch e { return e.all.map(each => "{each.line}: {each.reason}") }
+  []
+}
+
+fn is_refused(line: Str, reason: Str) -> Bool {
+  mistakes("{sample}\n{line}") is [mistake] and mistake.starts_with("8: {reason}")
+}
+
+test "reads every kind of statement" {
+  draft = read_draft(sample)
+  expect draft.stacking == :statistical
+  expect draft.dimensions.map(each => "{each.name} {each.from} {each.to}")
+    == ["nose plug.shoulder plug.tip", "bore socket.face socket.floor"]
+  expect draft.dimensions[0].sizing is :free(8000, curve) and curve.loosest() == 40
+  expect draft.dimensions[1].sizing == :frozen(Span { low: 8200, high: 8255 })
+  expect draft.mates.map(mate => "{mate.from} {mate.to}") == ["plug.shoulder socket.face"]
+  expect draft.clearances is [gap] and gap.name == "tip-gap" and gap.min == 50 and gap.max == 400
+}
+
+test "a clearance may have just one limit, and stacking is worst-case unless it's given" {
+  draft = read_draft("clearance a from p.a to s.a min -1um\nclearance b from p.a to s.a max 2um")
+  expect draft.clearances.map(each => (each.min, each.max)) == [(-1, none), (none, 2)]
+  expect draft.stacking == :worst_case
+}
+
+test "a file from Windows reads the same" {
+  expect read_draft("\u{feff}" + sample.replace("\n", "\r\n")) == read_draft(sample)
+}
+
+test "each kind of mistake is refused" {
+  expect is_refused("stacking worst-case", "the stacking is declared twice")
+  expect is_refused("curve turned 1um=1", "curve turned is declared twice")
+  expect is_refused("dimension bore from p.a to p.b frozen 1mm 1mm", "dimension bore is declared")
+  expect is_refused("clearance tip-gap from p.a to p.b min 0mm", "clearance tip-gap is declared")
+  expect is_refused("dimension d from p.a to s.a frozen 1mm 2mm", "dimension d spans two sides")
+  expect is_refused("dimension d from p.a to p.a frozen 1mm 2mm", "both ends are p.a")
+  expect is_refused("dimension d from p.a to p.b frozen 2mm 1mm", "the low limit is above")
+  expect is_refused("dimension d from p.a to p.b nominal 1mm curve x", "there's no curve x")
+  expect is_refused("dimension d from p.a to p.b nominal 1 curve turned", "'1' isn't a length")
+  expect is_refused("dimension d from p.a to p.b", "expected: dimension NAME")
+  expect is_refused("mate p.a p.b", "a mate joins two different sides")
+  expect is_refused("mate p.a {each("s", "s.", ".a")}", "expected a surface")
+  expect is_refused("clearance c from p.a to p.b", "expected: clearance NAME")
+  expect is_refused("clearance c from p.a to p.b min 2um max 1um", "the min is above the max")
+  expect is_refused("mate p.a s.\u{1b}a", "the line has a control character")
+  expect is_refused("gap", "expected stacking, curve, dimension, mate or clearance")
+  expect mistakes("stacking rss") == ["1: expected: stacking worst-case, or stacking statistical"]
+}
+
+test "all the mistakes are listed in order, and a bad curve is blamed once" {
+  expect mistakes("mate\ndimension d from p.a to p.b nominal 1mm curve c\ncurve c")
+    == ["1: expected: mate SURFACE SURFACE", "3: a curve needs a point, such as 10um=2.50"]
+}
+
+test "damaged text is read or refused, and never panics" (position: u16, new_byte: u8?) {
+  var bytes = copy sample.bytes
+  index = Int(position) % bytes.size
+  if new_byte is some(byte) { bytes[index] = byte } else { bytes.truncate(index) }
+  _ = mistakes(bytes.utf8_lossy())
+}
