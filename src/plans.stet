@@ -1,0 +1,59 @@
+// A plan is a draft with limits that have passed the final check. Only a plan can be printed, so a
+// fault in the search can't put out limits that don't fit.
+import ./chains { Chain }
+import ./curves { Cost }
+import ./drafts { Dimension, Draft }
+import ./lengths { Span }
+import ./stacks
+
+pub type Plan {
+  pub readonly draft: Draft,
+  pub readonly chains: List<Chain>,  // one for each clearance
+  pub readonly limits: List<Span>,   // one for each dimension
+}
+
+// Checks proposed limits, and returns none if they break a rule.
+pub fn Plan.checked(take draft: Draft, take chains: List<Chain>, take limits: List<Span>) -> Plan? {
+  if limits.size != draft.dimensions.size or chains.size != draft.clearances.size { return none }
+  for index, dimension in draft.dimensions {
+    if not is_offered(dimension, limits[index]) { return none }
+  }
+
+  for index, clearance in draft.clearances {
+    if not stacks.is_kept(draft.stacking, clearance, chains[index], limits) { return none }
+  }
+
+  Plan { draft, chains, limits }
+}
+
+fn is_offered(dimension: Dimension, limits: Span) -> Bool {
+  match dimension.sizing {
+    :frozen(earlier) => limits == earlier
+    :free(nominal, curve) =>
+      limits.high - nominal == nominal - limits.low and curve.covers(limits.high - nominal)
+  }
+}
+
+// What the dimension at this position costs. A frozen one is charged to nobody.
+pub fn Plan.cost_of(self, index: Size) -> Cost {
+  match @draft.dimensions[index].sizing {
+    :frozen(_) => 0
+    :free(nominal, curve) => curve.cost(@limits[index].high - nominal)
+  }
+}
+
+pub fn Plan.total_cost(self) -> Cost {
+  var total: Cost = 0
+  for index in 0..@limits.size { total += @cost_of(index) }
+  total
+}
+
+// What each side pays, in the order that their dimensions first appear.
+pub fn Plan.shares(self) -> Map<Text, Cost> {
+  var shares = Map<Text, Cost>()
+  for index, dimension in @draft.dimensions {
+    shares.get_or_insert(dimension.from.side, 0) += @cost_of(index)
+  }
+
+  shares
+}
