@@ -1,0 +1,73 @@
+// Turns a draft into a knapsack problem, and its solution into a plan. Each dimension is an item,
+// with a choice for each micrometer of its curve, and each clearance is a row.
+import ./chains { Step }
+import ./drafts { Clearance, Dimension, Draft, Stacking }
+import ./knapsack { Choice, Item, Problem }
+import ./lengths { Span }
+import ./plans { Plan }
+import ./refusals
+import ./stacks
+
+pub fn allocate(draft: Draft) -> Plan {
+  chains = refusals.chains_to_keep(draft)
+  problem = problem_for(draft, chains)
+  var picks = problem.tightest()
+  problem.loosen(edit picks)
+
+  limits = List.filled_by(picks.size, index => draft.dimensions[index].limits(picks[index]))
+  Plan.checked(draft, chains, limits) else panic("the search proposed limits that break a rule")
+}
+
+fn problem_for(draft: Draft, chains: [List<Step>]) -> Problem {
+  var items =
+    draft.dimensions.map(each => Item { choices: choices(draft.stacking, each), rows: [] })
+  var budgets = List<Int>()
+  tightest = draft.tightest_limits()
+  for row, chain in chains {
+    var loosest_load = 0
+    for step in chain {
+      :dimension(index) = step.link else continue
+      edit item = items[index]
+      if item.choices.size > 1 { item.rows.push(row) }
+      loosest_load += item.choices[item.choices.size - 1].load
+    }
+
+    // More room than the chain could ever use is of no interest, and may not fit in an Int.
+    budgets.push(
+      Int(min(room(draft.stacking, draft.clearances[row], chain, tightest), loosest_load))
+    )
+  }
+
+  Problem { items, budgets }
+}
+
+// A load is what a tolerance adds to a stack, beyond what the tightest one does.
+fn choices(stacking: Stacking, dimension: Dimension) -> List<Choice> {
+  :free(_, curve) = dimension.sizing else return [Choice { load: 0, cost: 0.0 }]
+  tightest = curve.tightest()
+  List.filled_by(curve.loosest() - tightest + 1, loosening => {
+    tolerance = tightest + loosening
+    load = match stacking {
+      :worst_case => tolerance - tightest
+      :statistical => tolerance * tolerance - tightest * tightest
+    }
+
+    Choice { load, cost: curve.unrounded_cost(tolerance) }
+  })
+}
+
+// The most load that the chain can take on before the clearance is lost.
+fn room(stacking: Stacking, clearance: Clearance, chain: [Step], tightest: [Span]) -> i128 {
+  // This works with whole widths, since a frozen dimension's center may be at half a micrometer.
+  gap = stacks.extremes(chain, tightest)
+  twice_center = gap.low + gap.high
+  below = clearance.min.map(least => twice_center - 2 * least)
+  above = clearance.max.map(most => 2 * most - twice_center)
+  allowed_width = [below, above].filter_map(width => width).min() else return i128.max_value()
+
+  match stacking {
+    :worst_case => (allowed_width - (gap.high - gap.low)) / 2
+    :statistical =>
+      (i128(allowed_width) * allowed_width - stacks.sum_of_squared_widths(chain, tightest)) / 4
+  }
+}
