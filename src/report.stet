@@ -1,0 +1,67 @@
+// Lays out a plan as the text that the command prints.
+import unicode { format_table }
+import ./chains { describe }
+import ./lengths { Span, in_mm }
+import ./plans { Plan }
+import ./stacks
+
+type Percent = Decimal(1)
+
+pub fn report(plan: Plan) -> Text {
+  [limits_section(plan), clearances_section(plan), shares_section(plan)].join("\n")
+}
+
+fn limits_section(plan: Plan) -> Text {
+  var rows: List<List<Text>> = [["dimension", "side", "low", "high", "tolerance", "cost"]]
+  for index, dimension in plan.draft.dimensions {
+    limits = plan.limits[index]
+    sizing: List<Text> = match dimension.sizing {
+      :frozen(_) => ["frozen"]
+      :free(nominal, _) => ["±{in_mm(limits.high - nominal)}", "{plan.cost_of(index)}"]
+    }
+
+    row: List<Text> = [dimension.name, dimension.from.side, in_mm(limits.low), in_mm(limits.high)]
+    rows.push(row + sizing)
+  }
+
+  "Limits in mm, under {plan.draft.stacking.word} stacking\n"
+    + format_table(rows, [:left, :left, :right, :right, :right, :right])
+}
+
+// Statistical stacking lets a few unlucky pairs miss a clearance, so it also shows by how much.
+fn clearances_section(plan: Plan) -> Text {
+  draft = plan.draft
+  ranges: List<Text> = match draft.stacking {
+    :worst_case => ["at worst"]
+    :statistical => ["statistically", "at worst"]
+  }
+
+  var rows: List<List<Text>> = [["clearance", "required"] + ranges + ["chain"]]
+  for index, clearance in draft.clearances {
+    chain = plan.chains[index]
+    var row: List<Text> = [clearance.name, clearance.requirement()]
+    row.push(range(stacks.stack_up(draft.stacking, chain, plan.limits)))
+    if draft.stacking == :statistical { row.push(range(stacks.extremes(chain, plan.limits))) }
+    row.push(describe(draft, chain))
+    rows.push(row)
+  }
+
+  "Clearances in mm, checked with those limits\n" + format_table(rows, [])
+}
+
+fn range(span: Span) -> Text { "{in_mm(span.low)} to {in_mm(span.high)}" }
+
+fn shares_section(plan: Plan) -> Text {
+  shares = plan.shares()
+
+  // There are no percentages if nothing costs anything.
+  percents = Percent(100).split_by_weights(shares.map((_, cost) => cost.units))
+  var rows: List<List<Text>> = [["side", "cost", "share"]]
+  for index, entry in shares.entry_list() {
+    percent = if percents is some(each) { "{each[index]}%" } else { "-" }
+    rows.push([entry.key, "{entry.value}", percent])
+  }
+
+  rows.push(["total", "{plan.total_cost()}"])
+  "Shares of the cost\n" + format_table(rows, [:left, :right, :right])
+}
