@@ -53,3 +53,10 @@ pub fn Problem.loosen(self, edit picks: Picks) {
     picks[index] = pick
   }
 }
+
+// The choices that an item may still take, from `first` to `last`, both included.
+pub data Range { first: Int, last: Int }
+
+pub fn Problem.full_ranges(self) -> List<Range> {
+  @items.map(item => Range { first: 0, last: item.choices.size - 1 })
+}
