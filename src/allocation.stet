@@ -6,16 +6,28 @@ import ./knapsack { Choice, Item, Problem }
 import ./lengths { Span }
 import ./plans { Plan }
 import ./refusals
+import ./solver
 import ./stacks
 
-pub fn allocate(draft: Draft) -> Plan {
+const work_per_effort = 200_000_000  // This takes about a second.
+
+// How long the search may go on, as a multiple of the usual.
+pub type Effort = Int where 0 <= it <= 1_000_000
+
+pub data Allocation {
+  plan: Plan,
+  gap: F64,  // no limits are cheaper than the plan's by more than this
+}
+
+pub fn allocate(draft: Draft, effort: Effort = 1) -> Allocation {
   chains = refusals.chains_to_keep(draft)
   problem = problem_for(draft, chains)
-  var picks = problem.tightest()
-  problem.loosen(edit picks)
+  solution = solver.solve(problem, problem.tightest(), effort * work_per_effort)
+  picks = solution.picks
 
   limits = List.filled_by(picks.size, index => draft.dimensions[index].limits(picks[index]))
-  Plan.checked(draft, chains, limits) else panic("the search proposed limits that break a rule")
+  plan = Plan.checked(draft, chains, limits) else panic("the search's limits break a rule")
+  Allocation { plan, gap: solution.gap }
 }
 
 fn problem_for(draft: Draft, chains: [List<Step>]) -> Problem {

@@ -1,7 +1,7 @@
 import ./parsing { read_draft }
 
 fn tolerances(text: Str) -> List<Int> {
-  allocate(read_draft(text)).limits.map(limits => (limits.high - limits.low) / 2)
+  allocate(read_draft(text)).plan.limits.map(limits => (limits.high - limits.low) / 2)
 }
 
 const pin_in_frozen_bore = """

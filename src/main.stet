@@ -10,7 +10,8 @@ import ./report { report }
 // Shares tolerance among a connector's dimensions at least cost, so that every clearance is kept.
 data Options {
   draft: cli.FileOrDash,  // the dimensions, cost curves and clearances, or - for standard input
-  stacking: Stacking?,    // overrides the draft's own
+  stacking: Stacking?,  // overrides the draft's own
+  effort: allocation.Effort = 1,  // search up to N times as long for the least cost
 }
 
 Options is cli.Cli { draft as "DRAFT", stacking as "--stacking" }
@@ -41,11 +42,11 @@ fn main() -> u8 {
   }
 
   if options.stacking is some(stacking) { draft.stacking = stacking }
-  plan = allocation.allocate(draft) catch Refusals(e) {
+  allocated = allocation.allocate(draft, options.effort) catch Refusals(e) {
     return complain(refused, e.all.map(refusal => "clearance {refusal.clearance} {refusal.reason}"))
   }
 
-  io.with_stdout(print => print(report(plan))) catch e {
+  io.with_stdout(print => print(report(allocated))) catch e {
     return complain(lost_output, ["the report is incomplete: {e.text()}"])
   }
 

@@ -37,6 +37,7 @@ test "prints the whole report" with scenarios {
     plug    6.6667  76.9%
     socket  2.0000  23.1%
     total   8.6667
+    That is the least possible cost.
 
     """
   with_tool(() => {
@@ -91,5 +92,21 @@ test "a reader that goes away ends the tool with 141" with scenarios {
     process = start_command("small")
     process.close_output()
     expect process.wait_for_exit(1m) == 141
+  })
+}
+
+test "a search that's cut short says how far from the least cost it may be" with scenarios {
+  // Only one of the two can afford the cheaper process, though a blend of them would seem to.
+  input = """
+    curve step 10um=5 19um=5 20um=1
+    dimension a from p.a to p.b nominal 1mm curve step
+    dimension b from p.b to p.c nominal 1mm curve step
+    clearance c from p.a to p.c max 2.035mm
+    """
+  with_tool(() => {
+    expect run_command("- --effort 0", input: input).stdout
+      .contains("total  6.0000\nThat is at most 2.0000 above the least possible cost.")
+    expect run_command("-", input: input).stdout
+      .contains("total  6.0000\nThat is the least possible cost.")
   })
 }

@@ -1,5 +1,6 @@
 // Lays out a plan as the text that the command prints.
 import unicode { format_table }
+import ./allocation { Allocation }
 import ./chains { describe }
 import ./lengths { Span, in_mm }
 import ./plans { Plan }
@@ -7,8 +8,20 @@ import ./stacks
 
 type Percent = Decimal(1)
 
-pub fn report(plan: Plan) -> Text {
-  [limits_section(plan), clearances_section(plan), shares_section(plan)].join("\n")
+pub fn report(allocation: Allocation) -> Text {
+  plan = allocation.plan
+  [
+    limits_section(plan),
+    clearances_section(plan),
+    shares_section(plan) + verdict(allocation.gap),
+  ].join("\n")
+}
+
+fn verdict(gap: F64) -> Text {
+  if gap == 0.0 { return "That is the least possible cost.\n" }
+  rounded_up = (gap * 10_000.0).ceil() / 10_000.0
+  "That is at most {rounded_up.to_fixed(4)} above the least possible cost. "
+    + "A larger --effort searches longer.\n"
 }
 
 fn limits_section(plan: Plan) -> Text {
