@@ -28,3 +28,15 @@ test "a dimension that nothing holds back gets the loosest tolerance on its curv
   expect tolerances("curve c 5um=2 9um=1 20um=1\ndimension d from p.a to p.b nominal 1mm curve c")
     == [20]
 }
+
+test "a long statistical chain of like dimensions is solved exactly" {
+  var text = "stacking statistical\ncurve c 10um=10 110um=0\n"
+  for at in 0..20 {
+    text.add("dimension d{at} from p.{at} to p.{at + 1} nominal 1mm curve c\n")
+  }
+
+  allocation = allocate(read_draft("{text}clearance all from p.0 to p.20 max 20.15mm"))
+
+  // Ten of 33 and ten of 34 have squares that add up to 22,450, and one more would pass 150^2.
+  expect allocation.plan.total_cost() == 153 and allocation.gap == 0.0
+}

@@ -6,7 +6,7 @@ pub data Choice { load: Int, cost: F64 }
 // Along `choices`, the load rises and the cost never does. An item has the same load in each row.
 pub data Item { choices: List<Choice>, rows: List<Int> }
 
-// Each item's first choice has no load and no budget is negative, so there's always a solution.
+// No load or budget is negative.
 pub data Problem { items: List<Item>, budgets: List<Int> }
 
 // A position in each item's choices.

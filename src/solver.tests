@@ -9,9 +9,9 @@ test "it finds the least cost" (seed: Int) {
   expect solution.gap == 0.0
 }
 
-test "with little work, the picks fit and the gap is true" (seed: Int, max_work: u8) {
+test "with little work, the picks fit and the gap is true" (seed: Int, max_work: u16) {
   problem = small_problem(seed)
-  solution = solve(problem, problem.tightest(), 20 * Int(max_work))
+  solution = solve(problem, problem.tightest(), max_work)
   expect problem.slack(solution.picks).all(left => left >= 0)
   expect problem.cost(solution.picks) - solution.gap
     <= least_cost(problem.items, problem.budgets) + 1e-9
