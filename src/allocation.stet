@@ -2,6 +2,7 @@
 // with a choice for each micrometer of its curve, and each clearance is a row.
 import ./chains { Step }
 import ./drafts { Clearance, Dimension, Draft, Stacking }
+import ./expenses { Expense }
 import ./knapsack { Choice, Item, Problem }
 import ./lengths { Span }
 import ./plans { Plan }
@@ -17,17 +18,19 @@ pub type Effort = Int where 0 <= it <= 1_000_000
 pub data Allocation {
   plan: Plan,
   gap: F64,  // no limits are cheaper than the plan's by more than this
+  expenses: List<Expense>,
 }
 
 pub fn allocate(draft: Draft, effort: Effort = 1) -> Allocation {
   chains = refusals.chains_to_keep(draft)
   problem = problem_for(draft, chains)
-  solution = solver.solve(problem, problem.tightest(), effort * work_per_effort)
+  max_work = effort * work_per_effort
+  solution = solver.solve(problem, problem.tightest(), max_work)
   picks = solution.picks
 
   limits = List.filled_by(picks.size, index => draft.dimensions[index].limits(picks[index]))
   plan = Plan.checked(draft, chains, limits) else panic("the search's limits break a rule")
-  Allocation { plan, gap: solution.gap }
+  Allocation { plan, gap: solution.gap, expenses: expenses.rank(problem, solution, 2 * max_work) }
 }
 
 fn problem_for(draft: Draft, chains: [List<Step>]) -> Problem {

@@ -8,7 +8,7 @@ pub data Group { problem: Problem, items: List<Int>, rows: List<Int> }
 
 // Returns the smallest groups first. Rows that even the loosest picks fit are left out.
 pub fn split(problem: Problem) -> List<Group> {
-  slack = problem.slack(problem.items.map(item => item.choices.size - 1))
+  slack = problem.slack(problem.loosest())
   var sets = UnionFind.new(), first_member = Map<Int, Int>()
   for index, item in problem.items {
     for row in item.rows.filter(row => slack[row] < 0) {

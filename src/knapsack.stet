@@ -13,6 +13,7 @@ pub data Problem { items: List<Item>, budgets: List<Int> }
 pub type Picks = List<Int>
 
 pub fn Problem.tightest(self) -> Picks { List.filled(@items.size, 0) }
+pub fn Problem.loosest(self) -> Picks { @items.map(item => item.choices.size - 1) }
 
 pub fn Problem.cost(self, picks: [Int]) -> F64 {
   var total = 0.0

@@ -39,6 +39,10 @@ test "prints the whole report" with scenarios {
     total   8.6667
     That is the least possible cost.
 
+    Clearances that are most expensive to keep
+    clearance  saved if dropped  cost by itself
+    fit                  2.6667          2.6667
+
     """
   with_tool(() => {
     expect run_command("small") == CommandResult { stdout }
@@ -106,7 +110,27 @@ test "a search that's cut short says how far from the least cost it may be" with
   with_tool(() => {
     expect run_command("- --effort 0", input: input).stdout
       .contains("total  6.0000\nThat is at most 2.0000 above the least possible cost.")
+    expect run_command("- --effort 0", input: input).stdout
+      .ends_with("~4.0000         ~4.0000\nA figure marked ~ may be off by up to 2.0000.\n")
     expect run_command("-", input: input).stdout
       .contains("total  6.0000\nThat is the least possible cost.")
+  })
+}
+
+test "a clearance that hides behind another still shows what it costs by itself" with scenarios {
+  input = """
+    {small}
+    clearance easy from plug.b to socket.b max 9mm
+    clearance hidden from plug.b to socket.b min 47um
+    clearance thick from socket.b to socket.c min 0.93mm
+    """
+  with_tool(() => {
+    expect run_command("-", input: input).stdout.ends_with("""
+      clearance  saved if dropped  cost by itself
+      thick                1.0000          1.0000
+      fit                  0.1000          2.6667
+      hidden               0.0000          2.5667
+
+      """)
   })
 }

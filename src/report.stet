@@ -2,6 +2,7 @@
 import unicode { format_table }
 import ./allocation { Allocation }
 import ./chains { describe }
+import ./expenses { Estimate, Expense }
 import ./lengths { Span, in_mm }
 import ./plans { Plan }
 import ./stacks
@@ -14,13 +15,13 @@ pub fn report(allocation: Allocation) -> Text {
     limits_section(plan),
     clearances_section(plan),
     shares_section(plan) + verdict(allocation.gap),
+    expenses_section(plan, allocation.expenses),
   ].join("\n")
 }
 
 fn verdict(gap: F64) -> Text {
   if gap == 0.0 { return "That is the least possible cost.\n" }
-  rounded_up = (gap * 10_000.0).ceil() / 10_000.0
-  "That is at most {rounded_up.to_fixed(4)} above the least possible cost. "
+  "That is at most {rounded_up(gap)} above the least possible cost. "
     + "A larger --effort searches longer.\n"
 }
 
@@ -78,3 +79,27 @@ fn shares_section(plan: Plan) -> Text {
   rows.push(["total", "{plan.total_cost()}"])
   "Shares of the cost\n" + format_table(rows, [:left, :right, :right])
 }
+
+fn expenses_section(plan: Plan, expenses: [Expense]) -> Text {
+  if expenses.is_empty() { return "No clearance adds to the cost.\n" }
+  var rows: List<List<Text>> = [["clearance", "saved if dropped", "cost by itself"]], margin = 0.0
+  for expense in expenses {
+    name = plan.draft.clearances[expense.row].name
+    rows.push([name, amount(expense.if_dropped), amount(expense.by_itself)])
+    margin = max(margin, max(expense.if_dropped.margin, expense.by_itself.margin))
+  }
+
+  "Clearances that are most expensive to keep\n"
+    + format_table(rows, [:left, :right, :right])
+    + if margin > 0.0 {
+      "A figure marked ~ may be off by up to {rounded_up(margin)}.\n"
+    } else {
+      ""
+    }
+}
+
+fn amount(estimate: Estimate) -> Text {
+  (if estimate.margin > 0.0 { "~" } else { "" }) + estimate.amount.to_fixed(4)
+}
+
+fn rounded_up(cost: F64) -> Text { ((cost * 10_000.0).ceil() / 10_000.0).to_fixed(4) }

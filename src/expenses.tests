@@ -1,0 +1,42 @@
+import ./samples { least_cost, small_problem }
+
+// The least cost if only some of the rows have to fit.
+fn least_cost_keeping(problem: Problem, is_kept: fn(Int) -> Bool) -> F64 {
+  budgets = List.filled_by(problem.budgets.size, row => if is_kept(row) {
+    problem.budgets[row]
+  } else {
+    1000
+  })
+
+  least_cost(problem.items, budgets)
+}
+
+fn expect_true(problem: Problem, max_work: Int) -> List<Expense> {
+  expenses = rank(problem, solve(problem, problem.tightest(), max_work), max_work)
+  (with_all, with_none) =
+    (least_cost_keeping(problem, _ => true), least_cost_keeping(problem, _ => false))
+  for row in 0..problem.budgets.size {
+    if_dropped = with_all - least_cost_keeping(problem, other => other != row)
+    by_itself = least_cost_keeping(problem, other => other == row) - with_none
+    if expenses.first_where(each => each.row == row) is some(expense) {
+      expect expense.if_dropped.amount.is_near(if_dropped, expense.if_dropped.margin + 1e-9)
+      expect expense.by_itself.amount.is_near(by_itself, expense.by_itself.margin + 1e-9)
+    } else {
+      expect if_dropped == 0.0 and by_itself == 0.0
+    }
+  }
+
+  expenses
+}
+
+test "the expenses are those of trying every way, dearest first" (seed: Int) {
+  expenses = expect_true(small_problem(seed), Int.max_value())
+  expect expenses.all(each => each.if_dropped.margin == 0.0 and each.by_itself.margin == 0.0)
+  for at in 1..expenses.size {
+    expect expenses[at - 1].if_dropped.amount >= expenses[at].if_dropped.amount
+  }
+}
+
+test "with no work allowed, they're within their margins" (seed: Int) {
+  _ = expect_true(small_problem(seed), 0)
+}
