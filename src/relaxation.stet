@@ -26,6 +26,7 @@ pub type Relaxation {
   basis: List<Int>,
   inverse: List<List<F64>>,  // of the basis, by row and then by position
   offsets: List<F64>,        // by position
+  unplaced: List<Int>,       // by row, the budget that's in neither a seat nor the offsets yet
 }
 
 // An item's load and cost in the relaxed solution.
@@ -58,6 +59,7 @@ pub fn Relaxation.new(problem: Problem) -> Relaxation {
       0.0
     })),
     offsets: List.filled(size, 0.0),
+    unplaced: List.filled(size, 0),
   }
 }
 
@@ -68,13 +70,13 @@ pub fn Relaxation.solve(edit self, problem: Problem, ranges: [Range]) -> Int {
     @variables[index].restrict(problem.items[index].choices, range)
   }
 
-  var unspent = copy problem.budgets
+  @unplaced = problem.budgets
   for variable in @variables {
-    for row in variable.rows { unspent[row] -= variable.corners[variable.seat].load }
+    for row in variable.rows { @unplaced[row] -= variable.corners[variable.seat].load }
   }
 
   for edit offset in @offsets { offset = 0.0 }
-  for row, load in unspent { add_multiple(edit @offsets, @inverse[row], F64(load)) }
+  @update_offsets()
 
   // Ties between items could send the method in circles, so it doesn't go on forever.
   max_pivots = 20 * @variables.size
@@ -118,7 +120,11 @@ fn Relaxation.worst_position(self) -> Int? {
 fn Relaxation.pivot(edit self, position: Int) -> Bool {
   leaving = @basis[position]
   is_too_high = @offsets[position] > 0.0
-  if is_too_high and @variables[leaving].is_blending { @move_seat(leaving, 1) }
+  if is_too_high and @variables[leaving].is_blending {
+    @move_seat(leaving, 1)
+    @update_offsets()
+  }
+
   @variables[leaving].is_blending = false
 
   // How fast each variable's price changes along the move. The other basic ones stay as they are.
@@ -133,6 +139,7 @@ fn Relaxation.pivot(edit self, position: Int) -> Bool {
 
   turn = @pass_turns(rates, @offsets[position].abs()) else return false
   for index, rate in rates { @variables[index].price += turn.distance * rate }
+  @update_offsets()
   @exchange(position, turn.variable)
   true
 }
@@ -151,7 +158,7 @@ fn Relaxation.pass_turns(edit self, rates: [F64], excess: F64) -> Turn? {
     remaining -= (rate * F64(@move_seat(index, if rate > 0.0 { -1 } else { 1 }))).abs()
     if @next_turn(index, rate) is some(next) { turns.push(next, is_sooner) }
     if remaining <= load_tolerance or turns.is_empty() {
-      if rate < 0.0 { _ = @move_seat(index, -1) }
+      if rate < 0.0 { @move_seat(index, -1) }
       return turn
     }
   }
@@ -173,8 +180,16 @@ fn Relaxation.move_seat(edit self, index: Int, step: Int) -> ignorable Int {
   edit variable = @variables[index]
   change = variable.corners[variable.seat + step].load - variable.corners[variable.seat].load
   variable.seat += step
-  for row in variable.rows { add_multiple(edit @offsets, @inverse[row], F64(-change)) }
+  for row in variable.rows { @unplaced[row] -= change }
   change
+}
+
+// A pivot may move thousands of seats, so their changes are gathered and applied together.
+fn Relaxation.update_offsets(edit self) {
+  for row in 0..@unplaced.size {
+    load = replace(edit @unplaced[row], 0)
+    add_multiple(edit @offsets, @inverse[row], F64(load))
+  }
 }
 
 fn Relaxation.exchange(edit self, position: Int, entering: Int) {
