@@ -9,6 +9,7 @@ import ./plans { Plan }
 import ./refusals
 import ./solver
 import ./stacks
+import ./ties
 
 const work_per_effort = 200_000_000  // This takes about a second.
 
@@ -25,7 +26,9 @@ pub fn allocate(draft: Draft, effort: Effort = 1) -> Allocation {
   chains = refusals.chains_to_keep(draft)
   problem = problem_for(draft, chains)
   max_work = effort * work_per_effort
-  solution = solver.solve(problem, problem.tightest(), max_work)
+  var solution = solver.solve(problem, problem.tightest(), max_work)
+  tightest = draft.tightest_limits().map(limits => (limits.high - limits.low) / 2)
+  ties.even_out(problem, tightest, edit solution.picks)
   picks = solution.picks
 
   limits = List.filled_by(picks.size, index => draft.dimensions[index].limits(picks[index]))

@@ -40,3 +40,15 @@ test "a long statistical chain of like dimensions is solved exactly" {
   // Ten of 33 and ten of 34 have squares that add up to 22,450, and one more would pass 150^2.
   expect allocation.plan.total_cost() == 153 and allocation.gap == 0.0
 }
+
+test "a plug and a socket with the same curve share the tolerance evenly" {
+  like_parts = """
+    curve turned 10um=5 100um=2
+    dimension pin from plug.a to plug.b nominal 8mm curve turned
+    dimension bore from socket.a to socket.b nominal 8.1mm curve turned
+    mate plug.a socket.a
+    clearance fit from plug.b to socket.b min 20um
+    """
+  expect tolerances(like_parts) == [40, 40]
+  expect tolerances("{like_parts}\nclearance pin from plug.a to plug.b max 8.025mm") == [25, 55]
+}
