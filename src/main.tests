@@ -1,5 +1,6 @@
 // These tests run the real main on a simulated machine.
 import server/scenarios { CommandResult, run_command, start_command }
+import ./model { Connector }
 
 const small = """
   curve turned 10um=5 100um=2
@@ -132,5 +133,67 @@ test "a clearance that hides behind another still shows what it costs by itself"
       hidden               0.0000          2.5667
 
       """)
+  })
+}
+
+// The numbers that follow `skip` other words, on the section's line that starts with `name`.
+fn printed(report: Str, section: Size, name: Str, skip: Size) -> List<F64> {
+  lines = report.split_text("\n\n").list()[section].lines()
+  line = lines[1..].first_where(each => each.starts_with("{name} ")) else return []
+  line.words().list()[skip..].filter_map(word => word.to_float())
+}
+
+fn micrometers(mm: F64) -> Int {
+  (mm * 1000.0).round().to_int() else panic("it's a small number")
+}
+
+fn expect_report(connector: Connector, report: Str) {
+  var limits = List<(Int, Int)>(), shares = Map<Text, F64>(), total = 0.0
+  for at, part in connector.parts {
+    numbers = printed(report, 0, "d{at}", 2).map(micrometers)
+    limits.push(if part.kind is :mate { (0, 0) } else { (numbers[0], numbers[1]) })
+    (_, cost) = part.offers().first_where(offer => offer.0 == limits[at])
+      else panic("the limits have to be frozen ones, or on the curve")
+    if part.kind is not :mate { shares.get_or_insert(connector.side(at + 1), 0.0) += cost }
+    total += cost
+  }
+
+  least = connector.least_cost(connector.gaps)
+  expect connector.gaps.all(gap => connector.keeps(gap, limits))
+  expect total.is_near(least, 1e-9) and report.contains("That is the least possible cost.")
+
+  // Each of up to five printed costs is rounded to four places.
+  expect printed(report, 2, "total", 1)[0].is_near(total, 0.00025)
+  for side, share in shares {
+    expect printed(report, 2, side, 1)[0].is_near(share, 0.00025)
+  }
+
+  for at, gap in connector.gaps {
+    others = connector.gaps[..at] + connector.gaps[at + 1..]
+    figures = printed(report, 3, "g{at}", 1)
+    (saved, by_itself) = if figures is [first, second] { (first, second) } else { (0.0, 0.0) }
+    expect saved.is_near(least - connector.least_cost(others), 0.00005)
+    expect by_itself.is_near(connector.least_cost([gap]) - connector.least_cost([]), 0.00005)
+  }
+}
+
+test "the report and the refusals agree with the model" (seed: Int) with scenarios {
+  connector = Connector(seed)
+  var refused_names = List<Text>()
+  for at, gap in connector.gaps {
+    if not connector.has_dimension(gap) or not connector.least_cost([gap]).is_finite() {
+      refused_names.push("g{at}")
+    }
+  }
+
+  with_tool(() => {
+    result = run_command("-", input: connector.draft())
+    expect result.stderr.lines().map(line => Text(line.words().list()[2])) == refused_names
+    if refused_names.is_empty() {
+      expect result.exit_code == 0
+      expect_report(connector, result.stdout)
+    } else {
+      expect result.exit_code == 1 and result.stdout == ""
+    }
   })
 }
