@@ -11,9 +11,32 @@ pub type Plan {
   pub readonly chains: List<Chain>,  // one for each clearance
   pub readonly limits: List<Span>,   // one for each dimension
 }
+  claim @limits.size == @draft.dimensions.size and @chains.size == @draft.clearances.size
+
+  // A frozen dimension keeps its limits.
+  claim every index, dimension in @draft.dimensions {
+    if dimension.sizing is :frozen(earlier) { @limits[index] == earlier }
+  }
+
+  // Any other is centered on its nominal, with a tolerance that its curve covers.
+  claim every index, dimension in @draft.dimensions {
+    if dimension.sizing is :free(nominal, curve) {
+      @limits[index].low + @limits[index].high == 2 * nominal
+        and curve.points[0].tolerance <= @limits[index].high - nominal
+        and @limits[index].high - nominal <= curve.points[curve.points.size - 1].tolerance
+    }
+  }
+
+  claim every index, clearance in @draft.clearances {
+    stacks.survives(@draft.stacking, clearance, @chains[index], @limits)
+  }
 
 // Checks proposed limits, and returns none if they break a rule.
 pub fn Plan.checked(take draft: Draft, take chains: List<Chain>, take limits: List<Span>) -> Plan? {
+  claim if result is some(plan) {
+    identical(plan.draft, old draft) and plan.limits == old limits
+  }
+
   if limits.size != draft.dimensions.size or chains.size != draft.clearances.size { return none }
   for index, dimension in draft.dimensions {
     if not is_offered(dimension, limits[index]) { return none }
