@@ -37,7 +37,7 @@ pub fn Assembly.new(draft: Draft) -> Assembly {
   Assembly { nodes, links, network }
 }
 
-pub fn Link.ends(self, draft: Draft) -> (Surface, Surface) {
+fn Link.ends(self, draft: Draft) -> (Surface, Surface) {
   match self {
     :dimension(index) => (draft.dimensions[index].from, draft.dimensions[index].to)
     :mate(index) => (draft.mates[index].from, draft.mates[index].to)
@@ -71,15 +71,69 @@ fn Assembly.steps_along(self, draft: Draft, path: ShortestPath) -> Chain {
   })
 }
 
+// Whether the step goes from `start` to `end`, along one of the draft's links.
+spec fn joins(draft: Draft, step: Step, start: Surface, end: Surface) -> Bool {
+  (from, to) = if step.is_forward { (start, end) } else { (end, start) }
+  match step.link {
+    :dimension(index) => index < draft.dimensions.size
+      and draft.dimensions[index].from == from
+      and draft.dimensions[index].to == to
+    :mate(index) =>
+      index < draft.mates.size and draft.mates[index].from == from and draft.mates[index].to == to
+  }
+}
+
+pub spec fn start_of(draft: Draft, step: Step) -> Surface? {
+  match step.link {
+    :dimension(index) => {
+      dimension = try draft.dimensions.get(index)
+      if step.is_forward { dimension.from } else { dimension.to }
+    }
+    :mate(index) => {
+      mate = try draft.mates.get(index)
+      if step.is_forward { mate.from } else { mate.to }
+    }
+  }
+}
+
+// Whether the chain goes from `start` to `end`, with each step beginning where the last one ended.
+pub spec fn leads(draft: Draft, chain: [Step], start: Surface, end: Surface) -> Bool {
+  last = chain.last() else return start == end
+  before = start_of(draft, last) else return false
+  joins(draft, last, before, end) and leads(draft, chain[..chain.size - 1], start, before)
+}
+
+pub fn is_unbroken(draft: Draft, chain: [Step], clearance: Clearance) -> Bool {
+  claim if result { leads(draft, chain, clearance.from, clearance.to) }
+
+  var here = clearance.from
+  for at, step in chain {
+    invariant leads(draft, chain[..at], clearance.from, here)
+
+    (start, end) = step.ends(draft)
+    if start != here { return false }
+    here = end
+  }
+
+  here == clearance.to
+}
+
+fn Step.ends(self, draft: Draft) -> (Surface, Surface) {
+  claim joins(draft, self, result.0, result.1) and start_of(draft, self) == result.0
+
+  (from, to) = @link.ends(draft)
+  if @is_forward { (from, to) } else { (to, from) }
+}
+
 // Writes a chain as a sum, such as "-nose (plug.shoulder = socket.face) +bore".
 pub fn describe(draft: Draft, chain: [Step]) -> Text {
   chain.map(step => step.describe(draft)).join(" ")
 }
 
 fn Step.describe(self, draft: Draft) -> Text {
-  (from, to) = @link.ends(draft)
+  (start, end) = @ends(draft)
   match @link {
     :dimension(index) => (if @is_forward { "+" } else { "-" }) + draft.dimensions[index].name
-    :mate(_) => if @is_forward { "({from} = {to})" } else { "({to} = {from})" }
+    :mate(_) => "({start} = {end})"
   }
 }

@@ -1,6 +1,6 @@
 // A plan is a draft with limits that have passed the final check. Only a plan can be printed, so a
 // fault in the search can't put out limits that don't fit.
-import ./chains { Chain }
+import ./chains { Chain, is_unbroken, leads }
 import ./curves { Cost }
 import ./drafts { Dimension, Draft }
 import ./lengths { Span }
@@ -28,7 +28,8 @@ pub type Plan {
   }
 
   claim every index, clearance in @draft.clearances {
-    stacks.survives(@draft.stacking, clearance, @chains[index], @limits)
+    leads(@draft, @chains[index], clearance.from, clearance.to)
+      and stacks.survives(@draft.stacking, clearance, @chains[index], @limits)
   }
 
 // Checks proposed limits, and returns none if they break a rule.
@@ -43,6 +44,7 @@ pub fn Plan.checked(take draft: Draft, take chains: List<Chain>, take limits: Li
   }
 
   for index, clearance in draft.clearances {
+    if not is_unbroken(draft, chains[index], clearance) { return none }
     if not stacks.is_kept(draft.stacking, clearance, chains[index], limits) { return none }
   }
 
