@@ -23,6 +23,8 @@ pub data Allocation {
 }
 
 pub fn allocate(draft: Draft, effort: Effort = 1) -> Allocation {
+  claim if succeeds { identical(result.plan.draft, draft) }
+
   chains = refusals.chains_to_keep(draft)
   problem = problem_for(draft, chains)
   max_work = effort * work_per_effort

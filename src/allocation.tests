@@ -38,7 +38,7 @@ test "a long statistical chain of like dimensions is solved exactly" {
   allocation = allocate(read_draft("{text}clearance all from p.0 to p.20 max 20.15mm"))
 
   // Ten of 33 and ten of 34 have squares that add up to 22,450, and one more would pass 150^2.
-  expect allocation.plan.total_cost() == 153 and allocation.gap == 0.0
+  expect plans.total(allocation.plan.charges()) == 153 and allocation.gap == 0.0
 }
 
 test "a plug and a socket with the same curve share the tolerance evenly" {

@@ -1,9 +1,11 @@
 // What a plan means for real parts, said without chains or stacks. Nothing here runs.
 import ./chains { Step, leads, start_of }
-import ./drafts { Draft, Surface }
+import ./drafts { Clearance, Draft, Stacking, Surface }
 import ./lengths { Span }
 import ./plans { Plan }
-import ./stacks { least_gap, most_gap }
+import ./stacks {
+  least_added, least_gap, most_added, most_gap, squared_width, squared_widths, survives,
+}
 
 // Where each surface of one assembled connector really is, in micrometers along the axis.
 type Places = Map<Surface, Int>
@@ -55,4 +57,48 @@ proof fn gap_is_within_stack(
   if chain.last() is some(last) and start_of(draft, last) is some(before) {
     gap_is_within_stack(places, draft, limits, chain[..chain.size - 1], from, before)
   }
+}
+
+// Each of the tight limits has the same center as its loose one, and lies within it.
+spec fn is_tighter(tight: [Span], loose: [Span]) -> Bool {
+  tight.size == loose.size and every index, span in tight {
+    loose[index].low <= span.low <= span.high
+      and span.low + span.high == loose[index].low + loose[index].high
+  }
+}
+
+// So a clearance that the tightest tolerances miss can't be kept by any, and is rightly refused.
+pub proof fn tightening_loses_no_clearance(
+  stacking: Stacking,
+  clearance: Clearance,
+  chain: [Step],
+  tight: [Span],
+  loose: [Span],
+) {
+  require is_tighter(tight, loose) and survives(stacking, clearance, chain, loose)
+  claim survives(stacking, clearance, chain, tight)
+
+  tightening_narrows_stack(chain, tight, loose)
+}
+
+proof fn tightening_narrows_stack(chain: [Step], tight: [Span], loose: [Span]) {
+  require is_tighter(tight, loose)
+  claim least_gap(chain, tight) >= least_gap(chain, loose)
+  claim least_gap(chain, tight) + most_gap(chain, tight)
+    == least_gap(chain, loose) + most_gap(chain, loose)
+  claim squared_widths(chain, tight) <= squared_widths(chain, loose)
+
+  if chain.last() is some(last) {
+    tightening_narrows_stack(chain[..chain.size - 1], tight, loose)
+    squares_keep_order(
+      most_added(last, tight) - least_added(last, tight),
+      most_added(last, loose) - least_added(last, loose),
+    )
+    prove squared_width(last, tight) <= squared_width(last, loose)
+  }
+}
+
+proof fn squares_keep_order(small: Int, large: Int) {
+  require 0 <= small <= large
+  claim small * small <= large * large
 }

@@ -67,18 +67,27 @@ pub fn Plan.cost_of(self, index: Size) -> Cost {
   }
 }
 
-pub fn Plan.total_cost(self) -> Cost {
-  var total: Cost = 0
-  for index in 0..@limits.size { total += @cost_of(index) }
-  total
+pub data Charge { side: Text, cost: Cost }
+
+// Each dimension is charged to the side that it's on.
+pub fn Plan.charges(self) -> List<Charge> {
+  List.filled_by(@limits.size, index => Charge {
+    side: @draft.dimensions[index].from.side,
+    cost: @cost_of(index),
+  })
 }
 
-// What each side pays, in the order that their dimensions first appear.
-pub fn Plan.shares(self) -> Map<Text, Cost> {
-  var shares = Map<Text, Cost>()
-  for index, dimension in @draft.dimensions {
-    shares.get_or_insert(dimension.from.side, 0) += @cost_of(index)
+pub fn total(charges: [Charge]) -> Cost { charges.sum(charge => charge.cost) }
+
+// What each side pays, in the order that they first appear.
+pub fn shares(charges: [Charge]) -> Map<Text, Cost> {
+  claim result.values().sum() == charges.sum(charge => charge.cost)
+  claim every side: Text {
+    (result.get(side) else 0)
+      == charges.filter(charge => charge.side == side).sum(charge => charge.cost)
   }
 
-  shares
+  var by_side = Map<Text, Cost>()
+  for charge in charges { by_side.get_or_insert(charge.side, 0) += charge.cost }
+  by_side
 }

@@ -26,8 +26,8 @@ fn is_rejected(index: Size, limits: (Int, Int)) -> Bool {
 
 test "each side pays for its own dimensions" {
   plan = check(good) else panic("those limits just fit")
-  expect plan.total_cost() == 9
-  expect plan.shares() == Map<Text, Cost>.of_pairs([("plug", 6), ("socket", 3)])
+  expect total(plan.charges()) == 9
+  expect shares(plan.charges()) == Map<Text, Cost>.of_pairs([("plug", 6), ("socket", 3)])
 }
 
 test "the check rejects limits that break a rule" {

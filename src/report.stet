@@ -66,7 +66,8 @@ fn clearances_section(plan: Plan) -> Text {
 fn range(span: Span) -> Text { "{in_mm(span.low)} to {in_mm(span.high)}" }
 
 fn shares_section(plan: Plan) -> Text {
-  shares = plan.shares()
+  charges = plan.charges()
+  shares = plans.shares(charges)
 
   // There are no percentages if nothing costs anything.
   percents = Percent(100).split_by_weights(shares.map((_, cost) => cost.units))
@@ -76,7 +77,7 @@ fn shares_section(plan: Plan) -> Text {
     rows.push([entry.key, "{entry.value}", percent])
   }
 
-  rows.push(["total", "{plan.total_cost()}"])
+  rows.push(["total", "{plans.total(charges)}"])
   "Shares of the cost\n" + format_table(rows, [:left, :right, :right])
 }
 

@@ -18,7 +18,7 @@ pub spec fn most_added(step: Step, limits: [Span]) -> Int {
   if step.is_forward { limits_at(limits, index).high } else { -limits_at(limits, index).low }
 }
 
-spec fn squared_width(step: Step, limits: [Span]) -> Int {
+pub spec fn squared_width(step: Step, limits: [Span]) -> Int {
   width = most_added(step, limits) - least_added(step, limits)
   width * width
 }
@@ -31,7 +31,7 @@ pub spec fn most_gap(chain: [Step], limits: [Span]) -> Int {
   chain.sum(step => most_added(step, limits))
 }
 
-spec fn squared_widths(chain: [Step], limits: [Span]) -> Int {
+pub spec fn squared_widths(chain: [Step], limits: [Span]) -> Int {
   chain.sum(step => squared_width(step, limits))
 }
 
