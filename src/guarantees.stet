@@ -3,9 +3,7 @@ import ./chains { Step, leads, start_of }
 import ./drafts { Clearance, Draft, Stacking, Surface }
 import ./lengths { Span }
 import ./plans { Plan }
-import ./stacks {
-  least_added, least_gap, most_added, most_gap, squared_width, squared_widths, survives,
-}
+import ./stacks { least_added, least_gap, most_added, most_gap, squared_widths, survives }
 
 // Where each surface of one assembled connector really is, in micrometers along the axis.
 type Places = Map<Surface, Int>
@@ -94,7 +92,6 @@ proof fn tightening_narrows_stack(chain: [Step], tight: [Span], loose: [Span]) {
       most_added(last, tight) - least_added(last, tight),
       most_added(last, loose) - least_added(last, loose),
     )
-    prove squared_width(last, tight) <= squared_width(last, loose)
   }
 }
 

@@ -18,7 +18,7 @@ pub spec fn most_added(step: Step, limits: [Span]) -> Int {
   if step.is_forward { limits_at(limits, index).high } else { -limits_at(limits, index).low }
 }
 
-pub spec fn squared_width(step: Step, limits: [Span]) -> Int {
+spec fn squared_width(step: Step, limits: [Span]) -> Int {
   width = most_added(step, limits) - least_added(step, limits)
   width * width
 }
