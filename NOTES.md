@@ -24,3 +24,21 @@ SPEC.md is a brief, so these were decided here. The owner may want them otherwis
 5. No limits that keep the clearances cost less than the printed ones, unless the report says by how
    much they might. A draft that can be met is never refused as impossible.
 6. Each side is charged for its own dimensions, and the shares add up to the total.
+
+## Other rules
+- Where allocations cost the same, micrometers move from looser dimensions to tighter ones in the
+  same chain, so that like parts get like tolerances. Room that's left is used even if it saves
+  nothing.
+- The same draft and options always give the same report. Effort is counted in steps, not in time.
+- A chain is any path of dimensions and mates that visits no surface twice. So a second mate, or a
+  repeated one, competes as a second dimension does, even if the sizes agree or are frozen.
+- A loop of dimensions that no clearance passes through is accepted, and its sizes aren't compared.
+- A clearance between surfaces that only mates join is refused as having no dimension chain.
+- A dimension's low limit may be zero or negative, as an offset's can be. To keep a wall from
+  vanishing, give it a clearance.
+- Names are compared exactly. A curve, dimension or clearance can't share a name with another of its
+  kind, and a draft with neither dimensions nor clearances is a mistake.
+- Each dimension's cost is rounded half up to four places, and the shares and the total add those
+  up. The search and the clearances' costs use unrounded ones, so they may differ in the last places.
+- A statistical range is printed rounded outward. The percentages are rounded to add up to 100.
+- A clearance that costs less than 0.00005 by itself is left out of the ranking.
