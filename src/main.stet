@@ -28,6 +28,7 @@ fn complain(exit_code: u8, messages: [Text]) -> u8 {
 fn main() -> u8 {
   // A draft that's refused gets no limits at all.
   claim before io.with_stdout(_) { allocation.allocate returned _ }
+  claim never uses Stdout except [io.with_stdout, cli.read, cli.report]
 
   options = cli.read<Options>("tolerances") catch e { return cli.report(e) }
   bytes = io.reader_or_stdin(options.draft.path()).read_all() catch e {
