@@ -1,6 +1,6 @@
 // These tests run the real main on a simulated machine.
 import server/scenarios { CommandResult, run_command, start_command }
-import ./model { Connector }
+import ./model { Connector, Gap }
 
 const small = """
   curve turned 10um=5 100um=2
@@ -147,6 +147,20 @@ fn micrometers(mm: F64) -> Int {
   (mm * 1000.0).round().to_int() else panic("it's a small number")
 }
 
+// The line has what's required, the ranges that the limits give, rounded outward, and the chain.
+fn expect_clearance(connector: Connector, gap: Gap, limits: [(Int, Int)], line: Str) {
+  var expected = [gap.min, gap.max].filter_map(bound => bound).map(bound => F64(bound))
+  for is_statistical in [true, false] {
+    if is_statistical and not connector.is_statistical { continue }
+    (low, high) = gap.range(limits, is_statistical)
+    expected.extend([low.floor(), high.ceil()])
+  }
+
+  expect line.words().filter_map(word => word.to_float()).map(mm => F64(micrometers(mm)))
+    == expected
+  expect line.ends_with("  {connector.spell(gap.routes[0])}")
+}
+
 fn expect_report(connector: Connector, report: Str) {
   var limits = List<(Int, Int)>(), shares = Map<Text, F64>(), total = 0.0
   for at, part in connector.parts {
@@ -154,7 +168,7 @@ fn expect_report(connector: Connector, report: Str) {
     limits.push(if part.kind is :mate { (0, 0) } else { (numbers[0], numbers[1]) })
     (_, cost) = part.offers().first_where(offer => offer.0 == limits[at])
       else panic("the limits have to be frozen ones, or on the curve")
-    if part.kind is not :mate { shares.get_or_insert(connector.side(at + 1), 0.0) += cost }
+    if part.kind is not :mate { shares.get_or_insert(connector.side(part.from), 0.0) += cost }
     total += cost
   }
 
@@ -169,6 +183,8 @@ fn expect_report(connector: Connector, report: Str) {
   }
 
   for at, gap in connector.gaps {
+    expect_clearance(connector, gap, limits, report.split_text("\n\n").list()[1].lines()[at + 2])
+
     others = connector.gaps[..at] + connector.gaps[at + 1..]
     figures = printed(report, 3, "g{at}", 1)
     (saved, by_itself) = if figures is [first, second] { (first, second) } else { (0.0, 0.0) }
@@ -177,23 +193,63 @@ fn expect_report(connector: Connector, report: Str) {
   }
 }
 
-test "the report and the refusals agree with the model" (seed: Int) with scenarios {
-  connector = Connector(seed)
-  var refused_names = List<Text>()
-  for at, gap in connector.gaps {
-    if not connector.has_dimension(gap) or not connector.least_cost([gap]).is_finite() {
-      refused_names.push("g{at}")
+fn expect_refusals(connector: Connector, refusals: [(Int, Text)], lines: [Str]) {
+  expect lines.size == refusals.size
+  for index, (at, reason) in refusals {
+    (start, details) = lines[index].cut_text("{reason}: ")
+    expect start == "tolerances: clearance g{at} " and details is not none
+
+    // The two chains that it shows may be any two of the routes.
+    routes = connector.gaps[at].routes.map(route => connector.spell(route))
+    if routes.size > 1 {
+      shown = (details else "").split_text(", and ").list()
+      expect shown.size == 2 and shown.all(chain => routes.has(chain))
+      expect shown[0] != shown[1] or routes.count(route => route == shown[0]) > 1
     }
   }
+}
 
-  with_tool(() => {
-    result = run_command("-", input: connector.draft())
-    expect result.stderr.lines().map(line => Text(line.words().list()[2])) == refused_names
-    if refused_names.is_empty() {
-      expect result.exit_code == 0
-      expect_report(connector, result.stdout)
-    } else {
-      expect result.exit_code == 1 and result.stdout == ""
+fn expect_agreement(connector: Connector) {
+  var refusals = List<(Int, Text)>()
+  for at, gap in connector.gaps {
+    if connector.refusal(gap) is some(reason) { refusals.push((at, reason)) }
+  }
+
+  result = run_command("-", input: connector.draft())
+  expect_refusals(connector, refusals, result.stderr.lines())
+  if refusals.is_empty() {
+    expect result.exit_code == 0
+    expect_report(connector, result.stdout)
+  } else {
+    expect result.exit_code == 1 and result.stdout == ""
+  }
+}
+
+test "the report and the refusals agree with the model" (seed: Int) with scenarios {
+  with_tool(() => expect_agreement(Connector(seed, :tree)))
+}
+
+test "they agree too with loops, and with surfaces that nothing joins" (seed: Int) with scenarios {
+  with_tool(() => expect_agreement(Connector(seed, :tangled)))
+}
+
+test "the tangled connectors meet every outcome" with scenarios {
+  var errors = "", loops_accepted = 0
+  with_tool(
+    () => for seed in 0..200 {
+      connector = Connector(seed, :tangled)
+      expect_agreement(connector)
+      result = run_command("-", input: connector.draft())
+      errors.add(result.stderr)
+      has_loop = connector.parts.size >= connector.sides.size
+      if has_loop and not connector.gaps.is_empty() and result.exit_code == 0 {
+        loops_accepted += 1
+      }
     }
-  })
+  )
+
+  expect loops_accepted > 0
+  for words in ["two competing chains", "nothing joins", "mate names", "touch", "can't be kept"] {
+    expect errors.contains(words)
+  }
 }

@@ -2,43 +2,82 @@
 // connector, writes its draft, and finds the least cost by trying every tolerance.
 import random
 
-// Part i joins surface i + 1 to an earlier one, so the surfaces form a tree. Sizes are micrometers.
-pub data Part { parent: Int, kind: Kind, nominal: Int, is_backward: Bool }
+// Surfaces are numbers, and sizes are micrometers.
+pub data Part { from: Int, to: Int, kind: Kind, nominal: Int }
 
 pub type Kind = mate | frozen(below: Int, above: Int) | free(points: List<(Int, Int)>)
 
-pub data Gap { from: Int, to: Int, min: Int?, max: Int? }
-pub data Connector { is_statistical: Bool, parts: List<Part>, gaps: List<Gap> }
+// The parts along a path, each with 1 if it's crossed forward and -1 if backward.
+pub type Route = List<(Int, Int)>
 
-pub fn Connector.new(seed: Int) -> Connector {
+// `routes` has every path between the two surfaces that visits none twice.
+pub data Gap { from: Int, to: Int, min: Int?, max: Int?, routes: List<Route> }
+
+pub data Connector {
+  is_statistical: Bool,
+  sides: List<Int> = [0],  // for each surface
+  parts: List<Part> = [],
+  gaps: List<Gap> = [],
+}
+
+// A tangled connector may have loops, and surfaces that nothing joins.
+pub type Shape = tree | tangled
+
+pub fn Connector.new(seed: Int, shape: Shape) -> Connector {
   var rng = random.new(seed)
-  var connector = Connector { is_statistical: rng.chance(0.5), parts: [], gaps: [] }
+  var connector = Connector { is_statistical: rng.chance(0.5) }
   for at in 0..2 + rng.below(4) {
-    kind: Kind = match rng.below(6) {
-      0 if at > 0 => :mate
-      1 => :frozen(rng.below(4), rng.below(4))
-      else => :free(random_points(edit rng))
+    if shape == :tangled and at > 0 and rng.below(3) == 0 {
+      connector.add_loop_or_island(edit rng)
+    } else {
+      connector.add_branch(edit rng, is_mate: at > 0 and rng.below(6) == 0)
     }
-
-    nominal = if kind is :mate { 0 } else { rng.below(2000) - 1000 }
-    parent = max(at - rng.below(2), 0)
-    connector.parts.push(Part { parent, kind, nominal, is_backward: rng.chance(0.5) })
   }
 
-  for _ in 0..1 + rng.below(3) {
-    (from, to) = (rng.below(connector.parts.size + 1), rng.below(connector.parts.size + 1))
-    if from == to { continue }
-    var center = 0
-    for at, part in connector.parts { center += connector.sign(at, from, to) * part.nominal }
-    (least, most) = (center - 3 - rng.below(14), center + 3 + rng.below(14))
-    connector.gaps.push(match rng.below(3) {
-      0 => Gap { from, to, min: least, max: none }
-      1 => Gap { from, to, min: none, max: most }
-      else => Gap { from, to, min: least, max: most }
-    })
-  }
-
+  for _ in 0..1 + rng.below(3) { connector.add_gap(edit rng) }
   connector
+}
+
+// Joins a new surface to one of the last two. A mate begins a new side.
+fn Connector.add_branch(edit self, edit rng: random.Rng, is_mate: Bool) {
+  (parent, child) = (max(@sides.size - 1 - rng.below(2), 0), @sides.size)
+  @sides.push(if is_mate { child } else { @sides[parent] })
+  @join(edit rng, parent, child)
+}
+
+// Joins two surfaces that are there already, or adds one that's joined to nothing.
+fn Connector.add_loop_or_island(edit self, edit rng: random.Rng) {
+  (first, second) = (rng.below(@sides.size), rng.below(@sides.size))
+  if first == second { @sides.push(rng.below(2)) } else { @join(edit rng, first, second) }
+}
+
+fn Connector.join(edit self, edit rng: random.Rng, first: Int, second: Int) {
+  (from, to) = if rng.chance(0.5) { (first, second) } else { (second, first) }
+  if @sides[from] != @sides[to] {
+    @parts.push(Part { from, to, kind: :mate, nominal: 0 })
+    return
+  }
+
+  kind: Kind = if rng.below(5) == 0 {
+    :frozen(rng.below(4), rng.below(4))
+  } else {
+    :free(random_points(edit rng))
+  }
+
+  @parts.push(Part { from, to, kind, nominal: rng.below(2000) - 1000 })
+}
+
+fn Connector.add_gap(edit self, edit rng: random.Rng) {
+  (from, to) = (rng.below(@sides.size), rng.below(@sides.size))
+  if from == to { return }
+  routes = @routes(from, to, visited: [])
+  center = routes.first().map(route => route.sum(((at, sign)) => sign * @parts[at].nominal)) else 0
+  (least, most) = (center - 3 - rng.below(14), center + 3 + rng.below(14))
+  @gaps.push(match rng.below(3) {
+    0 => Gap { from, to, min: least, max: none, routes }
+    1 => Gap { from, to, min: none, max: most, routes }
+    else => Gap { from, to, min: least, max: most, routes }
+  })
 }
 
 fn random_points(edit rng: random.Rng) -> List<(Int, Int)> {
@@ -50,32 +89,44 @@ fn random_points(edit rng: random.Rng) -> List<(Int, Int)> {
   points
 }
 
-// Whether the part lies between the surface and surface 0.
-fn Connector.carries(self, part: Int, surface: Int) -> Bool {
-  surface == part + 1 or (surface > 0 and @carries(part, @parts[surface - 1].parent))
+fn Connector.routes(self, here: Int, goal: Int, visited: List<Int>) -> List<Route> {
+  if here == goal { return [Route()] }
+  var routes = List<Route>()
+  for at, part in @parts {
+    for (start, end, sign) in [(part.from, part.to, 1), (part.to, part.from, -1)] {
+      if start != here or visited.has(end) { continue }
+      for rest in @routes(end, goal, visited + [here]) { routes.push([(at, sign)] + rest) }
+    }
+  }
+
+  routes
 }
 
-// How the gap changes when the part grows by one: by 1, by -1 or not at all.
-fn Connector.sign(self, part: Int, from: Int, to: Int) -> Int {
-  outward = (if @carries(part, to) { 1 } else { 0 }) - (if @carries(part, from) { 1 } else { 0 })
-  if @parts[part].is_backward { -outward } else { outward }
-}
-
-// Each mate begins a new side.
-pub fn Connector.side(self, surface: Int) -> Text {
-  if surface == 0 or @parts[surface - 1].kind is :mate { return "side{surface}" }
-  @side(@parts[surface - 1].parent)
-}
+pub fn Connector.side(self, surface: Int) -> Text { "side{@sides[surface]}" }
 
 fn Connector.surface(self, surface: Int) -> Text { "{@side(surface)}.s{surface}" }
+
+// The route as the command writes a chain.
+pub fn Connector.spell(self, route: Route) -> Text {
+  steps = route.map(((at, sign)) => {
+    (from, to) = (@surface(@parts[at].from), @surface(@parts[at].to))
+    match (@parts[at].kind, sign) {
+      (:mate, 1) => "({from} = {to})"
+      (:mate, _) => "({to} = {from})"
+      (_, 1) => "+d{at}"
+      else => "-d{at}"
+    }
+  })
+
+  steps.join(" ")
+}
 
 pub fn Connector.draft(self) -> Text {
   var text = if @is_statistical { "stacking statistical\n" } else { "" }
   for at, part in @parts {
-    (from, to) = if part.is_backward { (at + 1, part.parent) } else { (part.parent, at + 1) }
-    start = "dimension d{at} from {@surface(from)} to {@surface(to)}"
+    start = "dimension d{at} from {@surface(part.from)} to {@surface(part.to)}"
     text += match part.kind {
-      :mate => "mate {@surface(from)} {@surface(to)}\n"
+      :mate => "mate {@surface(part.from)} {@surface(part.to)}\n"
       :frozen(below, above) => "{start} frozen {part.nominal - below}um {part.nominal + above}um\n"
       :free(points) => "{start} nominal {part.nominal}um curve c{at}\ncurve c{at} "
         + points.map(((tolerance, cost)) => "{tolerance}um={cost}").join(" ")
@@ -114,24 +165,36 @@ pub fn Part.offers(self) -> List<((Int, Int), F64)> {
   }
 }
 
-pub fn Connector.has_dimension(self, gap: Gap) -> Bool {
-  @parts.size.any_below(at => @sign(at, gap.from, gap.to) != 0 and @parts[at].kind is not :mate)
+// How the command's reason for refusing the gap begins, or none if it has to be kept.
+pub fn Connector.refusal(self, gap: Gap) -> Text? {
+  if gap.routes.size > 1 { return "has two competing chains" }
+  if gap.routes.all(route => route.all(((at, _)) => @parts[at].kind is :mate)) {
+    return "has no dimension chain"
+  }
+
+  if @least_cost([gap]).is_finite() { none } else { "can't be kept" }
 }
 
-// The numbers here are small enough for floats to get every comparison right.
-pub fn Connector.keeps(self, gap: Gap, limits: [(Int, Int)]) -> Bool {
+// The range of a gap that has one route. The numbers here are small enough for floats to get every
+// comparison right.
+pub fn Gap.range(self, limits: [(Int, Int)], is_statistical: Bool) -> (F64, F64) {
   var center = 0.0, sum = 0.0, sum_of_squares = 0.0
-  for at, (low, high) in limits {
-    sign = F64(@sign(at, gap.from, gap.to))
-    stray = sign.abs() * F64(high - low) / 2.0
-    center += sign * F64(low + high) / 2.0
+  for (at, sign) in @routes[0] {
+    (low, high) = limits[at]
+    stray = F64(high - low) / 2.0
+    center += F64(sign * (low + high)) / 2.0
     sum += stray
     sum_of_squares += stray * stray
   }
 
-  spread = if @is_statistical { sum_of_squares.sqrt() } else { sum }
-  if gap.min is some(least) and center - spread < F64(least) { return false }
-  if gap.max is some(most) and center + spread > F64(most) { return false }
+  spread = if is_statistical { sum_of_squares.sqrt() } else { sum }
+  (center - spread, center + spread)
+}
+
+pub fn Connector.keeps(self, gap: Gap, limits: [(Int, Int)]) -> Bool {
+  (low, high) = gap.range(limits, @is_statistical)
+  if gap.min is some(least) and low < F64(least) { return false }
+  if gap.max is some(most) and high > F64(most) { return false }
   true
 }
 
