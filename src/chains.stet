@@ -1,6 +1,8 @@
 // Finds the chain of dimensions behind a clearance.
-import graph { Network, ShortestPath }
+import graph { Network, ShortestPath, UnionFind }
 import ./drafts { Clearance, Draft, Surface }
+
+part proofs/chains
 
 // Each holds a position in the draft's list.
 pub type Link = dimension(Size) | mate(Size)
@@ -17,24 +19,41 @@ pub type NoSingleChain =
   | competing(Chain, Chain)
 
 // The surfaces, joined by the dimensions and the mates. Edge number i is links[i].
-pub type Assembly { nodes: Map<Surface, Size>, links: List<Link>, network: Network }
+pub type Assembly {
+  pub readonly draft: Draft,
+  nodes: Map<Surface, Size>,
+  links: List<Link>,
+  edges: List<(Int, Int)>,
+  network: Network,
+}
+  claim lists_every_link(@draft, @links) and @edges.size == @links.size
+  claim every edge, link in @links { is_edge_for(@draft, @nodes, link, @edges[edge]) }
+  claim every edge in @edges { 0 <= edge.0 < @nodes.size and 0 <= edge.1 < @nodes.size }
 
 pub fn Assembly.new(draft: Draft) -> Assembly {
-  var links = List<Link>(), nodes = Map<Surface, Size>(), edges = List<(Int, Int)>()
-  for index in 0..draft.dimensions.size { links.push(:dimension(index)) }
-  for index in 0..draft.mates.size { links.push(:mate(index)) }
+  claim identical(result.draft, draft)
 
+  links = List.filled_by(draft.dimensions.size, index => Link.dimension(index))
+    + List.filled_by(draft.mates.size, index => Link.mate(index))
+
+  var nodes = Map<Surface, Size>()
   for link in links {
     (from, to) = link.ends(draft)
     for surface in [from, to] {
       if not nodes.has(surface) { nodes[surface] = nodes.size }
     }
-
-    edges.push((nodes[from], nodes[to]))
   }
 
+  edges = links.map(link => link.edge(draft, nodes))
   network = Network.undirected(nodes.size, edges) else panic("every edge joins two nodes")
-  Assembly { nodes, links, network }
+  Assembly { draft, nodes, links, edges, network }
+}
+
+fn Link.edge(self, draft: Draft, nodes: Map<Surface, Size>) -> (Int, Int) {
+  claim is_edge_for(draft, nodes, self, result)
+
+  (from, to) = @ends(draft)
+  (nodes[from], nodes[to])
 }
 
 fn Link.ends(self, draft: Draft) -> (Surface, Surface) {
@@ -45,30 +64,128 @@ fn Link.ends(self, draft: Draft) -> (Surface, Surface) {
 }
 
 // Returns the only chain from the clearance's first surface to its second.
-pub fn Assembly.find_chain(self, draft: Draft, clearance: Clearance) -> Chain {
+pub fn Assembly.find_chain(self, clearance: Clearance) -> Chain {
+  claim if succeeds { is_only_chain(@draft, result, clearance) }
+
   start = @nodes.get(clearance.from) else fail NoSingleChain.unknown_surface(clearance.from)
   goal = @nodes.get(clearance.to) else fail NoSingleChain.unknown_surface(clearance.to)
   path = @network.shortest_path(start, goal, List.filled(@links.size, u32(1)))
     else fail NoSingleChain.disconnected
-  chain = @steps_along(draft, path)
+  chain = @steps_along(path)
+  if not is_unbroken(@draft, chain, clearance) { panic("a shortest path is a chain") }
 
-  // Any other chain leaves out a link of this one, so it's cheaper if only those links cost.
-  var costs = List.filled(@links.size, u32(0))
-  for edge in path.edges { costs[edge] = 1 }
-  rival = @network.shortest_path(start, goal, costs) else panic("a path was just found")
-  if rival.cost < path.cost {
-    fail NoSingleChain.competing(chain, @steps_along(draft, rival))
+  if not @has_no_bypass(chain, clearance) {
+    // Any other chain leaves out a link of this one, so it's cheaper if only those links cost.
+    var costs = List.filled(@links.size, u32(0))
+    for edge in path.edges { costs[edge] = 1 }
+    rival = @network.shortest_path(start, goal, costs) else panic("a path was just found")
+    fail NoSingleChain.competing(chain, @steps_along(rival))
   }
 
   if chain.all(step => step.link is :mate(_)) { fail NoSingleChain.only_mates }
   chain
 }
 
-fn Assembly.steps_along(self, draft: Draft, path: ShortestPath) -> Chain {
+fn Assembly.steps_along(self, path: ShortestPath) -> Chain {
   List.filled_by(path.edges.size, at => {
     link = @links[path.edges[at]]
-    Step { link, is_forward: @nodes[link.ends(draft).0] == path.nodes[at] }
+    Step { link, is_forward: @nodes[link.ends(@draft).0] == path.nodes[at] }
   })
+}
+
+// Whether cutting the chain's links would leave no two of its surfaces joined.
+fn Assembly.has_no_bypass(self, chain: [Step], clearance: Clearance) -> Bool {
+  proved require leads(@draft, chain, clearance.from, clearance.to)
+  claim if result { is_only_chain(@draft, chain, clearance) }
+
+  proof steps_join_stops(@draft, chain, clearance.from, clearance.to)
+  pieces = @pieces_without(chain)
+  var seen = Set<Int>()
+  seen.add(pieces[@nodes[clearance.to]])
+  for done, step in chain {
+    invariant seen.has(piece_of(@nodes, pieces, clearance.to))
+    invariant every at in 0..done {
+      seen.has(piece_of(@nodes, pieces, stop(@draft, chain, clearance.to, at)))
+    }
+
+    invariant every at in 0..done {
+      piece_of(@nodes, pieces, stop(@draft, chain, clearance.to, at))
+        != piece_of(@nodes, pieces, clearance.to)
+    }
+
+    invariant every at in 0..done {
+      every before in 0..at {
+        piece_of(@nodes, pieces, stop(@draft, chain, clearance.to, at))
+          != piece_of(@nodes, pieces, stop(@draft, chain, clearance.to, before))
+      }
+    }
+
+    piece = pieces[@nodes[step.ends(@draft).0]]
+    if seen.has(piece) { return false }
+    seen.add(piece)
+  }
+
+  proof chain_between_pieces_is_the_only_one(@draft, @nodes, pieces, chain, clearance)
+  true
+}
+
+// Numbers the pieces that the assembly falls into if these links are cut, and gives each node's.
+fn Assembly.pieces_without(self, cut: [Step]) -> List<Size> {
+  proved require every step in cut { start_of(@draft, step) is not none }
+  claim holds_together(@draft, @nodes, result, cut)
+
+  var is_cut = List.filled(@links.size, false), sets = UnionFind.new()
+  for done, step in cut {
+    invariant is_cut.size == @links.size
+    invariant every edge, link in @links {
+      if is_cut[edge] { cut.any(each => each.link == link) }
+    }
+
+    is_cut[step.link.edge_number(@draft)] = true
+  }
+
+  for done, (from, to) in @edges {
+    invariant every edge in 0..done {
+      is_cut[edge] or sets.smallest_in_set(@edges[edge].0) == sets.smallest_in_set(@edges[edge].1)
+    }
+
+    if not is_cut[done] { _ = sets.union(from, to) }
+  }
+
+  pieces = sets.labels(@nodes.size)
+  prove every index, dimension in @draft.dimensions {
+    piece_of(@nodes, pieces, dimension.from) == piece_of(@nodes, pieces, dimension.to)
+      or is_cut[index]
+  } by {
+    prove is_edge_for(@draft, @nodes, @links[index], @edges[index])
+  }
+
+  prove every index, mate in @draft.mates {
+    piece_of(@nodes, pieces, mate.from) == piece_of(@nodes, pieces, mate.to)
+      or is_cut[@draft.dimensions.size + index]
+  } by {
+    prove is_edge_for(
+      @draft,
+      @nodes,
+      @links[@draft.dimensions.size + index],
+      @edges[@draft.dimensions.size + index],
+    )
+  }
+
+  prove every index, _ in @draft.mates {
+    @links[@draft.dimensions.size + index] is :mate(at) and at == index
+  }
+
+  prove every index, _ in @draft.dimensions { @links[index] is :dimension(at) and at == index }
+
+  pieces
+}
+
+fn Link.edge_number(self, draft: Draft) -> Int {
+  match self {
+    :dimension(index) => index
+    :mate(index) => draft.dimensions.size + index
+  }
 }
 
 // Whether the step goes from `start` to `end`, along one of the draft's links.
@@ -103,7 +220,32 @@ pub spec fn leads(draft: Draft, chain: [Step], start: Surface, end: Surface) -> 
   joins(draft, last, before, end) and leads(draft, chain[..chain.size - 1], start, before)
 }
 
-pub fn is_unbroken(draft: Draft, chain: [Step], clearance: Clearance) -> Bool {
+// Whether it leads there without visiting any surface twice, which is what makes it a chain.
+pub spec fn is_chain(draft: Draft, chain: [Step], start: Surface, end: Surface) -> Bool {
+  claim if result { leads(draft, chain, start, end) }
+
+  last = chain.last() else return start == end
+  before = start_of(draft, last) else return false
+  joins(draft, last, before, end)
+    and (every step in chain { start_of(draft, step) != end })
+    and is_chain(draft, chain[..chain.size - 1], start, before)
+}
+
+// Whether this is a chain between the clearance's surfaces, and no other is.
+pub spec fn is_only_chain(draft: Draft, chain: [Step], clearance: Clearance) -> Bool {
+  is_chain(draft, chain, clearance.from, clearance.to) and every other: Chain {
+    if is_chain(draft, other, clearance.from, clearance.to) { other == chain }
+  }
+}
+
+// Whether the list has each clearance's only chain, in order.
+pub spec fn are_only_chains(draft: Draft, chains: [Chain]) -> Bool {
+  chains.size == draft.clearances.size and every index, clearance in draft.clearances {
+    is_only_chain(draft, chains[index], clearance)
+  }
+}
+
+fn is_unbroken(draft: Draft, chain: [Step], clearance: Clearance) -> Bool {
   claim if result { leads(draft, chain, clearance.from, clearance.to) }
 
   var here = clearance.from

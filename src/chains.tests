@@ -9,7 +9,7 @@ const connector = """
 
 fn chain_of(ends: Str, more: Str = "") -> Text {
   draft = read_draft("{connector}\n{more}\nclearance gap {ends} min 0mm")
-  chain = Assembly(draft).find_chain(draft, draft.clearances[0]) catch :competing(first, second) {
+  chain = Assembly(draft).find_chain(draft.clearances[0]) catch :competing(first, second) {
     return "{describe(draft, first)} or {describe(draft, second)}"
   }
 
@@ -43,6 +43,14 @@ test "a second mate makes a second chain" {
     == "(plug.tip = socket.floor) or -nose (plug.shoulder = socket.face) +bore"
 }
 
+test "a chain that lacks a step doesn't join the clearance's surfaces" {
+  draft = read_draft("{connector}\nclearance gap from plug.back to socket.floor min 0mm")
+  var chain = Assembly(draft).find_chain(draft.clearances[0])
+  expect is_unbroken(draft, chain, draft.clearances[0])
+  _ = chain.remove(each(0..3))
+  expect not is_unbroken(draft, chain, draft.clearances[0])
+}
+
 type Node = Int where 0 <= it < 6
 
 // Tries every walk that visits no surface twice.
@@ -64,7 +72,7 @@ test "a chain is found exactly when there's one path, and it adds up" (pairs: Li
 
   draft = read_draft(text)
   path_count = count_paths(edges, [0], 5)
-  chain = Assembly(draft).find_chain(draft, draft.clearances[0]) catch e {
+  chain = Assembly(draft).find_chain(draft.clearances[0]) catch e {
     expect if e is :competing(first, second) {
       path_count > 1 and first != second
     } else {

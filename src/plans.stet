@@ -1,6 +1,6 @@
 // A plan is a draft with limits that have passed the final check. Only a plan can be printed, so a
 // fault in the search can't put out limits that don't fit.
-import ./chains { Chain, is_unbroken, leads }
+import ./chains { Chain, are_only_chains, is_only_chain }
 import ./curves { Cost }
 import ./drafts { Dimension, Draft }
 import ./lengths { Span }
@@ -27,24 +27,25 @@ pub type Plan {
     }
   }
 
+  // Each clearance has exactly one chain, and survives along it.
   claim every index, clearance in @draft.clearances {
-    leads(@draft, @chains[index], clearance.from, clearance.to)
+    is_only_chain(@draft, @chains[index], clearance)
       and stacks.survives(@draft.stacking, clearance, @chains[index], @limits)
   }
 
 // Checks proposed limits, and returns none if they break a rule.
 pub fn Plan.checked(take draft: Draft, take chains: List<Chain>, take limits: List<Span>) -> Plan? {
+  proved require are_only_chains(draft, chains)
   claim if result is some(plan) {
     identical(plan.draft, old draft) and plan.limits == old limits
   }
 
-  if limits.size != draft.dimensions.size or chains.size != draft.clearances.size { return none }
+  if limits.size != draft.dimensions.size { return none }
   for index, dimension in draft.dimensions {
     if not is_offered(dimension, limits[index]) { return none }
   }
 
   for index, clearance in draft.clearances {
-    if not is_unbroken(draft, chains[index], clearance) { return none }
     if not stacks.is_kept(draft.stacking, clearance, chains[index], limits) { return none }
   }
 

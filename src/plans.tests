@@ -37,12 +37,3 @@ test "the check rejects limits that break a rule" {
   expect is_rejected(3, (4961, 5040))  // This moves the nominal.
   expect check(good[..3]) is none
 }
-
-test "the check rejects a chain that doesn't join the clearance's surfaces" {
-  draft = read_draft(connector)
-  var chain = chains_to_keep(draft)[0]
-  expect is_unbroken(draft, chain, draft.clearances[0])
-  _ = chain.remove(each(0..4))
-  expect not is_unbroken(draft, chain, draft.clearances[0])
-  expect Plan.checked(draft, [chain], good.map(((low, high)) => Span { low, high })) is none
-}

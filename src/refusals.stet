@@ -1,5 +1,5 @@
 // Decides whether a draft can be given limits at all, and words the reasons if it can't.
-import ./chains { Assembly, Chain, NoSingleChain, describe }
+import ./chains { Assembly, Chain, NoSingleChain, are_only_chains, describe, is_only_chain }
 import ./drafts { Clearance, Draft }
 import ./lengths { in_mm }
 import ./stacks
@@ -10,11 +10,18 @@ pub data Refusals { all: List<Refusal> }
 // Returns a chain for each clearance, or fails with every clearance that has no chain, has two, or
 // isn't kept even by the tightest tolerances.
 pub fn chains_to_keep(draft: Draft) -> List<Chain> {
+  claim if succeeds { are_only_chains(draft, result) }
+
   assembly = Assembly(draft)
   tightest = draft.tightest_limits()
   var found = List<Chain>(), refused = List<Refusal>()
-  for clearance in draft.clearances {
-    chain = assembly.find_chain(draft, clearance) catch e {
+  for done, clearance in draft.clearances {
+    invariant if refused.is_empty() {
+      found.size == done
+        and every index, chain in found { is_only_chain(draft, chain, draft.clearances[index]) }
+    }
+
+    chain = assembly.find_chain(clearance) catch e {
       refused.push(Refusal { clearance: clearance.name, reason: explain(draft, clearance, e) })
       continue
     }
