@@ -65,37 +65,88 @@ fn Link.ends(self, draft: Draft) -> (Surface, Surface) {
 
 // Returns the only chain from the clearance's first surface to its second.
 pub fn Assembly.find_chain(self, clearance: Clearance) -> Chain {
-  claim if succeeds { is_only_chain(@draft, result, clearance) }
+  claim if succeeds { is_behind(@draft, result, clearance) }
+  claim if fails {
+    every chain: Chain { not is_behind(@draft, chain, clearance) }
+  }
 
-  start = @nodes.get(clearance.from) else fail NoSingleChain.unknown_surface(clearance.from)
-  goal = @nodes.get(clearance.to) else fail NoSingleChain.unknown_surface(clearance.to)
-  path = @network.shortest_path(start, goal, List.filled(@links.size, u32(1)))
-    else fail NoSingleChain.disconnected
-  chain = @steps_along(path)
-  if not is_unbroken(@draft, chain, clearance) { panic("a shortest path is a chain") }
+  claim if fails :competing(first, second) {
+    is_chain(@draft, first, clearance.from, clearance.to)
+      and is_chain(@draft, second, clearance.from, clearance.to)
+      and first != second
+  }
 
+  start = @node(clearance.from, clearance)
+  goal = @node(clearance.to, clearance)
+  path = @network.shortest_path(start, goal, List.filled(@links.size, u32(1))) else {
+    if not @is_disconnected(clearance) { panic("joined surfaces have a shortest path") }
+    fail NoSingleChain.disconnected
+  }
+
+  chain = @chain_along(path, clearance)
   if not @has_no_bypass(chain, clearance) {
     // Any other chain leaves out a link of this one, so it's cheaper if only those links cost.
     var costs = List.filled(@links.size, u32(0))
     for edge in path.edges { costs[edge] = 1 }
-    rival = @network.shortest_path(start, goal, costs) else panic("a path was just found")
-    fail NoSingleChain.competing(chain, @steps_along(rival))
+    detour = @network.shortest_path(start, goal, costs) else panic("a path was just found")
+    rival = @chain_along(detour, clearance)
+    if rival == chain { panic("a bypass makes a cheaper path") }
+    fail NoSingleChain.competing(chain, rival)
   }
 
   if chain.all(step => step.link is :mate(_)) { fail NoSingleChain.only_mates }
   chain
 }
 
-fn Assembly.steps_along(self, path: ShortestPath) -> Chain {
-  List.filled_by(path.edges.size, at => {
+// The node for one of the clearance's surfaces.
+fn Assembly.node(self, surface: Surface, clearance: Clearance) -> Size {
+  proved require surface == clearance.from or surface == clearance.to
+  claim if fails {
+    fails :unknown_surface(_) and every chain: Chain { not is_behind(@draft, chain, clearance) }
+  }
+
+  @nodes.get(surface) else {
+    prove every chain: Chain { not is_behind(@draft, chain, clearance) } by {
+      chains_end_at_nodes(self, chain, clearance)
+    }
+
+    fail NoSingleChain.unknown_surface(surface)
+  }
+}
+
+// The library doesn't claim that a path is right, so this checks it.
+fn Assembly.chain_along(self, path: ShortestPath, clearance: Clearance) -> Chain {
+  claim is_chain(@draft, result, clearance.from, clearance.to)
+
+  chain = List.filled_by(path.edges.size, at => {
     link = @links[path.edges[at]]
     Step { link, is_forward: @nodes[link.ends(@draft).0] == path.nodes[at] }
   })
+
+  if not is_path(@draft, chain, clearance) { panic("a shortest path is a chain") }
+  chain
+}
+
+fn Assembly.is_disconnected(self, clearance: Clearance) -> Bool {
+  claim if result {
+    every chain: Chain { not leads(@draft, chain, clearance.from, clearance.to) }
+  }
+
+  pieces = @pieces_without([])
+  prove every chain: Chain {
+    if leads(@draft, chain, clearance.from, clearance.to) {
+      piece_of(@nodes, pieces, clearance.from) == piece_of(@nodes, pieces, clearance.to)
+    }
+  } by {
+    chains_stay_in_one_piece(@draft, @nodes, pieces, chain, clearance.from, clearance.to)
+  }
+
+  pieces[@nodes[clearance.from]] != pieces[@nodes[clearance.to]]
 }
 
 // Whether cutting the chain's links would leave no two of its surfaces joined.
 fn Assembly.has_no_bypass(self, chain: [Step], clearance: Clearance) -> Bool {
-  proved require leads(@draft, chain, clearance.from, clearance.to)
+  proved require is_chain(@draft, chain, clearance.from, clearance.to)
   claim if result { is_only_chain(@draft, chain, clearance) }
 
   proof steps_join_stops(@draft, chain, clearance.from, clearance.to)
@@ -232,28 +283,36 @@ pub spec fn is_chain(draft: Draft, chain: [Step], start: Surface, end: Surface) 
 }
 
 // Whether this is a chain between the clearance's surfaces, and no other is.
-pub spec fn is_only_chain(draft: Draft, chain: [Step], clearance: Clearance) -> Bool {
+spec fn is_only_chain(draft: Draft, chain: [Step], clearance: Clearance) -> Bool {
   is_chain(draft, chain, clearance.from, clearance.to) and every other: Chain {
     if is_chain(draft, other, clearance.from, clearance.to) { other == chain }
   }
 }
 
-// Whether the list has each clearance's only chain, in order.
-pub spec fn are_only_chains(draft: Draft, chains: [Chain]) -> Bool {
-  chains.size == draft.clearances.size and every index, clearance in draft.clearances {
-    is_only_chain(draft, chains[index], clearance)
-  }
+// Whether this is the chain behind the clearance: its only one, with a dimension in it.
+pub spec fn is_behind(draft: Draft, chain: [Step], clearance: Clearance) -> Bool {
+  is_only_chain(draft, chain, clearance) and any step in chain { step.link is :dimension(_) }
 }
 
-fn is_unbroken(draft: Draft, chain: [Step], clearance: Clearance) -> Bool {
-  claim if result { leads(draft, chain, clearance.from, clearance.to) }
+// Whether the list has the chain behind each clearance, in order.
+pub spec fn are_behind_clearances(draft: Draft, chains: [Chain]) -> Bool {
+  chains.size == draft.clearances.size
+    and every index, clearance in draft.clearances { is_behind(draft, chains[index], clearance) }
+}
 
-  var here = clearance.from
+fn is_path(draft: Draft, chain: [Step], clearance: Clearance) -> Bool {
+  claim if result { is_chain(draft, chain, clearance.from, clearance.to) }
+
+  var here = clearance.from, visited = Set<Surface>()
   for at, step in chain {
-    invariant leads(draft, chain[..at], clearance.from, here)
+    invariant is_chain(draft, chain[..at], clearance.from, here)
+    invariant every earlier in chain[..at] {
+      start_of(draft, earlier) is some(surface) and visited.has(surface)
+    }
 
     (start, end) = step.ends(draft)
-    if start != here { return false }
+    visited.add(start)
+    if start != here or visited.has(end) { return false }
     here = end
   }
 

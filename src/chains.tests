@@ -46,9 +46,16 @@ test "a second mate makes a second chain" {
 test "a chain that lacks a step doesn't join the clearance's surfaces" {
   draft = read_draft("{connector}\nclearance gap from plug.back to socket.floor min 0mm")
   var chain = Assembly(draft).find_chain(draft.clearances[0])
-  expect is_unbroken(draft, chain, draft.clearances[0])
+  expect is_path(draft, chain, draft.clearances[0])
   _ = chain.remove(each(0..3))
-  expect not is_unbroken(draft, chain, draft.clearances[0])
+  expect not is_path(draft, chain, draft.clearances[0])
+}
+
+test "a walk that turns back isn't a chain" {
+  draft = read_draft("{connector}\nclearance gap from plug.back to plug.shoulder min 0mm")
+  out = Step { link: :dimension(1), is_forward: true }
+  expect is_path(draft, [out], draft.clearances[0])
+  expect not is_path(draft, [out, Step { ..out, is_forward: false }, out], draft.clearances[0])
 }
 
 type Node = Int where 0 <= it < 6

@@ -1,6 +1,6 @@
 // A plan is a draft with limits that have passed the final check. Only a plan can be printed, so a
 // fault in the search can't put out limits that don't fit.
-import ./chains { Chain, are_only_chains, is_only_chain }
+import ./chains { Chain, are_behind_clearances, is_behind }
 import ./curves { Cost }
 import ./drafts { Dimension, Draft }
 import ./lengths { Span }
@@ -29,13 +29,13 @@ pub type Plan {
 
   // Each clearance has exactly one chain, and survives along it.
   claim every index, clearance in @draft.clearances {
-    is_only_chain(@draft, @chains[index], clearance)
+    is_behind(@draft, @chains[index], clearance)
       and stacks.survives(@draft.stacking, clearance, @chains[index], @limits)
   }
 
 // Checks proposed limits, and returns none if they break a rule.
 pub fn Plan.checked(take draft: Draft, take chains: List<Chain>, take limits: List<Span>) -> Plan? {
-  proved require are_only_chains(draft, chains)
+  proved require are_behind_clearances(draft, chains)
   claim if result is some(plan) {
     identical(plan.draft, old draft) and plan.limits == old limits
   }

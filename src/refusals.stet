@@ -1,5 +1,5 @@
 // Decides whether a draft can be given limits at all, and words the reasons if it can't.
-import ./chains { Assembly, Chain, NoSingleChain, are_only_chains, describe, is_only_chain }
+import ./chains { Assembly, Chain, NoSingleChain, are_behind_clearances, describe, is_behind }
 import ./drafts { Clearance, Draft }
 import ./lengths { in_mm }
 import ./stacks
@@ -10,7 +10,7 @@ pub data Refusals { all: List<Refusal> }
 // Returns a chain for each clearance, or fails with every clearance that has no chain, has two, or
 // isn't kept even by the tightest tolerances.
 pub fn chains_to_keep(draft: Draft) -> List<Chain> {
-  claim if succeeds { are_only_chains(draft, result) }
+  claim if succeeds { are_behind_clearances(draft, result) }
 
   assembly = Assembly(draft)
   tightest = draft.tightest_limits()
@@ -18,7 +18,7 @@ pub fn chains_to_keep(draft: Draft) -> List<Chain> {
   for done, clearance in draft.clearances {
     invariant if refused.is_empty() {
       found.size == done
-        and every index, chain in found { is_only_chain(draft, chain, draft.clearances[index]) }
+        and every index, chain in found { is_behind(draft, chain, draft.clearances[index]) }
     }
 
     chain = assembly.find_chain(clearance) catch e {

@@ -1,4 +1,5 @@
-// Why a chain has no competitor if cutting its links leaves each of its surfaces in its own piece.
+// Why a chain has no competitor if cutting its links leaves each of its surfaces in its own piece,
+// and why there's no chain between two pieces.
 part of chains
 
 spec fn lists_every_link(draft: Draft, links: [Link]) -> Bool {
@@ -81,28 +82,6 @@ proof fn steps_join_stops(draft: Draft, chain: [Step], start: Surface, end: Surf
   }
 }
 
-proof fn distinct_stops_make_a_chain(draft: Draft, chain: [Step], start: Surface, end: Surface) {
-  require leads(draft, chain, start, end)
-  require every later in 0..=chain.size {
-    every earlier in 0..later {
-      stop(draft, chain, end, earlier) != stop(draft, chain, end, later)
-    }
-  }
-
-  claim is_chain(draft, chain, start, end)
-
-  if chain.last() is some(last) and start_of(draft, last) is some(before) {
-    prove every at in 0..chain.size {
-      stop(draft, chain[..chain.size - 1], before, at) == stop(draft, chain, end, at)
-    }
-
-    distinct_stops_make_a_chain(draft, chain[..chain.size - 1], start, before)
-    prove every at, step in chain {
-      stop(draft, chain, end, at) != stop(draft, chain, end, chain.size)
-    }
-  }
-}
-
 proof fn stops_are_distinct(draft: Draft, chain: [Step], start: Surface, end: Surface, count: Int) {
   require is_chain(draft, chain, start, end)
   claim if 0 <= count < chain.size { stop(draft, chain, end, count) != end }
@@ -170,16 +149,66 @@ proof fn chain_between_pieces_is_the_only_one(
   spec start = clearance.from
   spec end = clearance.to
 
-  require leads(draft, chain, start, end)
+  require is_chain(draft, chain, start, end)
   require holds_together(draft, nodes, pieces, chain) and is_apart(draft, nodes, pieces, chain, end)
 
   claim is_only_chain(draft, chain, clearance)
 
-  distinct_stops_make_a_chain(draft, chain, start, end)
   prove every other: Chain {
     if is_chain(draft, other, start, end) { other == chain }
   } by {
     other_chains_follow(draft, nodes, pieces, chain, start, end, other, end, chain.size)
     stops_are_distinct(draft, other, start, end, chain.size)
   }
+}
+
+proof fn chains_stay_in_one_piece(
+  draft: Draft,
+  nodes: Map<Surface, Size>,
+  pieces: [Size],
+  chain: [Step],
+  start: Surface,
+  end: Surface,
+) {
+  require holds_together(draft, nodes, pieces, []) and leads(draft, chain, start, end)
+  claim piece_of(nodes, pieces, start) == piece_of(nodes, pieces, end)
+
+  if chain.last() is some(last) and start_of(draft, last) is some(before) {
+    chains_stay_in_one_piece(draft, nodes, pieces, chain[..chain.size - 1], start, before)
+  }
+}
+
+proof fn chains_end_at_nodes(assembly: Assembly, chain: [Step], clearance: Clearance) {
+  claim if is_behind(assembly.draft, chain, clearance) {
+    assembly.nodes.has(clearance.from) and assembly.nodes.has(clearance.to)
+  }
+
+  if is_behind(assembly.draft, chain, clearance) {
+    steps_join_stops(assembly.draft, chain, clearance.from, clearance.to)
+    steps_join_nodes(
+      assembly,
+      chain[0],
+      clearance.from,
+      stop(assembly.draft, chain, clearance.to, 1),
+    )
+    steps_join_nodes(
+      assembly,
+      chain[chain.size - 1],
+      stop(assembly.draft, chain, clearance.to, chain.size - 1),
+      clearance.to,
+    )
+  }
+}
+
+proof fn steps_join_nodes(assembly: Assembly, step: Step, start: Surface, end: Surface) {
+  require joins(assembly.draft, step, start, end)
+  claim assembly.nodes.has(start) and assembly.nodes.has(end)
+
+  edge = match step.link {
+    :dimension(index) => index
+    :mate(index) => assembly.draft.dimensions.size + index
+  }
+
+  prove assembly.links[edge] == step.link
+  prove is_edge_for(assembly.draft, assembly.nodes, step.link, assembly.edges[edge])
 }
