@@ -6,7 +6,7 @@ import ./expenses { Expense }
 import ./knapsack { Choice, Item, Problem }
 import ./lengths { Span }
 import ./plans { Plan }
-import ./refusals
+import ./refusals { Refusals, can_be_kept, names_to_refuse }
 import ./solver
 import ./stacks
 import ./ties
@@ -24,6 +24,10 @@ pub data Allocation {
 
 pub fn allocate(draft: Draft, effort: Effort = 1) -> Allocation {
   claim if succeeds { identical(result.plan.draft, draft) }
+  claim succeeds == every clearance in draft.clearances { can_be_kept(draft, clearance) }
+  claim if fails Refusals(e) {
+    e.all.map(refusal => refusal.clearance) == names_to_refuse(draft, draft.clearances)
+  }
 
   chains = refusals.chains_to_keep(draft)
   problem = problem_for(draft, chains)

@@ -13,6 +13,11 @@ pub data Point { tolerance: Tolerance, price: Price }
 
 // The cost runs in a straight line from each point to the next, and never rises.
 pub type Curve { pub readonly points: List<Point> } where points.size > 0
+  claim every later, looser in @points {
+    every tighter in @points[..later] {
+      tighter.tolerance < looser.tolerance and tighter.price >= looser.price
+    }
+  }
 
 pub type BadCurve { pub reason: Text }
 
@@ -24,6 +29,13 @@ pub fn Curve.read(words: [Str]) -> Curve {
   }
 
   for i in 1..points.size {
+    invariant every later in 0..i {
+      every earlier in 0..later {
+        points[earlier].tolerance < points[later].tolerance
+          and points[earlier].price >= points[later].price
+      }
+    }
+
     (tighter, looser) = (points[i - 1], points[i])
     if tighter.tolerance == looser.tolerance {
       fail BadCurve { reason: "the curve has two costs for {looser.tolerance}um" }

@@ -43,7 +43,40 @@ pub fn Dimension.limits(self, loosening: Int) -> Span {
   }
 }
 
-pub fn Draft.tightest_limits(self) -> List<Span> { @dimensions.map(each => each.limits(0)) }
+// A frozen dimension may only have its own limits. Any other is centered on its nominal, with a
+// tolerance that its curve covers.
+pub spec fn Dimension.allows(self, limits: Span) -> Bool {
+  match @sizing {
+    :frozen(earlier) => limits == earlier
+    :free(nominal, curve) => limits.low + limits.high == 2 * nominal
+      and curve.points[0].tolerance
+        <= limits.high - nominal
+        <= curve.points[curve.points.size - 1].tolerance
+  }
+}
+
+pub spec fn Draft.allows(self, limits: [Span]) -> Bool {
+  limits.size == @dimensions.size
+    and every index, dimension in @dimensions { dimension.allows(limits[index]) }
+}
+
+// Each of the tight limits is the same as its loose one, or lies within it and has its center.
+pub spec fn is_tighter(tight: [Span], loose: [Span]) -> Bool {
+  tight.size == loose.size and every index, span in tight {
+    span == loose[index]
+      or (loose[index].low <= span.low <= span.high
+        and span.low + span.high == loose[index].low + loose[index].high)
+  }
+}
+
+pub fn Draft.tightest_limits(self) -> List<Span> {
+  claim @allows(result)
+  claim every limits: List<Span> {
+    if @allows(limits) { is_tighter(result, limits) }
+  }
+
+  @dimensions.map(each => each.limits(0))
+}
 
 // The clearance's limits in millimeters, as in "at least 0.050".
 pub fn Clearance.requirement(self) -> Text {

@@ -1,9 +1,11 @@
 // What a plan means for real parts, said without chains or stacks. Nothing here runs.
+import ./allocation { Effort, allocate }
 import ./chains { Step, leads, start_of }
-import ./drafts { Clearance, Draft, Stacking, Surface }
+import ./drafts { Draft, Surface }
 import ./lengths { Span }
 import ./plans { Plan }
-import ./stacks { least_added, least_gap, most_added, most_gap, squared_widths, survives }
+import ./refusals { can_be_kept }
+import ./stacks { least_gap, most_gap }
 
 // Where each surface of one assembled connector really is, in micrometers along the axis.
 type Places = Map<Surface, Int>
@@ -57,45 +59,10 @@ proof fn gap_is_within_stack(
   }
 }
 
-// Each of the tight limits has the same center as its loose one, and lies within it.
-spec fn is_tighter(tight: [Span], loose: [Span]) -> Bool {
-  tight.size == loose.size and every index, span in tight {
-    loose[index].low <= span.low <= span.high
-      and span.low + span.high == loose[index].low + loose[index].high
-  }
-}
+// A draft is refused only for a clearance that can't be kept, so never if it has any plan at all.
+pub proof fn a_draft_with_a_plan_is_not_refused(plan: Plan, effort: Effort) {
+  claim every clearance in plan.draft.clearances { can_be_kept(plan.draft, clearance) }
+  claim not (allocate(plan.draft, effort) fails _)
 
-// So a clearance that the tightest tolerances miss can't be kept by any, and is rightly refused.
-pub proof fn tightening_loses_no_clearance(
-  stacking: Stacking,
-  clearance: Clearance,
-  chain: [Step],
-  tight: [Span],
-  loose: [Span],
-) {
-  require is_tighter(tight, loose) and survives(stacking, clearance, chain, loose)
-  claim survives(stacking, clearance, chain, tight)
-
-  tightening_narrows_stack(chain, tight, loose)
-}
-
-proof fn tightening_narrows_stack(chain: [Step], tight: [Span], loose: [Span]) {
-  require is_tighter(tight, loose)
-  claim least_gap(chain, tight) >= least_gap(chain, loose)
-  claim least_gap(chain, tight) + most_gap(chain, tight)
-    == least_gap(chain, loose) + most_gap(chain, loose)
-  claim squared_widths(chain, tight) <= squared_widths(chain, loose)
-
-  if chain.last() is some(last) {
-    tightening_narrows_stack(chain[..chain.size - 1], tight, loose)
-    squares_keep_order(
-      most_added(last, tight) - least_added(last, tight),
-      most_added(last, loose) - least_added(last, loose),
-    )
-  }
-}
-
-proof fn squares_keep_order(small: Int, large: Int) {
-  require 0 <= small <= large
-  claim small * small <= large * large
+  prove plan.draft.allows(plan.limits)
 }

@@ -37,7 +37,14 @@ pub type Plan {
 pub fn Plan.checked(take draft: Draft, take chains: List<Chain>, take limits: List<Span>) -> Plan? {
   proved require are_behind_clearances(draft, chains)
   claim if result is some(plan) {
-    identical(plan.draft, old draft) and plan.limits == old limits
+    identical(plan.draft, old draft) and plan.chains == old chains and plan.limits == old limits
+  }
+
+  // It never rejects good limits.
+  claim if (old draft).allows(old limits) and every index, clearance in (old draft).clearances {
+    stacks.survives((old draft).stacking, clearance, (old chains)[index], old limits)
+  } {
+    result is not none
   }
 
   if limits.size != draft.dimensions.size { return none }
