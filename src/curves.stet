@@ -21,8 +21,26 @@ pub type Curve { pub readonly points: List<Point> } where points.size > 0
 
 pub type BadCurve { pub reason: Text }
 
+spec fn spells_point(word: Str, point: Point) -> Bool {
+  word.cut('=') is (length, some(amount))
+    and lengths.spells(length, point.tolerance)
+    and Cost.read(amount) == point.price
+}
+
+// Whether the curve has just the points that these words give.
+pub spec fn spell_curve(words: [Str], curve: Curve) -> Bool {
+  (every word in words {
+    any point in curve.points { spells_point(word, point) }
+  })
+    and every point in curve.points {
+      any word in words { spells_point(word, point) }
+    }
+}
+
 // Reads points such as "10um=2.50", in any order.
 pub fn Curve.read(words: [Str]) -> Curve {
+  claim if succeeds { spell_curve(words, result) }
+
   points = words.map(word => read_point(word)).sorted_by(point => point.tolerance)
   if points.is_empty() {
     fail BadCurve { reason: "a curve needs a point, such as 10um=2.50" }
@@ -52,6 +70,8 @@ pub fn Curve.read(words: [Str]) -> Curve {
 }
 
 fn read_point(word: Str) -> Point {
+  claim if succeeds { spells_point(word, result) }
+
   (length, some(amount)) = word.cut('=')
     else fail BadCurve { reason: "expected a point such as 10um=2.50, but found '{word}'" }
   tolerance = read_tolerance(length)
@@ -70,9 +90,25 @@ pub fn Curve.tightest(self) -> Tolerance { @points[0].tolerance }
 pub fn Curve.loosest(self) -> Tolerance { @points[@points.size - 1].tolerance }
 pub fn Curve.covers(self, tolerance: Int) -> Bool { @tightest() <= tolerance <= @loosest() }
 
+// How far the cost has fallen from the tighter point, times the distance between the two points.
+spec fn fall(tighter: Point, looser: Point, tolerance: Int) -> Int {
+  (tighter.price.units - looser.price.units) * (tolerance - tighter.tolerance)
+}
+
 // Returns the cost in a Cost's units, as a numerator and a denominator.
 fn Curve.fraction(self, tolerance: Int) -> (Int, Int) {
   require @covers(tolerance)
+  claim if tolerance == @points[0].tolerance {
+    result.0 == @points[0].price.units and result.1 == 1
+  }
+
+  claim result.0 >= 0 and every at in 1..@points.size {
+    if @points[at - 1].tolerance < tolerance <= @points[at].tolerance {
+      result.1 == @points[at].tolerance - @points[at - 1].tolerance
+        and result.0
+          == @points[at - 1].price.units * result.1 - fall(@points[at - 1], @points[at], tolerance)
+    }
+  }
 
   next = @points.partition_point(point => point.tolerance < tolerance)
   if next == 0 { return (@points[0].price.units, 1) }
@@ -82,9 +118,36 @@ fn Curve.fraction(self, tolerance: Int) -> (Int, Int) {
   (numerator, looser.tolerance - tighter.tolerance)
 }
 
+// Whether the cost is on the straight line between two points, rounded half up to four places.
+spec fn is_on_line(tighter: Point, looser: Point, tolerance: Int, cost: Cost) -> Bool {
+  run = looser.tolerance - tighter.tolerance
+  exact = tighter.price.units * run - fall(tighter, looser, tolerance)
+  -run < 2 * (cost.units * run - exact) <= run
+}
+
+// Whether the curve gives this cost for a tolerance that it covers.
+pub spec fn Curve.gives(self, tolerance: Int, cost: Cost) -> Bool {
+  (if tolerance == @points[0].tolerance { cost == @points[0].price })
+    and every at in 1..@points.size {
+      if @points[at - 1].tolerance < tolerance <= @points[at].tolerance {
+        is_on_line(@points[at - 1], @points[at], tolerance, cost)
+      }
+    }
+}
+
 // The cost as it's printed, rounded to four places.
 pub fn Curve.cost(self, tolerance: Int) -> Cost {
+  claim @gives(tolerance, result)
+
   (numerator, denominator) = @fraction(tolerance)
+  rounded(numerator, denominator)
+}
+
+fn rounded(numerator: Int, denominator: Int) -> Cost {
+  claim if numerator >= 0 {
+    -denominator < 2 * (result.units * denominator - numerator) <= denominator
+  }
+
   Cost.units(numerator).div(denominator, :half_up)
 }
 

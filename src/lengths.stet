@@ -10,18 +10,46 @@ pub data Span { low: Int, high: Int }
 
 type Millimeters = Decimal(3)
 
+// Whether the word is a number and its unit that come to this many micrometers.
+pub spec fn spells(word: Str, micrometers: Int) -> Bool {
+  if word.strip_suffix("mm") is some(number) {
+    return Millimeters.read(number) is some(mm) and mm.units == micrometers
+  }
+
+  (word.ends_with("um") and parsed_int(word.bytes[..word.size - 2]) == micrometers)
+    or ((word.ends_with("\u{b5}m") or word.ends_with("\u{3bc}m"))
+      and parsed_int(word.bytes[..word.size - 3]) == micrometers)
+}
+
 // Reads a length with its unit, such as "8.25mm" or "20um". It never rounds.
 pub fn read(word: Str) -> Length? {
+  claim if result is some(length) { spells(word, length) }
+
   if word.strip_suffix("mm") is some(number) {
     return Length.of((try Millimeters.read(number)).units)
   }
 
   // The micro sign and the Greek letter look alike, and keyboards have either.
-  number = try ["um", "\u{b5}m", "\u{3bc}m"].filter_map(unit => word.strip_suffix(unit)).first()
+  number = try (word.strip_suffix("um")
+    else word.strip_suffix("\u{b5}m")
+    else word.strip_suffix("\u{3bc}m"))
   Length.of(try number.to_int())
 }
 
-pub fn in_mm(micrometers: Int) -> Text { Millimeters.units(micrometers).text() }
+// A length in millimeters, with exactly three decimal places.
+pub spec fn mm_text(micrometers: Int) -> [u8] { fixed_point_text(micrometers, 3) }
+
+pub fn in_mm(micrometers: Int) -> Text {
+  claim result == mm_text(micrometers)
+
+  Millimeters.units(micrometers).text()
+}
+
+// So printed limits can be copied into the next edition's draft as frozen ones.
+pub proof fn printed_lengths_read_back(length: Length, word: Str) {
+  require word == mm_text(length) + "mm"
+  claim read(word) == length
+}
 
 expect read("8.25mm") == 8250 and read("-0.001mm") == -1 and read("12mm") == 12_000
 expect read("20um") == 20 and read("20\u{b5}m") == 20 and read("20\u{3bc}m") == 20
