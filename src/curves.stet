@@ -22,13 +22,15 @@ pub type Curve { pub readonly points: List<Point> } where points.size > 0
 pub type BadCurve { pub reason: Text }
 
 spec fn spells_point(word: Str, point: Point) -> Bool {
-  word.cut('=') is (length, some(amount))
+  word.size <= Size.max_items()
+    and word.cut('=') is (length, some(amount))
     and lengths.spells(length, point.tolerance)
     and Cost.read(amount) == point.price
 }
 
 // Whether the curve has just the points that these words give.
 pub spec fn spell_curve(words: [Str], curve: Curve) -> Bool {
+  opaque
   (every word in words {
     any point in curve.points { spells_point(word, point) }
   })

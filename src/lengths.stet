@@ -12,6 +12,8 @@ type Millimeters = Decimal(3)
 
 // Whether the word is a number and its unit that come to this many micrometers.
 pub spec fn spells(word: Str, micrometers: Int) -> Bool {
+  opaque
+  if word.size > Size.max_items() { return false }  // A proof's words may be longer than code's.
   if word.strip_suffix("mm") is some(number) {
     return Millimeters.read(number) is some(mm) and mm.units == micrometers
   }

@@ -3,6 +3,9 @@ import unicode
 import ./curves { BadCurve, Curve }
 import ./drafts { Clearance, Dimension, Draft, Mate, Sizing, Stacking, Surface }
 import ./lengths { Length, Span }
+import ./statements { Statement, begins, is_stated, is_written, names, state_bounds }
+
+part proofs/parsing
 
 pub data Mistake { line: Int, reason: Text }
 pub data Mistakes { all: List<Mistake> }
@@ -17,18 +20,37 @@ type Reader {
   mistakes: List<Mistake> = [],
 }
 
+// The words of each line, up to its comment.
+pub fn split(text: Str) -> List<Statement> {
+  text.trim_prefix("\u{feff}").lines().map(line => unicode.words(line.cut('#').0))
+}
+
 // Fails with every line that has a mistake, in order.
 pub fn read_draft(text: Str) -> Draft {
-  statements = text.trim_prefix("\u{feff}").lines().map(line => unicode.words(line.cut('#').0))
+  claim if succeeds {
+    is_written(split(text), result) and is_stated(split(text), result.stacking)
+  }
+
+  lines = split(text)
   var reader = Reader {}
 
   // Curves are read first, so that they may stand anywhere.
-  for index, words in statements {
+  for index, words in lines {
+    invariant has_read(lines, [], reader.draft)
+    invariant reader.has_stated_curves(lines)
+
     if words.first() == "curve" { reader.read_line(index + 1, words) }
   }
 
-  for index, words in statements {
+  for index, words in lines {
+    invariant reader.has_stated_curves(lines)
+    invariant if reader.mistakes.is_empty() { has_read(lines, lines[..index], reader.draft) }
+
+    spec before = reader.draft
     if words.first() is some(keyword) and keyword != "curve" { reader.read_line(index + 1, words) }
+    prove if reader.mistakes.is_empty() { has_read(lines, lines[..index + 1], reader.draft) } by {
+      one_more_line(lines, index, before, reader.draft, reader.curves)
+    }
   }
 
   if not reader.mistakes.is_empty() {
@@ -39,6 +61,17 @@ pub fn read_draft(text: Str) -> Draft {
 }
 
 fn Reader.read_line(edit self, line: Int, words: [Str]) {
+  claim @mistakes.size >= (old @mistakes).size
+  claim if begins(words, "curve") {
+    identical(@draft, old @draft) and adds_curve(old @curves, words, @curves, @mistakes.is_empty())
+  } else {
+    identical(@curves, old @curves)
+  }
+
+  claim if @mistakes.is_empty() and are_all_good(old @curves) {
+    adds(old @draft, words, @draft, @curves)
+  }
+
   @read_statement(words) catch e {
     reason = match e {
       BadLine(bad) => bad.reason
@@ -50,6 +83,14 @@ fn Reader.read_line(edit self, line: Int, words: [Str]) {
 }
 
 fn Reader.read_statement(edit self, words: [Str]) {
+  claim if begins(words, "curve") {
+    identical(@draft, old @draft) and adds_curve(old @curves, words, @curves, succeeds)
+  } else {
+    identical(@curves, old @curves)
+  }
+
+  claim if succeeds and are_all_good(old @curves) { adds(old @draft, words, @draft, @curves) }
+
   if words.any(word => word.chars.any(char => char.is_unsafe_to_print())) {
     fail BadLine { reason: "the line has a control character" }
   }
@@ -99,6 +140,17 @@ fn Reader.declare(edit self, what: Str) {
 }
 
 fn Reader.add_dimension(edit self, name: Str, first: Str, second: Str, take sizing: Sizing) {
+  claim if succeeds {
+    identical(@draft, Draft { ..old @draft, dimensions: @draft.dimensions })
+      and @draft.dimensions.last() is some(added)
+      and @draft.dimensions == (old @draft).dimensions + [added]
+      and added.name == name
+      and names(first, added.from)
+      and names(second, added.to)
+      and added.from.side == added.to.side
+      and added.sizing == old sizing
+  }
+
   @declare("dimension {name}")
   (from, to) = read_ends(first, second)
   if from.side != to.side {
@@ -109,6 +161,8 @@ fn Reader.add_dimension(edit self, name: Str, first: Str, second: Str, take sizi
 }
 
 fn read_ends(first: Str, second: Str) -> (Surface, Surface) {
+  claim if succeeds { names(first, result.0) and names(second, result.1) }
+
   ends = (read_surface(first), read_surface(second))
   if first == second { fail BadLine { reason: "both ends are {first}" } }
   ends
@@ -123,6 +177,8 @@ fn read_surface(word: Str) -> Surface {
 }
 
 fn read_bounds(words: [Str]) -> (Length?, Length?) {
+  claim if succeeds { state_bounds(words, result.0, result.1) }
+
   match words {
     ["min", low] => (read_length(low), none)
     ["max", high] => (none, read_length(high))
