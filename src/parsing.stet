@@ -20,9 +20,15 @@ type Reader {
   mistakes: List<Mistake> = [],
 }
 
-// The words of each line, up to its comment.
+// The words of each line, up to its comment. An editor shows a lone carriage return as the end of a
+// line, so a comment mustn't run past one.
 pub fn split(text: Str) -> List<Statement> {
-  text.trim_prefix("\u{feff}").lines().map(line => unicode.words(line.cut('#').0))
+  var all = List<Statement>()
+  for line in text.trim_prefix("\u{feff}").lines() {
+    for piece in line.split('\r') { all.push(unicode.words(piece.cut('#').0)) }
+  }
+
+  all
 }
 
 // Fails with every line that has a mistake, in order.

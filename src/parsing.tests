@@ -1,3 +1,5 @@
+import random
+
 const sample = """
   stacking statistical  # A comment
   dimension nose from plug.shoulder to plug.tip nominal 8mm curve turned
@@ -68,4 +70,22 @@ test "damaged text is read or refused, and never panics" (position: u16, new_byt
   index = Int(position) % bytes.size
   if new_byte is some(byte) { bytes[index] = byte } else { bytes.truncate(index) }
   _ = mistakes(bytes.utf8_lossy())
+}
+
+test "spacing, comments and line endings don't change the draft" (seed: Int) {
+  var rng = random.new(seed), text = ""
+  spaces = [" ", "\t", "   ", "\u{a0}"]
+  ends = ["\n", "\r\n", "\r", "\n\n", " # mate a.b c.d\n", "# one # two\r\n", " #\r"]
+  for line in sample.replace("# A comment", "").lines() {
+    for word in line.words() { text.add("{spaces[rng.below(spaces.size)]}{word}") }
+    text.add(ends[rng.below(ends.size)])
+  }
+
+  expect read_draft(text) == read_draft(sample)
+}
+
+test "a comment ends at a lone carriage return, and doesn't hide the clearance after it" {
+  text = "dimension d from p.a to p.b frozen 1mm 2mm # old\rclearance c from p.a to p.b min 5mm"
+  expect read_draft(text).clearances.size == 1
+  expect mistakes("# one\r# two\r\nmate") == ["3: expected: mate SURFACE SURFACE"]
 }
