@@ -1,6 +1,6 @@
 // A draft of a connector standard: its dimensions, how its parts meet, and its clearances.
 import ./curves { Curve }
-import ./lengths { Length, Span, in_mm }
+import ./lengths { Length, Span, in_mm, mm_text }
 
 pub table Stacking | word: Str {
   worst_case       | "worst-case"
@@ -80,6 +80,13 @@ pub fn Draft.tightest_limits(self) -> List<Span> {
 
 // The clearance's limits in millimeters, as in "at least 0.050".
 pub fn Clearance.requirement(self) -> Text {
+  claim if @min is some(least) and @max is some(most) {
+    result == mm_text(least) + " to " + mm_text(most)
+  }
+
+  claim if @min is some(least) and @max is none { result == "at least " + mm_text(least) }
+  claim if @min is none and @max is some(most) { result == "at most " + mm_text(most) }
+
   match (@min, @max) {
     (some(least), some(most)) => "{in_mm(least)} to {in_mm(most)}"
     (some(least), none) => "at least {in_mm(least)}"

@@ -67,8 +67,18 @@ fn is_offered(dimension: Dimension, limits: Span) -> Bool {
   }
 }
 
-// What the dimension at this position costs. A frozen one is charged to nobody.
+// Whether this is what the dimension at `index` costs. A frozen one is charged to nobody.
+pub spec fn Plan.costs(self, index: Int, cost: Cost) -> Bool {
+  dimension = @draft.dimensions.get(index) else return false
+  match dimension.sizing {
+    :frozen(_) => cost == 0
+    :free(nominal, curve) => curve.gives(@limits[index].high - nominal, cost)
+  }
+}
+
 pub fn Plan.cost_of(self, index: Size) -> Cost {
+  claim index < @limits.size and @costs(index, result)
+
   match @draft.dimensions[index].sizing {
     :frozen(_) => 0
     :free(nominal, curve) => curve.cost(@limits[index].high - nominal)
@@ -79,13 +89,22 @@ pub data Charge { side: Text, cost: Cost }
 
 // Each dimension is charged to the side that it's on.
 pub fn Plan.charges(self) -> List<Charge> {
+  claim result.size == @draft.dimensions.size
+  claim every index, charge in result {
+    charge.side == @draft.dimensions[index].from.side and @costs(index, charge.cost)
+  }
+
   List.filled_by(@limits.size, index => Charge {
     side: @draft.dimensions[index].from.side,
     cost: @cost_of(index),
   })
 }
 
-pub fn total(charges: [Charge]) -> Cost { charges.sum(charge => charge.cost) }
+pub fn total(charges: [Charge]) -> Cost {
+  claim result == shares(charges).values().sum()
+
+  charges.sum(charge => charge.cost)
+}
 
 // What each side pays, in the order that they first appear.
 pub fn shares(charges: [Charge]) -> Map<Text, Cost> {

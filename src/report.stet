@@ -1,22 +1,40 @@
 // Lays out a plan as the text that the command prints.
-import unicode { format_table }
+import unicode { Align, format_table }
 import ./allocation { Allocation }
 import ./chains { describe }
+import ./curves { Cost }
 import ./expenses { Estimate, Expense }
-import ./lengths { Span, in_mm }
-import ./plans { Plan }
+import ./lengths { Span, in_mm, mm_text }
+import ./plans { Charge, Plan }
 import ./stacks
 
 type Percent = Decimal(1)
+type Row = List<Text>
+
+const limit_columns: List<Align> = [:left, :left, :right, :right, :right, :right]
+const cost_columns: List<Align> = [:left, :right, :right]
 
 pub fn report(allocation: Allocation) -> Text {
+  spec own = allocation.plan
+  claim result.starts_with(
+    "Limits in mm, under "
+      + own.draft.stacking.word
+      + " stacking\n"
+      + format_table(limit_rows(own), limit_columns)
+      + "\nClearances in mm, checked with those limits\n"
+      + format_table(clearance_rows(own), [])
+      + "\nShares of the cost\n"
+      + format_table(share_rows(own.charges()), cost_columns)
+  )
+
   plan = allocation.plan
-  [
-    limits_section(plan),
-    clearances_section(plan),
-    shares_section(plan) + verdict(allocation.gap),
-    expenses_section(plan, allocation.expenses),
-  ].join("\n")
+  var text = "Limits in mm, under {plan.draft.stacking.word} stacking\n"
+  text.add(format_table(limit_rows(plan), limit_columns))
+  text.add("\nClearances in mm, checked with those limits\n")
+  text.add(format_table(clearance_rows(plan), []))
+  text.add("\nShares of the cost\n")
+  text.add(format_table(share_rows(plan.charges()), cost_columns))
+  text + verdict(allocation.gap) + "\n" + expenses_section(plan, allocation.expenses)
 }
 
 fn verdict(gap: F64) -> Text {
@@ -25,65 +43,118 @@ fn verdict(gap: F64) -> Text {
     + "A larger --effort searches longer.\n"
 }
 
-fn limits_section(plan: Plan) -> Text {
-  var rows: List<List<Text>> = [["dimension", "side", "low", "high", "tolerance", "cost"]]
-  for index, dimension in plan.draft.dimensions {
-    limits = plan.limits[index]
-    sizing: List<Text> = match dimension.sizing {
-      :frozen(_) => ["frozen"]
-      :free(nominal, _) => ["±{in_mm(limits.high - nominal)}", "{plan.cost_of(index)}"]
+// Whether the row has the name, the side, the limits and the cost of the dimension at `index`.
+spec fn shows_limits(row: Row, plan: Plan, index: Int) -> Bool {
+  dimension = plan.draft.dimensions.get(index) else return false
+  limits = plan.limits[index]
+  row is [name, side, low, high, ..]
+    and name == dimension.name
+    and side == dimension.from.side
+    and low == mm_text(limits.low)
+    and high == mm_text(limits.high)
+    and match dimension.sizing {
+      :frozen(_) => row is [_, _, _, _, "frozen"]
+      :free(nominal, _) => row is [_, _, _, _, tolerance, price]
+        and tolerance == "±" + mm_text(limits.high - nominal)
+        and any cost: Cost {
+          plan.costs(index, cost) and price == fixed_point_text(cost.units, 4)
+        }
     }
+}
 
-    row: List<Text> = [dimension.name, dimension.from.side, in_mm(limits.low), in_mm(limits.high)]
-    rows.push(row + sizing)
+fn limit_rows(plan: Plan) -> List<Row> {
+  claim result.size == 1 + plan.draft.dimensions.size
+  claim result[0] is ["dimension", "side", "low", "high", "tolerance", "cost"]
+  claim every index in 0..plan.draft.dimensions.size {
+    shows_limits(result[1 + index], plan, index)
   }
 
-  "Limits in mm, under {plan.draft.stacking.word} stacking\n"
-    + format_table(rows, [:left, :left, :right, :right, :right, :right])
+  var rows: List<Row> = [["dimension", "side", "low", "high", "tolerance", "cost"]]
+  for index in 0..plan.draft.dimensions.size { rows.push(limit_row(plan, index)) }
+  rows
+}
+
+fn limit_row(plan: Plan, index: Size) -> Row {
+  claim shows_limits(result, plan, index)
+
+  (dimension, limits) = (plan.draft.dimensions[index], plan.limits[index])
+  sizing: Row = match dimension.sizing {
+    :frozen(_) => ["frozen"]
+    :free(nominal, _) => ["±{in_mm(limits.high - nominal)}", plan.cost_of(index).text()]
+  }
+
+  row: Row = [dimension.name, dimension.from.side, in_mm(limits.low), in_mm(limits.high)]
+  row + sizing
+}
+
+fn clearance_rows(plan: Plan) -> List<Row> {
+  claim result.size == 1 + plan.draft.clearances.size
+  claim every index in 0..plan.draft.clearances.size {
+    result[1 + index] == clearance_row(plan, index)
+  }
+
+  header: Row = match plan.draft.stacking {
+    :worst_case => ["clearance", "required", "at worst", "chain"]
+    :statistical => ["clearance", "required", "statistically", "at worst", "chain"]
+  }
+
+  var rows: List<Row> = [header]
+  for index in 0..plan.draft.clearances.size { rows.push(clearance_row(plan, index)) }
+  rows
 }
 
 // Statistical stacking lets a few unlucky pairs miss a clearance, so it also shows by how much.
-fn clearances_section(plan: Plan) -> Text {
+fn clearance_row(plan: Plan, index: Size) -> Row {
+  claim index < plan.chains.size and result.size >= 4
+  claim result[0] == plan.draft.clearances[index].name
+  claim result[1] == plan.draft.clearances[index].requirement()
+  claim result[2] == range(stacks.stack_up(plan.draft.stacking, plan.chains[index], plan.limits))
+  claim result[result.size - 2] == range(stacks.extremes(plan.chains[index], plan.limits))
+
   draft = plan.draft
-  ranges: List<Text> = match draft.stacking {
-    :worst_case => ["at worst"]
-    :statistical => ["statistically", "at worst"]
-  }
-
-  var rows: List<List<Text>> = [["clearance", "required"] + ranges + ["chain"]]
-  for index, clearance in draft.clearances {
-    chain = plan.chains[index]
-    var row: List<Text> = [clearance.name, clearance.requirement()]
+  (clearance, chain) = (draft.clearances[index], plan.chains[index])
+  var row: Row = [clearance.name, clearance.requirement()]
+  if draft.stacking == :statistical {
     row.push(range(stacks.stack_up(draft.stacking, chain, plan.limits)))
-    if draft.stacking == :statistical { row.push(range(stacks.extremes(chain, plan.limits))) }
-    row.push(describe(draft, chain))
-    rows.push(row)
   }
 
-  "Clearances in mm, checked with those limits\n" + format_table(rows, [])
+  row.push(range(stacks.extremes(chain, plan.limits)))
+  row.push(describe(draft, chain))
+  row
 }
 
-fn range(span: Span) -> Text { "{in_mm(span.low)} to {in_mm(span.high)}" }
+fn range(span: Span) -> Text {
+  claim result == mm_text(span.low) + " to " + mm_text(span.high)
 
-fn shares_section(plan: Plan) -> Text {
-  charges = plan.charges()
+  "{in_mm(span.low)} to {in_mm(span.high)}"
+}
+
+fn share_rows(charges: [Charge]) -> List<Row> {
+  spec entries = plans.shares(charges).entry_list()
+  claim result.size == 1 + entries.size + 1
+  claim every index, entry in entries {
+    result[1 + index] is [side, cost, _] and side == entry.key and cost == entry.value.text()
+  }
+
+  claim result[result.size - 1] is ["total", cost] and cost == plans.total(charges).text()
+
   shares = plans.shares(charges)
 
   // There are no percentages if nothing costs anything.
   percents = Percent(100).split_by_weights(shares.map((_, cost) => cost.units))
-  var rows: List<List<Text>> = [["side", "cost", "share"]]
+  var rows: List<Row> = [["side", "cost", "share"]]
   for index, entry in shares.entry_list() {
     percent = if percents is some(each) { "{each[index]}%" } else { "-" }
-    rows.push([entry.key, "{entry.value}", percent])
+    rows.push([entry.key, entry.value.text(), percent])
   }
 
-  rows.push(["total", "{plans.total(charges)}"])
-  "Shares of the cost\n" + format_table(rows, [:left, :right, :right])
+  rows.push(["total", plans.total(charges).text()])
+  rows
 }
 
 fn expenses_section(plan: Plan, expenses: [Expense]) -> Text {
   if expenses.is_empty() { return "No clearance adds to the cost.\n" }
-  var rows: List<List<Text>> = [["clearance", "saved if dropped", "cost by itself"]], margin = 0.0
+  var rows: List<Row> = [["clearance", "saved if dropped", "cost by itself"]], margin = 0.0
   for expense in expenses {
     name = plan.draft.clearances[expense.row].name
     rows.push([name, amount(expense.if_dropped), amount(expense.by_itself)])
@@ -91,7 +162,7 @@ fn expenses_section(plan: Plan, expenses: [Expense]) -> Text {
   }
 
   "Clearances that are most expensive to keep\n"
-    + format_table(rows, [:left, :right, :right])
+    + format_table(rows, cost_columns)
     + if margin > 0.0 {
       "A figure marked ~ may be off by up to {rounded_up(margin)}.\n"
     } else {
