@@ -1,11 +1,12 @@
 // The command: it reads a draft, and prints its report or the reasons that it can't.
 import cli
 import io
-import ./allocation
+import ./allocation { Allocation }
 import ./drafts { Stacking }
 import ./parsing { Mistakes }
 import ./refusals { Refusals }
 import ./report { report }
+import ./statements { is_stated, is_written }
 
 // Shares tolerance among a connector's dimensions at least cost, so that every clearance is kept.
 data Options {
@@ -25,15 +26,67 @@ fn complain(exit_code: u8, messages: [Text]) -> u8 {
   exit_code
 }
 
+fn read_bytes(path: Path?) -> List<u8> {
+  claim before io.reader_or_stdin(opened) { identical(opened, path) }
+  claim if succeeds {
+    any io.Reader.read_all(_, _) returned bytes { bytes == result }
+  }
+
+  io.reader_or_stdin(path).read_all()
+}
+
+fn print_report(allocated: Allocation) {
+  claim if succeeds { io.printed() == report(allocated) }
+
+  io.with_stdout(print => print(report(allocated)))
+}
+
 fn main() -> u8 {
-  // A draft that's refused gets no limits at all.
-  claim before io.with_stdout(_) { allocation.allocate returned _ }
-  claim never uses Stdout except [io.with_stdout, cli.read, cli.report]
+  // The draft that's allocated is the one in the file that was named. Only an option that was given
+  // changes its stacking.
+  claim before allocation.allocate(draft, _) {
+    any cli.read<Options>(_, _, _, _, _) returned options {
+      any read_bytes(path) returned bytes {
+        identical(path, options.draft.path())
+          and bytes.utf8() is some(text)
+          and is_written(parsing.split(text), draft)
+          and if options.stacking is some(stacking) {
+            draft.stacking == stacking
+          } else {
+            is_stated(parsing.split(text), draft.stacking)
+          }
+      }
+    }
+  }
+
+  // Only that draft's allocation is printed, so a draft that's refused gets no limits at all.
+  claim before print_report(printed) {
+    any allocation.allocate(draft, _) returned allocated {
+      identical(printed, allocated) and identical(printed.plan.draft, draft)
+    }
+  }
+
+  claim allocation.allocate.calls.size <= 1 and print_report.calls.size <= 1
+  claim never uses Stdout except [print_report, cli.read, cli.report]
+
+  // A draft that isn't refused gets its report.
+  claim after allocation.allocate(_, _) returned _ { print_report called }
+  claim cli.report called or (result == 0) == (print_report returned _)
+  claim if print_report failed _ { result == lost_output }
+
+  // A refused draft gets a message for each refusal, which begins with the clearance's name.
+  claim after allocation.allocate(_, _) failed Refusals(e) {
+    any complain(_, messages) returned _ {
+      messages.size == e.all.size and every at, refusal in e.all {
+        messages[at].starts_with("clearance " + refusal.clearance + " ")
+      }
+    }
+  }
+
+  claim if allocation.allocate failed _ { result == refused }
 
   options = cli.read<Options>("tolerances") catch e { return cli.report(e) }
-  bytes = io.reader_or_stdin(options.draft.path()).read_all() catch e {
-    return complain(bad_input, [e.unquoted()])
-  }
+  bytes = read_bytes(options.draft.path()) catch e { return complain(bad_input, [e.unquoted()]) }
 
   text = bytes.utf8() else return complain(bad_input, ["the draft isn't UTF-8 text"])
 
@@ -50,7 +103,7 @@ fn main() -> u8 {
     return complain(refused, e.all.map(refusal => "clearance {refusal.clearance} {refusal.reason}"))
   }
 
-  io.with_stdout(print => print(report(allocated))) catch e {
+  print_report(allocated) catch e {
     return complain(lost_output, ["the report is incomplete: {e.text()}"])
   }
 
