@@ -52,3 +52,17 @@ test "a plug and a socket with the same curve share the tolerance evenly" {
   expect tolerances(like_parts) == [40, 40]
   expect tolerances("{like_parts}\nclearance pin from plug.a to plug.b max 8.025mm") == [25, 55]
 }
+
+test "a saving counts however large the costs are" {
+  allocation = allocate(read_draft("""
+    curve a 10um=1000000000 13um=1000000000 14um=999999999
+    curve b 10um=1000000000 15um=1000000000 16um=999999998
+    dimension a from p.a to p.b nominal 1mm curve a
+    dimension b from p.b to p.c nominal 1mm curve b
+    dimension c from p.c to p.d nominal 1mm curve b
+    clearance all from p.a to p.d max 3.04mm
+    """))
+
+  // There's just room for the first to take its cheaper process along with one of the others.
+  expect plans.total(allocation.plan.charges()) == 2_999_999_997 and allocation.gap == 0.0
+}

@@ -3,7 +3,10 @@ import ./bounds { Bound }
 import ./knapsack { Picks, Problem, Range }
 import ./relaxation { Blend, Relaxation }
 
-const precision = 1e-9  // A saving of less than this part of the cost isn't worth looking for.
+// A saving isn't worth looking for if it's less than this part of the cost, and too small to print.
+const precision = 1e-9
+const unprintable = 1e-6
+
 const max_queued_ranges = 4_000_000  // Past this the search goes depth first, to bound its memory.
 
 pub data Outcome {
@@ -45,7 +48,7 @@ pub fn search(problem: Problem, cost_to_beat: F64, max_work: Int) -> Outcome {
 fn is_lower(a: Branch, b: Branch) -> Bool { a.floor < b.floor }
 
 // What picks have to cost less than, to be worth finding.
-fn Search.target(self) -> F64 { @cost * (1.0 - precision) }
+fn Search.target(self) -> F64 { max(@cost * (1.0 - precision), @cost - unprintable) }
 
 fn Search.examine(edit self, problem: Problem, take branch: Branch) {
   Branch { ranges: given, floor: known_floor } = take branch

@@ -30,6 +30,9 @@ fn samples(seed: Int, is_statistical: Bool) -> List<Standard> {
     standards.with_arms(seed, is_statistical, arm_count: 3 + seed % 3, is_ring: true),
     standards.with_arms(seed, is_statistical, arm_count: 3 + seed % 3, is_ring: false),
     standards.entangled(seed, is_statistical, size: 10 + seed * 7 % 31),
+    standards.entangled(seed, is_statistical, size: 20).with_overhead(10_000_000.0),
+    standards.with_arms(seed, is_statistical, arm_count: 3, is_ring: true)
+      .with_overhead(10_000_000.0),
   ]
 }
 

@@ -53,6 +53,17 @@ pub fn Dimension.offers(self) -> List<Point> {
   offers
 }
 
+// The same standard, with a fixed cost added to every point of its curves.
+pub fn Standard.with_overhead(self, overhead: F64) -> Standard {
+  var dearer = copy self
+  for edit dimension in dearer.dimensions {
+    if dimension.is_frozen { continue }
+    for edit point in dimension.points { point.1 += overhead }
+  }
+
+  dearer
+}
+
 pub fn Standard.draft(self) -> Text {
   var text = if @is_statistical { "stacking statistical\n" } else { "" }
   for at, dimension in @dimensions {
