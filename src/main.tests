@@ -161,6 +161,18 @@ fn expect_clearance(connector: Connector, gap: Gap, limits: [(Int, Int)], line: 
   expect line.ends_with("  {connector.spell(gap.routes[0])}")
 }
 
+// Each is its side's part of the total, rounded up or down so that they add up to 100.
+fn expect_percentages(shares: Map<Text, F64>, total: F64, report: Str) {
+  var sum = 0.0
+  for side, share in shares {
+    percent = printed(report.replace("%", ""), 2, side, 1)[1]
+    expect percent.is_near(100.0 * share / total, 0.1)
+    sum += percent
+  }
+
+  expect sum.is_near(100.0, 1e-9)
+}
+
 fn expect_report(connector: Connector, report: Str) {
   var limits = List<(Int, Int)>(), shares = Map<Text, F64>(), total = 0.0
   for at, part in connector.parts {
@@ -181,6 +193,8 @@ fn expect_report(connector: Connector, report: Str) {
   for side, share in shares {
     expect printed(report, 2, side, 1)[0].is_near(share, 0.00025)
   }
+
+  if total > 0.0 { expect_percentages(shares, total, report) }
 
   for at, gap in connector.gaps {
     expect_clearance(connector, gap, limits, report.split_text("\n\n").list()[1].lines()[at + 2])
