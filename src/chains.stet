@@ -187,7 +187,6 @@ fn Assembly.pieces_without(self, cut: [Step]) -> List<Size> {
 
   var is_cut = List.filled(@links.size, false), sets = UnionFind.new()
   for done, step in cut {
-    invariant is_cut.size == @links.size
     invariant every edge, link in @links {
       if is_cut[edge] { cut.any(each => each.link == link) }
     }
@@ -204,30 +203,10 @@ fn Assembly.pieces_without(self, cut: [Step]) -> List<Size> {
   }
 
   pieces = sets.labels(@nodes.size)
-  prove every index, dimension in @draft.dimensions {
-    piece_of(@nodes, pieces, dimension.from) == piece_of(@nodes, pieces, dimension.to)
-      or is_cut[index]
-  } by {
-    prove is_edge_for(@draft, @nodes, @links[index], @edges[index])
-  }
-
   prove every index, mate in @draft.mates {
     piece_of(@nodes, pieces, mate.from) == piece_of(@nodes, pieces, mate.to)
       or is_cut[@draft.dimensions.size + index]
-  } by {
-    prove is_edge_for(
-      @draft,
-      @nodes,
-      @links[@draft.dimensions.size + index],
-      @edges[@draft.dimensions.size + index],
-    )
   }
-
-  prove every index, _ in @draft.mates {
-    @links[@draft.dimensions.size + index] is :mate(at) and at == index
-  }
-
-  prove every index, _ in @draft.dimensions { @links[index] is :dimension(at) and at == index }
 
   pieces
 }

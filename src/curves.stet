@@ -49,13 +49,6 @@ pub fn Curve.read(words: [Str]) -> Curve {
   }
 
   for i in 1..points.size {
-    invariant every later in 0..i {
-      every earlier in 0..later {
-        points[earlier].tolerance < points[later].tolerance
-          and points[earlier].price >= points[later].price
-      }
-    }
-
     (tighter, looser) = (points[i - 1], points[i])
     if tighter.tolerance == looser.tolerance {
       fail BadCurve { reason: "the curve has two costs for {looser.tolerance}um" }

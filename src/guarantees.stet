@@ -63,6 +63,4 @@ proof fn gap_is_within_stack(
 pub proof fn a_draft_with_a_plan_is_not_refused(plan: Plan, effort: Effort) {
   claim every clearance in plan.draft.clearances { can_be_kept(plan.draft, clearance) }
   claim not (allocate(plan.draft, effort) fails _)
-
-  prove plan.draft.allows(plan.limits)
 }

@@ -52,11 +52,7 @@ pub fn read_draft(text: Str) -> Draft {
     invariant reader.has_stated_curves(lines)
     invariant if reader.mistakes.is_empty() { has_read(lines, lines[..index], reader.draft) }
 
-    spec before = reader.draft
     if words.first() is some(keyword) and keyword != "curve" { reader.read_line(index + 1, words) }
-    prove if reader.mistakes.is_empty() { has_read(lines, lines[..index + 1], reader.draft) } by {
-      one_more_line(lines, index, before, reader.draft, reader.curves)
-    }
   }
 
   if not reader.mistakes.is_empty() {

@@ -39,8 +39,6 @@ pub fn chains_to_keep(draft: Draft) -> List<Chain> {
   for done, clearance in draft.clearances {
     invariant refused.map(refusal => refusal.clearance)
       == names_to_refuse(draft, draft.clearances[..done])
-    invariant refused.is_empty()
-      == every each in draft.clearances[..done] { can_be_kept(draft, each) }
     invariant if refused.is_empty() {
       found.size == done
         and every index, chain in found { is_behind(draft, chain, draft.clearances[index]) }

@@ -85,11 +85,6 @@ proof fn steps_join_stops(draft: Draft, chain: [Step], start: Surface, end: Surf
 proof fn stops_are_distinct(draft: Draft, chain: [Step], start: Surface, end: Surface, count: Int) {
   require is_chain(draft, chain, start, end)
   claim if 0 <= count < chain.size { stop(draft, chain, end, count) != end }
-
-  steps_join_stops(draft, chain, start, end)
-  if 0 <= count < chain.size {
-    prove start_of(draft, chain[count]) is some(surface) and surface != end
-  }
 }
 
 // A chain that has come to the piece of this one's stop number `count` began with the same steps,
@@ -120,21 +115,18 @@ proof fn other_chains_follow(
       prove joins(draft, chain[at], stop(draft, chain, end, at), stop(draft, chain, end, at + 1))
       if last.is_forward == chain[at].is_forward {
         prove here == stop(draft, chain, end, at + 1) and before == stop(draft, chain, end, at)
-        prove count == at + 1
         other_chains_follow(draft, nodes, pieces, chain, start, end, rest, before, at)
         stops_are_distinct(draft, rest, start, before, at)
+
+        // It can't have been at that stop before, so it has taken no detour.
         prove rest.size == at
       } else {
         // Going back along the chain would visit a surface twice.
         prove here == stop(draft, chain, end, at) and before == stop(draft, chain, end, at + 1)
         other_chains_follow(draft, nodes, pieces, chain, start, end, rest, before, at + 1)
-        prove other[at] == chain[at]
-        prove false
       }
     } else {
-      prove piece_of(nodes, pieces, before) == piece_of(nodes, pieces, here)
       other_chains_follow(draft, nodes, pieces, chain, start, end, rest, before, count)
-      prove stop(draft, rest, before, count) == stop(draft, other, here, count)
     }
   }
 }
@@ -191,12 +183,6 @@ proof fn chains_end_at_nodes(assembly: Assembly, chain: [Step], clearance: Clear
       clearance.from,
       stop(assembly.draft, chain, clearance.to, 1),
     )
-    steps_join_nodes(
-      assembly,
-      chain[chain.size - 1],
-      stop(assembly.draft, chain, clearance.to, chain.size - 1),
-      clearance.to,
-    )
   }
 }
 
@@ -210,5 +196,4 @@ proof fn steps_join_nodes(assembly: Assembly, step: Step, start: Surface, end: S
   }
 
   prove assembly.links[edge] == step.link
-  prove is_edge_for(assembly.draft, assembly.nodes, step.link, assembly.edges[edge])
 }

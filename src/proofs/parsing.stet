@@ -76,30 +76,3 @@ spec fn has_read(lines: [Statement], done: [Statement], draft: Draft) -> Bool {
     and statements.state_clearances(statements.of_kind(done, "clearance"), draft.clearances)
     and is_stated(done, draft.stacking)
 }
-
-proof fn one_more_line(
-  lines: [Statement],
-  index: Int,
-  before: Draft,
-  after: Draft,
-  curves: Curves,
-) {
-  require 0 <= index < lines.size and are_stated(lines, curves)
-  require has_read(lines, lines[..index], before) and adds(before, lines[index], after, curves)
-  claim has_read(lines, lines[..index + 1], after)
-
-  one_more_of_kind(lines, index, "dimension")
-  one_more_of_kind(lines, index, "mate")
-  one_more_of_kind(lines, index, "clearance")
-  one_more_of_kind(lines, index, "stacking")
-}
-
-proof fn one_more_of_kind(lines: [Statement], index: Int, keyword: Str) {
-  require 0 <= index < lines.size
-  claim statements.of_kind(lines[..index + 1], keyword)
-    == if begins(lines[index], keyword) {
-      statements.of_kind(lines[..index], keyword) + [lines[index]]
-    } else {
-      statements.of_kind(lines[..index], keyword)
-    }
-}
