@@ -24,6 +24,7 @@ SPEC.md is a brief, so these were decided here. The owner may want them otherwis
 5. No limits that keep the clearances cost less than the printed ones, unless the report says by how
    much they might. A draft that can be met is never refused as impossible.
 6. Each side is charged for its own dimensions, and the shares add up to the total.
+7. The report is about the draft as it was written, and no statement is passed over in silence.
 
 ## Other rules
 - Where allocations cost the same, micrometers move from looser dimensions to tighter ones in the
@@ -41,5 +42,6 @@ SPEC.md is a brief, so these were decided here. The owner may want them otherwis
   kind, and a draft with neither dimensions nor clearances is a mistake.
 - Each dimension's cost is rounded half up to four places, and the shares and the total add those
   up. The search and the clearances' costs use unrounded ones, so they may differ in the last places.
+- A saving of less than 0.000001, which the report couldn't show, isn't looked for.
 - A statistical range is printed rounded outward. The percentages are rounded to add up to 100.
 - A clearance that costs less than 0.00005 by itself is left out of the ranking.

@@ -91,22 +91,46 @@ clearance tip-gap from plug.tip to socket.floor min 50um max 0.2mm
 | 3 | The report couldn't be written. |
 
 ## What's proved, and what isn't
-**Checked on every run,** in exact integers, by a check that's proved to be right and that no report
-can bypass. If the search ever failed it, the command would stop without printing limits.
-- Every clearance is kept by the final, whole-micrometer limits, along an unbroken chain.
+The searches for chains and for limits aren't proved. Their answers are **checked on every run,** in
+exact integers, by checks that are proved to be right and that no report can bypass. If an answer
+ever failed one, the command would stop with a panic, and print no limits. That this never happens
+is only tested.
+- Each clearance has exactly one chain, and the final, whole-micrometer limits keep it.
 - Frozen dimensions keep exactly their limits.
 - Every other dimension is centered on its nominal, with a tolerance that its curve covers.
+- A clearance that's refused for its chains doesn't have exactly one dimension chain.
 
-**Proved:**
+**Proved,** for every run that doesn't panic:
+- **The draft is the one that you wrote.** It has one dimension, mate or clearance for each such
+  line of the input, with that line's names and numbers. Each dimension's curve has the points that
+  were written, and no line is passed over. The stacking is the option's, or else the draft's. This
+  starts from each line's words: splitting the text into lines, words and comments is only tested.
+- **A draft that can be met is never refused.** The clearances that are refused are exactly those
+  that have no dimension chain, have two chains, or can't be kept by any limits that the draft
+  allows. Each gets a message with its name, and then no report is printed. The reason that a
+  message gives, and writing it out, are only tested.
+- The final check never rejects good limits.
+- **The printed limits are the ones that were checked.** The report is printed once, for that draft.
+  Its first three tables hold those limits and their costs, each clearance's requirement and range,
+  and each side's share. This stops at the tables' cells: a library lines them up, which is only
+  tested, as are the written chains and the percentages.
 - Under worst-case stacking, any parts within those limits have every clearance once they're mated.
-- Tightening a tolerance never loses a clearance, so one that the tightest tolerances miss can't be
-  kept. That the command refuses just those as impossible is only tested.
-- A side's share is the sum of the costs charged to it, and the shares add up to the total. Reading
-  a cost off its curve, and charging it to the right side, are only tested.
-- No report is printed for a draft that was refused.
+  For statistical stacking, the proof stops at the root of the sum of squares.
+- A dimension's cost is the one on its curve, rounded half up, and is charged to its own side. A
+  side's share is the sum of its charges, and the shares add up to the total.
 
-**Only tested,** mostly against models that try every possibility on small inputs:
-- That the cost is the least, to one part in a billion, or within the gap that's printed.
-- What each clearance costs to keep.
-- That a clearance is refused exactly when it has no chain or more than one.
-- Reading the draft, and laying out the report.
+**Only tested:**
+- That the cost is the least, or within the gap that's printed, and what each clearance costs to
+  keep. The search uses floats, and passes over a saving of less than 0.000001 in each group of
+  linked dimensions.
+  - Small drafts, including ones with loops and with surfaces that nothing joins, are compared with
+    a model that tries every path and every tolerance.
+  - 400 drafts of 10 to 40 dimensions, with sloping or stepped curves to 100 µm or so, are solved
+    again exactly, by another method (test/real_size.stet). That checks the cost, the gap of a
+    search that's cut short, and the dearest clearance's figures.
+  - So are two drafts of about 600 dimensions, for the cost and the gap (test/large.stet).
+  - That method can't solve a draft in which many clearances cross on sloping curves. For one such
+    draft, under each stacking, the cost is only shown to be within 1.5% of the least, and the
+    smaller gap that's printed isn't confirmed.
+- That a well-written draft is accepted, that a name can't be declared twice, and how mistakes are
+  listed.
