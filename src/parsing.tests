@@ -89,3 +89,8 @@ test "a comment ends at a lone carriage return, and doesn't hide the clearance a
   expect read_draft(text).clearances.size == 1
   expect mistakes("# one\r# two\r\nmate") == ["3: expected: mate SURFACE SURFACE"]
 }
+
+test "a comment ends at a line separator, and doesn't hide the clearance after it" {
+  text = "# Pasted from a word processor\u{2028}clearance c from p.a to p.b min 5mm"
+  expect read_draft(text).clearances.size == 1
+}
