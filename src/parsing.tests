@@ -94,3 +94,11 @@ test "a comment ends at a line separator, and doesn't hide the clearance after i
   text = "# Pasted from a word processor\u{2028}clearance c from p.a to p.b min 5mm"
   expect read_draft(text).clearances.size == 1
 }
+
+// These are all the breaks that Unicode makes mandatory (UAX #14).
+test "every line break ends a statement or a comment, and counts as one line" {
+  end = each("\n", "\r\n", "\r", "\u{b}", "\u{c}", "\u{85}", "\u{2028}", "\u{2029}")
+  text = sample.replace("\n", each("", " # A note") + end)
+  expect mistakes(text) == [] and read_draft(text) == read_draft(sample)
+  expect mistakes("{text}{end}mate") == ["8: expected: mate SURFACE SURFACE"]
+}
