@@ -37,7 +37,7 @@ SPEC.md is a brief, so these were decided here. The owner may want them otherwis
 - A clearance between surfaces that only mates join is refused as having no dimension chain.
 - A dimension's low limit may be zero or negative, as an offset's can be. To keep a wall from
   vanishing, give it a clearance.
-- A line of a draft ends at LF, CR LF or a lone CR.
+- A line of a draft ends at any of Unicode's line breaks: LF, CR LF, CR, VT, FF, NEL, LS or PS.
 - Names are compared exactly. A curve, dimension or clearance can't share a name with another of its
   kind, and a draft with neither dimensions nor clearances is a mistake.
 - Each dimension's cost is rounded half up to four places, and the shares and the total add those

@@ -20,15 +20,15 @@ type Reader {
   mistakes: List<Mistake> = [],
 }
 
-// The words of each line, up to its comment. An editor shows a lone carriage return as the end of a
-// line, so a comment mustn't run past one.
-pub fn split(text: Str) -> List<Statement> {
-  var all = List<Statement>()
-  for line in text.trim_prefix("\u{feff}").lines() {
-    for piece in line.split('\r') { all.push(unicode.words(piece.cut('#').0)) }
-  }
+// Besides LF and CR LF. An editor may show any of them as a new line, so a comment mustn't run past
+// one.
+const line_breaks: List<Text> = ["\r", "\u{b}", "\u{c}", "\u{85}", "\u{2028}", "\u{2029}"]
 
-  all
+// The words of each line, up to its comment.
+pub fn split(text: Str) -> List<Statement> {
+  var lines = text.trim_prefix("\u{feff}").lines()
+  for line_break in line_breaks { lines = lines.flat_map(line => line.split_text(line_break)) }
+  lines.map(line => unicode.words(line.cut('#').0))
 }
 
 // Fails with every line that has a mistake, in order.
