@@ -66,3 +66,17 @@ test "a saving counts however large the costs are" {
   // There's just room for the first to take its cheaper process along with one of the others.
   expect plans.total(allocation.plan.charges()) == 2_999_999_997 and allocation.gap == 0.0
 }
+
+test "like parts share a statistical clearance evenly where their curve is flat" {
+  like_parts = """
+    stacking statistical
+    curve step 10um=5 19um=5 20um=1 100um=1
+    dimension pin from plug.a to plug.b nominal 8mm curve step
+    dimension bore from socket.a to socket.b nominal 8.1mm curve step
+    mate plug.a socket.a
+    clearance fit from plug.b to socket.b min 0um
+    """
+
+  // Two of 71 have squares that add up to 10,082, which would pass 100^2.
+  expect tolerances(like_parts).sorted() == [70, 71]
+}
