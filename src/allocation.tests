@@ -1,3 +1,5 @@
+import random
+import ./curves { Cost }
 import ./parsing { read_draft }
 
 fn tolerances(text: Str) -> List<Int> {
@@ -79,4 +81,63 @@ test "like parts share a statistical clearance evenly where their curve is flat"
 
   // Two of 71 have squares that add up to 10,082, which would pass 100^2.
   expect tolerances(like_parts).sorted() == [70, 71]
+}
+
+// A row of dimensions under clearances that overlap. Their curves have flat stretches and equal
+// slopes, so that many allocations tie.
+fn draft_with_ties(seed: Int) -> Draft {
+  var rng = random.new(seed), text = if rng.chance(0.5) { "stacking statistical\n" } else { "" }
+  for at in 0..2 {
+    var tolerance = 1 + rng.below(5), price = 100
+    text.add("curve c{at}")
+    for _ in 0..2 + rng.below(3) {
+      text.add(" {tolerance}um={price}")
+      run = 1 + rng.below(16)
+      tolerance += run
+      price -= if rng.chance(0.5) { 0 } else { run * rng.below(3) }
+    }
+
+    text.add("\n")
+  }
+
+  size = 2 + rng.below(5)
+  for at in 0..size {
+    text.add("dimension d{at} from p.{at} to p.{at + 1} nominal 0um curve c{rng.below(2)}\n")
+  }
+
+  for at in 0..1 + rng.below(3) {
+    from = rng.below(size - 1)
+    count = 2 + rng.below(size - from - 1)
+    room = 5 * count + rng.below(40)
+    text.add("clearance g{at} from p.{from} to p.{from + count} max {room}um\n")
+  }
+
+  read_draft(text)
+}
+
+// What the plan would cost with some tolerances changed, or none if that would break a rule.
+fn cost_after(plan: Plan, changes: [(Int, Int)]) -> Cost? {
+  var limits = copy plan.limits
+  for (index, change) in changes {
+    limits[index] = Span { low: limits[index].low - change, high: limits[index].high + change }
+  }
+
+  chains = refusals.chains_to_keep(plan.draft) catch _ { panic("the draft has a plan") }
+  plans.total((try Plan.checked(plan.draft, chains, limits)).charges())
+}
+
+test "no room is left, and no chain could be evened out for free" (seed: Int) {
+  plan = allocate(draft_with_ties(seed)).plan
+  for index in 0..plan.limits.size { expect cost_after(plan, [(index, 1)]) is none }
+
+  for chain in plan.chains {
+    members = chain.filter_map(step => if step.link is :dimension(index) { index } else { none })
+    for looser in members {
+      for tighter in members {
+        if plan.limits[looser].high <= plan.limits[tighter].high + 1 { continue }
+        cost = cost_after(plan, [(looser, -1), (tighter, 1)]) else continue
+        expect cost > plans.total(plan.charges())
+      }
+    }
+  }
 }
