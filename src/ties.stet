@@ -2,9 +2,22 @@
 // same, and the search returns a lopsided one, which would put the cost on one side for no reason.
 import ./knapsack { Picks, Problem }
 
-// Moves micrometers from looser items to tighter ones in the same row, while that fits and costs
-// nothing. An item's tolerance is its entry in `tightest` plus its pick.
+// Evens out the picks, and spends the room that's left. An item's tolerance is its entry in
+// `tightest` plus its pick.
 pub fn even_out(problem: Problem, tightest: [Int], edit picks: Picks) {
+  // Under statistical stacking, evening out frees room, and spending that may be lopsided again.
+  // Only spending changes the sum of the tolerances, and it raises it, so this ends.
+  loop {
+    level(problem, tightest, edit picks)
+    leveled = copy picks
+    problem.loosen(edit picks)
+    if picks == leveled { return }
+  }
+}
+
+// Moves micrometers from looser items to tighter ones in the same row, while that fits and costs
+// nothing.
+fn level(problem: Problem, tightest: [Int], edit picks: Picks) {
   var slack = problem.slack(picks), members = List.filled(problem.budgets.size, List<Int>())
   for index, item in problem.items {
     for row in item.rows { members[row].push(index) }
@@ -25,8 +38,6 @@ pub fn even_out(problem: Problem, tightest: [Int], edit picks: Picks) {
       }
     }
   }
-
-  problem.loosen(edit picks)
 }
 
 fn try_move(
