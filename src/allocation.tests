@@ -141,3 +141,27 @@ test "no room is left, and no chain could be evened out for free" (seed: Int) {
     }
   }
 }
+
+test "evening out doesn't give away a small saving on a large cost" {
+  allocation = allocate(read_draft("""
+    curve a 1um=1000000000 10mm=999999999.99
+    curve b 1um=1000000000 10mm=1000000000
+    dimension a from p.a to p.b nominal 0mm curve a
+    dimension b from p.b to p.c nominal 0mm curve b
+    clearance all from p.a to p.c max 10.001mm
+    """))
+
+  expect plans.total(allocation.plan.charges()) == 1_999_999_999.99 and allocation.gap == 0.0
+}
+
+test "a clearance's cost is right to four places among many large costs" {
+  var text = "curve c 1um=1000000000 2um=999999999.9999\n"
+  for at in 0..300 {
+    text.add("dimension d{at} from p.{at} to p.{at + 1} nominal 0mm curve c\n")
+  }
+
+  // It holds every dimension to 1 µm, which costs each of them 0.0001 more.
+  expense = allocate(read_draft("{text}clearance all from p.0 to p.300 max 300um")).expenses[0]
+  expect expense.by_itself.amount.to_fixed(4) == "0.0300"
+  expect expense.if_dropped.amount.to_fixed(4) == "0.0300"
+}
