@@ -84,11 +84,11 @@ test "like parts share a statistical clearance evenly where their curve is flat"
 }
 
 // A row of dimensions under clearances that overlap. Their curves have flat stretches and equal
-// slopes, so that many allocations tie.
-fn draft_with_ties(seed: Int) -> Draft {
+// slopes, so that many allocations tie. Every price has `overhead` added.
+fn draft_with_ties(seed: Int, overhead: Int = 0) -> Draft {
   var rng = random.new(seed), text = if rng.chance(0.5) { "stacking statistical\n" } else { "" }
   for at in 0..2 {
-    var tolerance = 1 + rng.below(5), price = 100
+    var tolerance = 1 + rng.below(5), price = overhead + 100
     text.add("curve c{at}")
     for _ in 0..2 + rng.below(3) {
       text.add(" {tolerance}um={price}")
@@ -164,4 +164,28 @@ test "a clearance's cost is right to four places among many large costs" {
   expense = allocate(read_draft("{text}clearance all from p.0 to p.300 max 300um")).expenses[0]
   expect expense.by_itself.amount.to_fixed(4) == "0.0300"
   expect expense.if_dropped.amount.to_fixed(4) == "0.0300"
+}
+
+type Overhead = Int where 0 <= it <= 999_999_900
+
+test "a fixed cost on every curve changes no limit and no figure" (seed: Int, overhead: Overhead) {
+  effort = each(0, 1)
+  plain = allocate(draft_with_ties(seed), effort)
+  dear = allocate(draft_with_ties(seed, overhead), effort)
+  expect dear.plan.limits == plain.plan.limits
+  expect dear.gap == plain.gap and dear.expenses == plain.expenses
+}
+
+test "the cost is the least on long, gentle slopes at any price" (seed: Int, price: Overhead) {
+  // The cheap process is out of reach, so the price isn't just a fixed cost.
+  var rng = random.new(seed), text = "clearance all from p.0 to p.2 max 1001um\n"
+  falls = List.filled_by(2, _ => Cost.units(rng.below(20)))
+  for at, fall in falls {
+    text.add("curve c{at} 1um={Cost(price) + fall} 1000um={price} 1001um=0\n")
+    text.add("dimension d{at} from p.{at} to p.{at + 1} nominal 0mm curve c{at}\n")
+  }
+
+  // The steeper one should get all of the room. Each of the two costs is rounded.
+  least = Cost(2 * price) + min(falls[0], falls[1])
+  expect plans.total(allocate(read_draft(text)).plan.charges()) <= least + 0.0001
 }
