@@ -43,5 +43,6 @@ SPEC.md is a brief, so these were decided here. The owner may want them otherwis
 - Each dimension's cost is rounded half up to four places, and the shares and the total add those
   up. The search and the clearances' costs use unrounded ones, so they may differ in the last places.
 - A saving of less than 0.000001, which the report couldn't show, isn't looked for.
+- A fixed cost that's added to every point of a curve changes no limits, and no clearance's figures.
 - A statistical range is printed rounded outward. The percentages are rounded to add up to 100.
 - A clearance that costs less than 0.00005 by itself is left out of the ranking.

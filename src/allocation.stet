@@ -33,8 +33,7 @@ pub fn allocate(draft: Draft, effort: Effort = 1) -> Allocation {
   problem = problem_for(draft, chains)
   max_work = effort * work_per_effort
   var solution = solver.solve(problem, problem.tightest(), max_work)
-  tightest = draft.tightest_limits().map(limits => (limits.high - limits.low) / 2)
-  ties.even_out(problem, tightest, edit solution.picks)
+  ties.even_out(problem, draft.dimensions, edit solution.picks)
   picks = solution.picks
 
   limits = List.filled_by(picks.size, index => draft.dimensions[index].limits(picks[index]))
@@ -76,7 +75,7 @@ fn choices(stacking: Stacking, dimension: Dimension) -> List<Choice> {
       :statistical => tolerance * tolerance - tightest * tightest
     }
 
-    Choice { load, cost: curve.unrounded_cost(tolerance) }
+    Choice { load, cost: curve.extra_cost(tolerance) }
   })
 }
 

@@ -146,8 +146,25 @@ fn rounded(numerator: Int, denominator: Int) -> Cost {
   Cost.units(numerator).div(denominator, :half_up)
 }
 
-// The search uses this, since rounding would put bumps in a straight line.
-pub fn Curve.unrounded_cost(self, tolerance: Int) -> F64 {
+// How much more this tolerance costs than the loosest. The search uses this: it isn't rounded,
+// which would put bumps in a straight line, and a fixed cost takes up none of the float's digits.
+pub fn Curve.extra_cost(self, tolerance: Int) -> F64 {
   (numerator, denominator) = @fraction(tolerance)
-  F64(numerator) / (F64(denominator) * 10_000.0)
+  fixed = @points[@points.size - 1].price.units
+  F64(numerator - fixed * denominator) / (F64(denominator) * 10_000.0)
 }
+
+// The cost falls by `fall` of a Cost's units over `run` micrometers.
+pub type Slope { fall: Int, run: Int }
+
+// The slope from this tolerance to the next, which the curve has to cover too.
+pub fn Curve.slope_after(self, tolerance: Int) -> Slope {
+  next = @points.partition_point(point => point.tolerance <= tolerance)
+  (tighter, looser) = (@points[next - 1], @points[next])
+  Slope {
+    fall: tighter.price.units - looser.price.units,
+    run: looser.tolerance - tighter.tolerance,
+  }
+}
+
+pub fn Slope.is_steeper_than(self, other: Slope) -> Bool { @fall * other.run > other.fall * @run }

@@ -11,7 +11,7 @@ test "the cost runs straight between points, which may be in any order" {
   expect [10, 11, 25, 26, 40].map(t => turned.cost(t).text())
     == ["5.0000", "4.8000", "2.0000", "1.9333", "1.0000"]
   expect turned.cost(27) == 1.8667
-  expect turned.unrounded_cost(26).is_near(29.0 / 15.0, 1e-12)
+  expect turned.extra_cost(26).is_near(14.0 / 15.0, 1e-12)
   expect not turned.covers(9) and not turned.covers(41)
 }
 

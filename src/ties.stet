@@ -1,14 +1,15 @@
 // Breaks ties toward even tolerances. Along a straight stretch of a curve many allocations cost the
 // same, and the search returns a lopsided one, which would put the cost on one side for no reason.
+import ./curves { Curve }
+import ./drafts { Dimension }
 import ./knapsack { Picks, Problem }
 
-// Evens out the picks, and spends the room that's left. An item's tolerance is its entry in
-// `tightest` plus its pick.
-pub fn even_out(problem: Problem, tightest: [Int], edit picks: Picks) {
+// Evens out the picks, and spends the room that's left. There's an item for each dimension.
+pub fn even_out(problem: Problem, dimensions: [Dimension], edit picks: Picks) {
   // Under statistical stacking, evening out frees room, and spending that may be lopsided again.
   // Only spending changes the sum of the tolerances, and it raises it, so this ends.
   loop {
-    level(problem, tightest, edit picks)
+    level(problem, dimensions, edit picks)
     leveled = copy picks
     problem.loosen(edit picks)
     if picks == leveled { return }
@@ -17,7 +18,7 @@ pub fn even_out(problem: Problem, tightest: [Int], edit picks: Picks) {
 
 // Moves micrometers from looser items to tighter ones in the same row, while that fits and costs
 // nothing.
-fn level(problem: Problem, tightest: [Int], edit picks: Picks) {
+fn level(problem: Problem, dimensions: [Dimension], edit picks: Picks) {
   var slack = problem.slack(picks), members = List.filled(problem.budgets.size, List<Int>())
   for index, item in problem.items {
     for row in item.rows { members[row].push(index) }
@@ -30,7 +31,8 @@ fn level(problem: Problem, tightest: [Int], edit picks: Picks) {
     for row in members {
       for giver in row {
         for taker in row {
-          while tightest[giver] + picks[giver] > tightest[taker] + picks[taker] + 1
+          (from, to) = (curve_of(dimensions[giver]), curve_of(dimensions[taker]))
+          while is_worth_moving(from, picks[giver], to, picks[taker])
               and try_move(problem, giver, taker, edit picks, edit slack) {
             has_moved = true
           }
@@ -40,6 +42,22 @@ fn level(problem: Problem, tightest: [Int], edit picks: Picks) {
   }
 }
 
+fn curve_of(dimension: Dimension) -> read Curve {
+  :free(_, curve) = dimension.sizing else panic("a frozen dimension is in no row")
+  curve
+}
+
+// Whether both curves allow the move, and it makes the tolerances more alike at no cost. The slopes
+// are compared exactly, since an allowance for rounding would add up over thousands of moves.
+fn is_worth_moving(from: Curve, from_pick: Int, to: Curve, to_pick: Int) -> Bool {
+  (looser, tighter) = (from.tightest() + from_pick, to.tightest() + to_pick)
+  looser > tighter + 1
+    and from.covers(looser - 1)
+    and to.covers(tighter + 1)
+    and not from.slope_after(looser - 1).is_steeper_than(to.slope_after(tighter))
+}
+
+// Moves one micrometer, if that fits.
 fn try_move(
   problem: Problem,
   giver: Int,
@@ -48,14 +66,8 @@ fn try_move(
   edit slack: [Int],
 ) -> Bool {
   (from, to) = (problem.items[giver], problem.items[taker])
-  tighter = from.choices.get(picks[giver] - 1) else return false
-  looser = to.choices.get(picks[taker] + 1) else return false
-  (given, taken) = (from.choices[picks[giver]], to.choices[picks[taker]])
-
-  // Equal slopes may differ by a rounding error.
-  if tighter.cost + looser.cost > (given.cost + taken.cost) * (1.0 + 1e-15) { return false }
-
-  (freed, needed) = (given.load - tighter.load, looser.load - taken.load)
+  freed = from.choices[picks[giver]].load - from.choices[picks[giver] - 1].load
+  needed = to.choices[picks[taker] + 1].load - to.choices[picks[taker]].load
   if to.rows.any(row => needed > slack[row] + if from.rows.has(row) { freed } else { 0 }) {
     return false
   }
