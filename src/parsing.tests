@@ -102,3 +102,10 @@ test "every line break ends a statement or a comment, and counts as one line" {
   expect mistakes(text) == [] and read_draft(text) == read_draft(sample)
   expect mistakes("{text}{end}mate") == ["8: expected: mate SURFACE SURFACE"]
 }
+
+test "a bad curve doesn't hide a mistake in a dimension that uses it" {
+  expect mistakes("curve c\ndimension d from p.a to s.b nominal 1mm curve c") == [
+    "1: a curve needs a point, such as 10um=2.50",
+    "2: dimension d spans two sides, so no one maker can hold it",
+  ]
+}
