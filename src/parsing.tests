@@ -109,3 +109,35 @@ test "a bad curve doesn't hide a mistake in a dimension that uses it" {
     "2: dimension d spans two sides, so no one maker can hold it",
   ]
 }
+
+test "the lines that are listed are just the bad ones, whatever else is bad" (seed: Int) {
+  // Each has a good line, and then some ways to get it wrong.
+  spellings: List<List<Text>> = [
+    ["stacking statistical", "stacking rss"],
+    ["curve c 1um=2 5um=1", "curve c", "curve c 1um=1 5um=2", "curve c 1um=2\u{1b}"],
+    [
+      "dimension d from p.a to p.b nominal 1mm curve c",
+      "dimension d from p.a to s.b nominal 1mm curve c",
+      "dimension d from p.a to p.a nominal 1mm curve c",
+      "dimension d from p.a to b nominal 1mm curve c",
+      "dimension d from p.a to p.b nominal 1 curve c",
+      "dimension d from p.a to p.b nominal 1mm curve other",
+    ],
+    ["dimension e from s.a to s.b frozen 1mm 2mm", "dimension e from s.a to s.b frozen 2mm 1mm"],
+    ["mate p.a s.a", "mate p.a p.b"],
+    ["clearance g from p.b to s.b min 0mm", "clearance g from p.b to s.b min 0"],
+  ]
+
+  var rng = random.new(seed), text = "", bad = List<Text>(), line = 0
+  for ways in spellings {
+    // Only a mate may be written twice.
+    for repeat in 0..1 + rng.below(2) {
+      way = if rng.chance(0.5) { 0 } else { rng.below(ways.size) }
+      line += 1
+      text.add("{ways[way]}\n")
+      if way > 0 or (repeat > 0 and not ways[0].starts_with("mate")) { bad.push("{line}") }
+    }
+  }
+
+  expect mistakes(text).map(mistake => Text(mistake.cut(':').0)) == bad
+}
