@@ -1,7 +1,7 @@
 // Reads a draft from its text, which has one statement on each line. README.md has the format.
 import unicode
 import ./curves { BadCurve, Curve }
-import ./drafts { Clearance, Dimension, Draft, Mate, Sizing, Stacking, Surface }
+import ./drafts { Clearance, Dimension, Draft, Mate, Stacking, Surface }
 import ./lengths { Length, Span }
 import ./statements { Statement, begins, is_stated, is_written, names, state_bounds }
 
@@ -74,14 +74,20 @@ fn Reader.read_line(edit self, line: Int, words: [Str]) {
     adds(old @draft, words, @draft, @curves)
   }
 
+  var problem: Text? = none
   @read_statement(words) catch e {
-    reason = match e {
+    problem = match e {
       BadLine(bad) => bad.reason
       BadCurve(bad) => bad.reason
     }
-
-    @mistakes.push(Mistake { line, reason })
   }
+
+  // Such a line is still read, so that the other lines know of the name that it declares.
+  if words.any(word => word.chars.any(char => char.is_unsafe_to_print())) {
+    problem = "the line has a control character"
+  }
+
+  if problem is some(reason) { @mistakes.push(Mistake { line, reason }) }
 }
 
 fn Reader.read_statement(edit self, words: [Str]) {
@@ -92,10 +98,6 @@ fn Reader.read_statement(edit self, words: [Str]) {
   }
 
   claim if succeeds and are_all_good(old @curves) { adds(old @draft, words, @draft, @curves) }
-
-  if words.any(word => word.chars.any(char => char.is_unsafe_to_print())) {
-    fail BadLine { reason: "the line has a control character" }
-  }
 
   match words {
     ["stacking", word] => {
@@ -108,18 +110,22 @@ fn Reader.read_statement(edit self, words: [Str]) {
       @curves[name] = none
       @curves[name] = Curve.read(words[2..])
     }
-    ["dimension", name, "from", from, "to", to, "nominal", size, "curve", curve_name] => {
+    ["dimension", name, "from", first, "to", second, "nominal", size, "curve", curve_name] => {
+      (from, to) = @declare_dimension(name, first, second)
       nominal = read_length(size)
       found = @curves.get(curve_name) else fail BadLine { reason: "there's no curve {curve_name}" }
-      if copy found is some(curve) { @add_dimension(name, from, to, :free(nominal, curve)) }
+      if copy found is some(curve) {
+        @draft.dimensions.push(Dimension { name, from, to, sizing: :free(nominal, curve) })
+      }
     }
-    ["dimension", name, "from", from, "to", to, "frozen", low, high] => {
+    ["dimension", name, "from", first, "to", second, "frozen", low, high] => {
+      (from, to) = @declare_dimension(name, first, second)
       limits = Span { low: read_length(low), high: read_length(high) }
       if limits.low > limits.high {
         fail BadLine { reason: "the low limit is above the high one" }
       }
 
-      @add_dimension(name, from, to, :frozen(limits))
+      @draft.dimensions.push(Dimension { name, from, to, sizing: :frozen(limits) })
     }
     ["mate", first, second] => {
       (from, to) = read_ends(first, second)
@@ -141,16 +147,10 @@ fn Reader.declare(edit self, what: Str) {
   @declared.add(what)
 }
 
-fn Reader.add_dimension(edit self, name: Str, first: Str, second: Str, take sizing: Sizing) {
+// Returns the dimension's two surfaces.
+fn Reader.declare_dimension(edit self, name: Str, first: Str, second: Str) -> (Surface, Surface) {
   claim if succeeds {
-    identical(@draft, Draft { ..old @draft, dimensions: @draft.dimensions })
-      and @draft.dimensions.last() is some(added)
-      and @draft.dimensions == (old @draft).dimensions + [added]
-      and added.name == name
-      and names(first, added.from)
-      and names(second, added.to)
-      and added.from.side == added.to.side
-      and added.sizing == old sizing
+    names(first, result.0) and names(second, result.1) and result.0.side == result.1.side
   }
 
   @declare("dimension {name}")
@@ -159,7 +159,7 @@ fn Reader.add_dimension(edit self, name: Str, first: Str, second: Str, take sizi
     fail BadLine { reason: "dimension {name} spans two sides, so no one maker can hold it" }
   }
 
-  @draft.dimensions.push(Dimension { name, from, to, sizing })
+  (from, to)
 }
 
 fn read_ends(first: Str, second: Str) -> (Surface, Surface) {
