@@ -14,11 +14,11 @@ pub fn check(holds: Bool, problem: LogLine) {
   if not holds { fail error.other(problem) }
 }
 
-pub fn run(standard: Standard, effort: Int) -> Report {
+pub fn run(standard: Standard, effort: Int, timeout: Duration = 5m) -> Report {
   program = Env.get("PROGRAM") else fail error.other("PROGRAM isn't set")
   command = exec.any_program(program, ["-", "--effort", "{effort}"])
-  result = exec.run(command, timeout: 5m, input: standard.draft().bytes)
-  output = result.output_if_ok() else fail error.other("the program failed")
+  result = exec.run(command, timeout: timeout, input: standard.draft().bytes)
+  output = result.output_if_ok() else fail error.other("the program failed, or took too long")
   lines = output.utf8_lossy().lines().map(line => Text(line))
 
   var tolerances = List<Int>(), cost = 0.0
