@@ -40,3 +40,7 @@ test "the expenses are those of trying every way, dearest first" (seed: Int) {
 test "with no work allowed, they're within their margins" (seed: Int) {
   _ = expect_true(small_problem(seed), 0)
 }
+
+test "they're within their margins however the work is limited" (seed: Int, max_work: u16) {
+  _ = expect_true(small_problem(seed), Int(max_work) / each(1, 8))
+}

@@ -5,7 +5,13 @@ import ./reports
 import ./standards { Clearance, Dimension, Point, Standard }
 
 fn main() {
-  _ = reports.run(pins(is_statistical: true), effort: 1, timeout: 90s)
+  for is_statistical in [true, false] {
+    // In one, every clearance shares a dimension with every other. In the other, with just two.
+    ring = standards.with_arms(1, is_statistical, arm_count: 1000, is_ring: true)
+    for standard in [pins(is_statistical), ring] {
+      _ = reports.run(standard, effort: 1, timeout: 90s)
+    }
+  }
 }
 
 // Each of 1,000 pins has a clearance to its contact, by way of the two housings that all share.
