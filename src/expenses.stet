@@ -1,7 +1,12 @@
 // Works out what each row of a solved problem costs to keep, by solving again without it.
 import ./groups
 import ./knapsack { Problem }
+import ./relaxation { Relaxation }
+import ./search { first_relaxation, search_from }
 import ./solver { Solution, solve }
+
+// Solving a group afresh takes up to three relaxations from nothing, and needs work for its search.
+const relaxations_to_start_afresh = 4
 
 // The true amount is within `margin` of this one. That's 0 unless a search was cut short.
 pub data Estimate { amount: F64, margin: F64 }
@@ -19,10 +24,17 @@ pub fn rank(problem: Problem, solution: Solution, max_work: Int) -> List<Expense
   var expenses = List<Expense>()
   for group in all_groups {
     picks = group.items.map(index => solution.picks[index])
+    (relaxation, relaxing_work) = first_relaxation(group.problem)
     for at, row in group.rows {
-      by_itself = cost_by_itself(group.problem, at, max_work / row_count)
+      share = max_work / row_count
+      by_itself = cost_by_itself(group.problem, at, share)
       if in_printed_units(by_itself) == 0.0 { continue }
-      var if_dropped = saving_without(group.problem, at, picks, max_work / row_count)
+      var if_dropped = if share >= relaxations_to_start_afresh * relaxing_work {
+        saving_without(group.problem, at, picks, share)
+      } else {
+        quick_saving_without(copy group.problem, copy relaxation, at, picks, share)
+      }
+
       if_dropped.margin = max(if_dropped.margin, solution.gap)
       expenses.push(Expense { row, if_dropped, by_itself })
     }
@@ -41,6 +53,23 @@ fn saving_without(problem: Problem, dropped: Int, picks: [Int], max_work: Int) -
   rest = groups.extract(problem, every_item, row => row != dropped).problem
   solution = solve(rest, picks, max_work)
   Estimate { amount: max(rest.cost(picks) - rest.cost(solution.picks), 0.0), margin: solution.gap }
+}
+
+// Goes on from the whole group's solved relaxation, which takes a few pivots and not thousands. The
+// row stays, with a budget that even the loosest picks fit.
+fn quick_saving_without(
+  take problem: Problem,
+  take relaxation: Relaxation,
+  dropped: Int,
+  picks: [Int],
+  max_work: Int,
+) -> Estimate {
+  problem.budgets[dropped] -= problem.slack(problem.loosest())[dropped]
+  relaxation.set_budget(dropped, problem.budgets[dropped])
+  var loosened = copy picks
+  problem.loosen(edit loosened)
+  outcome = search_from(relaxation, problem, problem.cost(loosened), max_work)
+  Estimate { amount: problem.cost(picks) - outcome.cost, margin: outcome.cost - outcome.floor }
 }
 
 fn cost_by_itself(problem: Problem, kept: Int, max_work: Int) -> Estimate {

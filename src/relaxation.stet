@@ -39,8 +39,7 @@ pub fn Relaxation.new(problem: Problem) -> Relaxation {
   size = problem.budgets.size
   var variables = problem.items.map(item => Variable { rows: item.rows })
   for row, budget in problem.budgets {
-    // The upper corner is out of reach, so that no price ends up negative.
-    corners: List<Choice> = [Choice { load: 0, cost: 0.0 }, Choice { load: budget + 1, cost: 0.0 }]
+    corners = slack_corners(budget)
     variables.push(Variable { rows: [row], corners, is_basic: true, is_blending: true })
   }
 
@@ -61,6 +60,16 @@ pub fn Relaxation.new(problem: Problem) -> Relaxation {
     offsets: List.filled(size, 0.0),
     unplaced: List.filled(size, 0),
   }
+}
+
+// The upper corner is out of reach, so that no price ends up negative.
+fn slack_corners(budget: Int) -> List<Choice> {
+  [Choice { load: 0, cost: 0.0 }, Choice { load: budget + 1, cost: 0.0 }]
+}
+
+// Prepares for a problem with another budget in this row. The prices are still a valid start.
+pub fn Relaxation.set_budget(edit self, row: Int, budget: Int) {
+  @variables[@variables.size - @basis.size + row].corners = slack_corners(budget)
 }
 
 // Solves for these ranges, starting from the last solution's prices. Their first choices must fit.

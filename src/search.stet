@@ -30,7 +30,17 @@ type Search {
 
 // It always examines the problem as a whole, however little work it's allowed.
 pub fn search(problem: Problem, cost_to_beat: F64, max_work: Int) -> Outcome {
-  var state = Search { relaxation: Relaxation(problem), cost: cost_to_beat }
+  search_from(Relaxation(problem), problem, cost_to_beat, max_work)
+}
+
+// The same, starting from the prices of a relaxation that has the problem's items and budgets.
+pub fn search_from(
+  take relaxation: Relaxation,
+  problem: Problem,
+  cost_to_beat: F64,
+  max_work: Int,
+) -> Outcome {
+  var state = Search { relaxation, cost: cost_to_beat }
   state.examine(problem, Branch { ranges: problem.full_ranges(), floor: 0.0 })
   while state.work < max_work {
     branch = state.urgent.pop() else state.queued.pop(is_lower) else break
@@ -45,6 +55,14 @@ pub fn search(problem: Problem, cost_to_beat: F64, max_work: Int) -> Outcome {
   Outcome { picks: state.picks, cost: state.cost, floor, work: state.work }
 }
 
+// The relaxation as a search first solves it, and the work that this takes.
+pub fn first_relaxation(problem: Problem) -> (Relaxation, Int) {
+  var state = Search { relaxation: Relaxation(problem), cost: F64.infinity() }
+  var ranges = problem.full_ranges()
+  _ = state.relax(problem, edit ranges)
+  (state.relaxation, state.work)
+}
+
 fn is_lower(a: Branch, b: Branch) -> Bool { a.floor < b.floor }
 
 // What picks have to cost less than, to be worth finding.
@@ -53,18 +71,7 @@ fn Search.target(self) -> F64 { max(@cost * (1.0 - precision), @cost - unprintab
 fn Search.examine(edit self, problem: Problem, take branch: Branch) {
   Branch { ranges: given, floor: known_floor } = take branch
   var ranges = given
-  slack = problem.slack(ranges.map(range => range.first))
-  @work += 10 * ranges.size
-  if slack.any(left => left < 0) { return }
-  for index, item in problem.items {
-    ranges[index].last = min(ranges[index].last, item.reach(ranges[index].first, slack))
-  }
-
-  pivots = @relaxation.solve(problem, ranges)
-  size = ranges.size + slack.size
-  @work += ranges.sum(range => range.last - range.first)
-    + (40 + 4 * pivots) * size
-    + slack.size * slack.size / 8
+  if not @relax(problem, edit ranges) { return }
 
   bound = Bound(problem, ranges, @relaxation.row_prices())
   floor = max(known_floor, bound.floor)
@@ -76,6 +83,24 @@ fn Search.examine(edit self, problem: Problem, take branch: Branch) {
 
   bound.narrow(problem, edit ranges, @target())
   @divide(problem, Branch { ranges, floor }, blends)
+}
+
+// Trims the choices that can't fit from the ranges, and solves the relaxation for the rest. Returns
+// false if nothing fits.
+fn Search.relax(edit self, problem: Problem, edit ranges: [Range]) -> Bool {
+  slack = problem.slack(ranges.map(range => range.first))
+  @work += 10 * ranges.size
+  if slack.any(left => left < 0) { return false }
+  for index, item in problem.items {
+    ranges[index].last = min(ranges[index].last, item.reach(ranges[index].first, slack))
+  }
+
+  pivots = @relaxation.solve(problem, ranges)
+  size = ranges.size + slack.size
+  @work += ranges.sum(range => range.last - range.first)
+    + (40 + 4 * pivots) * size
+    + slack.size * slack.size / 8
+  true
 }
 
 // For each item, the last choice in its range whose load is no more than the blend's.
