@@ -69,6 +69,11 @@ fn main() -> u8 {
   claim allocation.allocate.calls.size <= 1 and print_report.calls.size <= 1
   claim never uses Stdout except [print_report, cli.read, cli.report]
 
+  // A draft that's been read is allocated, unless it's empty.
+  claim after parsing.read_draft(_) returned draft {
+    (draft.dimensions.is_empty() and draft.clearances.is_empty()) or allocation.allocate called
+  }
+
   // A draft that isn't refused gets its report.
   claim after allocation.allocate(_, _) returned _ { print_report called }
   claim cli.report called or (result == 0) == (print_report returned _)
