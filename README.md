@@ -125,12 +125,12 @@ is only tested.
   linked dimensions.
   - Small drafts, including ones with loops and with surfaces that nothing joins, are compared with
     a model that tries every path and every tolerance.
-  - 400 drafts of 10 to 40 dimensions, with sloping or stepped curves to 100 µm or so, are solved
+  - 480 drafts of 10 to 40 dimensions, with sloping or stepped curves to 100 µm or so, are solved
     again exactly, by another method (test/real_size.stet). That checks the cost, the gap of a
     search that's cut short, and the dearest clearance's figures.
   - So are two drafts of about 600 dimensions, for the cost and the gap (test/large.stet).
-  - That method can't solve a draft in which many clearances cross on sloping curves. For one such
-    draft, under each stacking, the cost is only shown to be within 1.5% of the least, and the
+  - Where many clearances cross on sloping curves, that method only solves small drafts. For a large
+    one, under each stacking, the cost is only shown to be within 1.5% of the least, and the
     smaller gap that's printed isn't confirmed.
 - That a well-written draft is accepted, that a name can't be declared twice, and how mistakes are
   listed.

@@ -33,6 +33,7 @@ fn samples(seed: Int, is_statistical: Bool) -> List<Standard> {
     standards.entangled(seed, is_statistical, size: 20).with_overhead(10_000_000.0),
     standards.with_arms(seed, is_statistical, arm_count: 3, is_ring: true)
       .with_overhead(10_000_000.0),
+    standards.crossing(seed, is_statistical),
   ]
 }
 

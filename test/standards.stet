@@ -121,6 +121,19 @@ pub fn entangled(seed: Int, is_statistical: Bool, size: Int) -> Standard {
   standard
 }
 
+// Six clearances that cross each other on a row of ten dimensions. The curves slope, and are short
+// enough to try every micrometer.
+pub fn crossing(seed: Int, is_statistical: Bool) -> Standard {
+  var rng = random.new(seed), standard = Standard { is_statistical }
+  curves = List.filled_by(4, _ => short_curve(edit rng))
+  _ = standard.add_run(edit rng, curves, 0, 10)
+  for from in 0..6 {
+    standard.add_clearance(edit rng, from, from + 3 + rng.below(3))
+  }
+
+  standard
+}
+
 // Adds dimensions end to end, and returns the last one's surface.
 fn Standard.add_run(
   edit self,
@@ -168,6 +181,18 @@ fn sloping_curve(edit rng: Rng) -> List<Point> {
   }
 
   points + [(100 + rng.below(20), F64(cents) / 100.0)]
+}
+
+// It covers about ten micrometers, and may bend either way.
+fn short_curve(edit rng: Rng) -> List<Point> {
+  var tolerance = 2 + rng.below(8), cents = 200 + rng.below(400), points = List<Point>()
+  for _ in 0..4 {
+    points.push((tolerance, F64(cents) / 100.0))
+    tolerance += 1 + rng.below(5)
+    cents -= cents * (1 + rng.below(50)) / 100
+  }
+
+  points
 }
 
 fn stepped_curve(edit rng: Rng) -> List<Point> {
