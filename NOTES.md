@@ -15,6 +15,17 @@ SPEC.md is a brief, so these were decided here. The owner may want them otherwis
   maker who runs off center. One way of stacking applies to the whole draft.
 - **What if the least cost can't be established in reasonable time?** The problem is NP-hard. Here
   the command prints the best limits that it found, and says how far above the least they may be.
+- **Should a loop that no clearance passes through be refused?** Here it's accepted, and its sizes
+  aren't compared. So a plug with faces 1 mm apart may be mated on both to a socket with faces 5 mm
+  apart, and the report doesn't warn that they can't be assembled. The command could refuse it.
+- **Is a second way through the mates a competing chain?** Here it is, even with the same
+  dimensions. A mate that's written twice refuses every clearance across it, and so do three sides
+  that are all mated to each other at one face. Surfaces that touch could count as one instead.
+- **Who pays when only one of two like parts can have the cheaper process?** Here the order of the
+  lines decides, so swapping two of them can move a share from 83% to 17%. The report doesn't say
+  that there was a tie.
+- **Should a low limit of zero or less be refused?** Here it's allowed, as an offset's can be. So a
+  0.1 mm wall with no clearance of its own may be given -0.400 to 0.600.
 
 ## Rules that must always hold
 1. Parts made to the printed limits keep every clearance, under the stacking that was asked for.
@@ -31,12 +42,9 @@ SPEC.md is a brief, so these were decided here. The owner may want them otherwis
   same chain, so that like parts get like tolerances. Room that's left is used even if it saves
   nothing.
 - The same draft and options always give the same report. Effort is counted in steps, not in time.
-- A chain is any path of dimensions and mates that visits no surface twice. So a second mate, or a
-  repeated one, competes as a second dimension does, even if the sizes agree or are frozen.
-- A loop of dimensions that no clearance passes through is accepted, and its sizes aren't compared.
+- A chain is any path of dimensions and mates that visits no surface twice. A second one competes
+  even if the sizes agree or are frozen.
 - A clearance between surfaces that only mates join is refused as having no dimension chain.
-- A dimension's low limit may be zero or negative, as an offset's can be. To keep a wall from
-  vanishing, give it a clearance.
 - A line of a draft ends at any of Unicode's line breaks: LF, CR LF, CR, VT, FF, NEL, LS or PS.
 - Names are compared exactly. A curve, dimension or clearance can't share a name with another of its
   kind, and a draft with neither dimensions nor clearances is a mistake.
@@ -44,5 +52,7 @@ SPEC.md is a brief, so these were decided here. The owner may want them otherwis
   up. The search and the clearances' costs use unrounded ones, so they may differ in the last places.
 - A saving of less than 0.000001, which the report couldn't show, isn't looked for.
 - A fixed cost that's added to every point of a curve changes no limits, and no clearance's figures.
+- A total above about 922 trillion, which takes over 900,000 dimensions, stops the command with a
+  panic.
 - A statistical range is printed rounded outward. The percentages are rounded to add up to 100.
 - A clearance that costs less than 0.00005 by itself is left out of the ranking.

@@ -81,7 +81,8 @@ clearance tip-gap from plug.tip to socket.floor min 50um max 0.2mm
 - `--effort N` lets the search run N times as long. The usual is up to a few seconds. A draft with
   dozens of entangled clearances may need more, above all under statistical stacking. The report
   then says how far above the least its cost may be, and marks unsettled figures with `~`. Hundreds
-  of clearances take longer at any effort: 1,000 that are all linked take about half a minute.
+  of clearances take longer at any effort. A connector with one for each of 1,000 pins takes about
+  15 seconds, and it can take a minute or more if their chains are hundreds of dimensions long.
 
 | Code | Meaning |
 |-|-|
@@ -105,24 +106,26 @@ is only tested.
   line of the input, with that line's names and numbers. Each dimension's curve has the points that
   were written, and no line is passed over. The stacking is the option's, or else the draft's. This
   starts from each line's words: splitting the text into lines, words and comments is only tested.
-- **A draft that can be met is never refused.** The clearances that are refused are exactly those
-  that have no dimension chain, have two chains, or can't be kept by any limits that the draft
-  allows. Each gets a message with its name, and then no report is printed. The reason that a
-  message gives, and writing it out, are only tested.
+- **A draft that can be met is never refused,** once it's been read. The clearances that are refused
+  are exactly those that have no dimension chain, have two chains, or can't be kept by any limits
+  that the draft allows. Each gets a message with its name, and then no report is printed. The
+  reason that a message gives, and writing it out, are only tested.
 - The final check never rejects good limits.
 - **The printed limits are the ones that were checked.** The report is printed once, for that draft.
   Its first three tables hold those limits and their costs, each clearance's requirement and range,
   and each side's share. This stops at the tables' cells: a library lines them up, which is only
   tested, as are the written chains and the percentages.
 - Under worst-case stacking, any parts within those limits have every clearance once they're mated.
-  For statistical stacking, the proof stops at the root of the sum of squares.
+  That takes it that all the mates can touch at once, which nothing checks. For statistical
+  stacking, the proof stops at the root of the sum of squares.
 - A dimension's cost is the one on its curve, rounded half up, and is charged to its own side. A
   side's share is the sum of its charges, and the shares add up to the total.
 
 **Only tested:**
 - That the cost is the least, or within the gap that's printed, and what each clearance costs to
   keep. The search uses floats, and passes over a saving of less than 0.000001 in each group of
-  linked dimensions.
+  linked dimensions. If the clearances add a hundred billion or more to the cost, the last decimal
+  places may be off.
   - Small drafts, including ones with loops and with surfaces that nothing joins, are compared with
     a model that tries every path and every tolerance.
   - 480 drafts of 10 to 40 dimensions, with sloping or stepped curves to 100 µm or so, are solved
@@ -132,5 +135,6 @@ is only tested.
   - Where many clearances cross on sloping curves, that method only solves small drafts. For a large
     one, under each stacking, the cost is only shown to be within 1.5% of the least, and the
     smaller gap that's printed isn't confirmed.
+- That tolerances are evened out where that costs nothing.
 - That a well-written draft is accepted, that a name can't be declared twice, and how mistakes are
   listed.
