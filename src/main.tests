@@ -80,6 +80,58 @@ test "a refusal names each clearance, and prints no limits" with scenarios {
   })
 }
 
+fn on_loop(name: Str, from: Str, to: Str) -> Text {
+  "dimension {name} is on a loop: something else also joins {from} and {to}"
+}
+
+const step_in_pocket = """
+  curve c 10um=2 50um=1
+  dimension step from plug.front to plug.back nominal 1mm curve c
+  dimension pocket from socket.front to socket.back nominal 5mm curve c
+  mate plug.front socket.front
+  mate plug.back socket.back
+  dimension barrel from plug.left to plug.right nominal 4.5mm curve c
+  dimension bore from socket.left to socket.right nominal 4.6mm curve c
+  mate plug.left socket.left
+  clearance slide from plug.right to socket.right min 20um
+  """
+
+test "a plug that can't seat gets no limits, though no clearance crosses it" with scenarios {
+  with_tool(() => {
+    expect run_command("-", input: step_in_pocket) == failure(1, [
+      "dimension step is on a loop: something else also joins plug.front and plug.back",
+      "dimension pocket is on a loop: something else also joins socket.front and socket.back",
+    ])
+  })
+}
+
+test "a loop is refused even if its sizes agree or are frozen" with scenarios {
+  input = """
+    curve turned 10um=2 50um=1
+    dimension collar from plug.back to plug.shoulder frozen 2.95mm 3.05mm
+    dimension nose from plug.shoulder to plug.tip nominal 2mm curve turned
+    dimension overall from plug.back to plug.tip frozen 4.9mm 5.1mm
+    """
+  with_tool(() => {
+    expect run_command("-", input: input) == failure(1, [
+      on_loop("collar", "plug.back", "plug.shoulder"),
+      on_loop("nose", "plug.shoulder", "plug.tip"),
+      on_loop("overall", "plug.back", "plug.tip"),
+    ])
+  })
+}
+
+test "a draft with a bad line or a refused clearance hears nothing of its loops" with scenarios {
+  with_tool(() => {
+    expect run_command("-", input: "{step_in_pocket}\nmate")
+      == failure(2, ["line 10: expected: mate SURFACE SURFACE"])
+    expect run_command(
+      "-",
+      input: "{step_in_pocket}\nclearance lost from plug.back to cap.a min 0mm",
+    ) == failure(1, ["clearance lost has no dimension chain: no dimension or mate names cap.a"])
+  })
+}
+
 test "input that can't be read ends with 2" with scenarios {
   with_tool(() => {
     expect run_command("x") == failure(2, ["x: no such file or folder"])
