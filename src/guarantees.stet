@@ -3,6 +3,7 @@ import ./allocation { Effort, allocate }
 import ./chains { Step, leads, start_of }
 import ./drafts { Draft, Surface }
 import ./lengths { Span }
+import ./loops { are_joined, links_of }
 import ./plans { Plan }
 import ./refusals { can_be_kept }
 import ./stacks { least_gap, most_gap }
@@ -21,6 +22,67 @@ spec fn conforms(places: Places, draft: Draft, limits: [Span]) -> Bool {
       limits[index].low <= distance(places, dimension.from, dimension.to) <= limits[index].high
     })
     and (every mate in draft.mates { distance(places, mate.from, mate.to) == 0 })
+}
+
+// Where a surface ends up if it starts at 0, and each link in turn is given its length by sliding
+// all that's already joined to its far end.
+spec fn place(links: [(Surface, Surface)], lengths: [Int], surface: Surface) -> Int {
+  (from, to) = links.last() else return 0
+  rest = links[..links.size - 1]
+  slide = place(rest, lengths, from) + (lengths.get(rest.size) else 0) - place(rest, lengths, to)
+  place(rest, lengths, surface) + if are_joined(rest, surface, to) { slide } else { 0 }
+}
+
+// Whatever sizes the parts were made to, there's a place for each surface that gives every
+// dimension its size, with every mate touching.
+pub proof fn any_parts_can_be_assembled(plan: Plan, sizes: [Int]) {
+  require sizes.size == plan.draft.dimensions.size
+
+  spec links = links_of(plan.draft)
+  spec lengths = plan.draft.mates.map(_ => 0) + sizes
+  claim every mate in plan.draft.mates {
+    place(links, lengths, mate.to) == place(links, lengths, mate.from)
+  }
+
+  claim every index, dimension in plan.draft.dimensions {
+    place(links, lengths, dimension.to) - place(links, lengths, dimension.from) == sizes[index]
+  }
+
+  spec mate_count = plan.draft.mates.size
+  prove every at in mate_count..links.size {
+    not are_joined(links[..at], links[at].0, links[at].1)
+  } by {
+    prove not loops.is_on_loop(plan.draft, at - mate_count)
+    loops.more_links_keep_joined(links[..at], links.without(at), links[at].0, links[at].1)
+  }
+
+  places_fit_links(links, lengths, mate_count)
+  prove every index, dimension in plan.draft.dimensions {
+    links[mate_count + index] == (dimension.from, dimension.to)
+  }
+}
+
+// Sliding a piece stretches none of the links that are in place. The mates come first, and move
+// nothing, so they may make loops of their own.
+proof fn places_fit_links(links: [(Surface, Surface)], lengths: [Int], mate_count: Int) {
+  require 0 <= mate_count <= lengths.size and links.size <= lengths.size
+  require every at in 0..mate_count { lengths[at] == 0 }
+  require every at in mate_count..links.size {
+    not are_joined(links[..at], links[at].0, links[at].1)
+  }
+
+  claim if links.size <= mate_count {
+    every surface: Surface { place(links, lengths, surface) == 0 }
+  }
+
+  claim every at, link in links {
+    place(links, lengths, link.1) - place(links, lengths, link.0) == lengths[at]
+  }
+
+  if not links.is_empty() {
+    places_fit_links(links[..links.size - 1], lengths, mate_count)
+    loops.links_join_their_ends(links[..links.size - 1])
+  }
 }
 
 // Under worst-case stacking, any parts within the limits have every clearance, whoever made them.

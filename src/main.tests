@@ -275,6 +275,15 @@ fn expect_refusals(connector: Connector, refusals: [(Int, Text)], lines: [Str]) 
   }
 }
 
+fn refusal_for_loops(connector: Connector) -> CommandResult {
+  messages = connector.on_loops().map(at => {
+    part = connector.parts[at]
+    on_loop("d{at}", connector.surface(part.from), connector.surface(part.to))
+  })
+
+  failure(1, messages.map(message => message[..]))
+}
+
 fn expect_agreement(connector: Connector) {
   var refusals = List<(Int, Text)>()
   for at, gap in connector.gaps {
@@ -282,6 +291,11 @@ fn expect_agreement(connector: Connector) {
   }
 
   result = run_command("-", input: connector.draft())
+  if refusals.is_empty() and not connector.on_loops().is_empty() {
+    expect result == refusal_for_loops(connector)
+    return
+  }
+
   expect_refusals(connector, refusals, result.stderr.lines())
   if refusals.is_empty() {
     expect result.exit_code == 0
@@ -299,22 +313,29 @@ test "they agree too with loops, and with surfaces that nothing joins" (seed: In
   with_tool(() => expect_agreement(Connector(seed, :tangled)))
 }
 
+test "with no clearances, just the dimensions on loops are refused" (seed: Int) with scenarios {
+  connector = Connector { ..Connector(seed, :tangled, max_parts: 24), gaps: [] }
+  with_tool(() => {
+    result = run_command("-", input: connector.draft())
+    if connector.on_loops().is_empty() {
+      expect result.exit_code == 0
+    } else {
+      expect result == refusal_for_loops(connector)
+    }
+  })
+}
+
 test "the tangled connectors meet every outcome" with scenarios {
-  var errors = "", loops_accepted = 0
+  var errors = ""
   with_tool(
     () => for seed in 0..200 {
       connector = Connector(seed, :tangled)
       expect_agreement(connector)
-      result = run_command("-", input: connector.draft())
-      errors.add(result.stderr)
-      has_loop = connector.parts.size >= connector.sides.size
-      if has_loop and not connector.gaps.is_empty() and result.exit_code == 0 {
-        loops_accepted += 1
-      }
+      errors.add(run_command("-", input: connector.draft()).stderr)
     }
   )
 
-  expect loops_accepted > 0
+  expect errors.contains("is on a loop")
   for words in ["two competing chains", "nothing joins", "mate names", "touch", "can't be kept"] {
     expect errors.contains(words)
   }

@@ -23,10 +23,10 @@ pub data Connector {
 // A tangled connector may have loops, and surfaces that nothing joins.
 pub type Shape = tree | tangled
 
-pub fn Connector.new(seed: Int, shape: Shape) -> Connector {
+pub fn Connector.new(seed: Int, shape: Shape, max_parts: Int = 5) -> Connector {
   var rng = random.new(seed)
   var connector = Connector { is_statistical: rng.chance(0.5) }
-  for at in 0..2 + rng.below(4) {
+  for at in 0..2 + rng.below(max_parts - 1) {
     if shape == :tangled and at > 0 and rng.below(3) == 0 {
       connector.add_loop_or_island(edit rng)
     } else {
@@ -104,7 +104,7 @@ fn Connector.routes(self, here: Int, goal: Int, visited: List<Int>) -> List<Rout
 
 pub fn Connector.side(self, surface: Int) -> Text { "side{@sides[surface]}" }
 
-fn Connector.surface(self, surface: Int) -> Text { "{@side(surface)}.s{surface}" }
+pub fn Connector.surface(self, surface: Int) -> Text { "{@side(surface)}.s{surface}" }
 
 // The route as the command writes a chain.
 pub fn Connector.spell(self, route: Route) -> Text {
@@ -173,6 +173,15 @@ pub fn Connector.refusal(self, gap: Gap) -> Text? {
   }
 
   if @least_cost([gap]).is_finite() { none } else { "can't be kept" }
+}
+
+// The dimensions whose surfaces have some other route between them.
+pub fn Connector.on_loops(self) -> List<Int> {
+  List
+    .filled_by(@parts.size, at => at)
+    .filter(
+      at => @parts[at].kind is not :mate and @routes(@parts[at].from, @parts[at].to, []).size > 1
+    )
 }
 
 // The range of a gap that has one route. The numbers here are small enough for floats to get every

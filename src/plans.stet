@@ -4,6 +4,7 @@ import ./chains { Chain, are_behind_clearances, is_behind }
 import ./curves { Cost }
 import ./drafts { Dimension, Draft }
 import ./lengths { Span }
+import ./loops { has_loop }
 import ./stacks
 
 pub type Plan {
@@ -32,6 +33,9 @@ pub type Plan {
     is_behind(@draft, @chains[index], clearance)
       and stacks.survives(@draft.stacking, clearance, @chains[index], @limits)
   }
+
+  // No dimension is on a loop, so the parts can be assembled.
+  claim not has_loop(@draft)
 
 // Checks proposed limits, and returns none if they break a rule.
 pub fn Plan.checked(take draft: Draft, take chains: List<Chain>, take limits: List<Span>) -> Plan? {
