@@ -15,9 +15,6 @@ SPEC.md is a brief, so these were decided here. The owner may want them otherwis
   maker who runs off center. One way of stacking applies to the whole draft.
 - **What if the least cost can't be established in reasonable time?** The problem is NP-hard. Here
   the command prints the best limits that it found, and says how far above the least they may be.
-- **Should a loop that no clearance passes through be refused?** Here it's accepted, and its sizes
-  aren't compared. So a plug with faces 1 mm apart may be mated on both to a socket with faces 5 mm
-  apart, and the report doesn't warn that they can't be assembled. The command could refuse it.
 - **Is a second way through the mates a competing chain?** Here it is, even with the same
   dimensions. A mate that's written twice refuses every clearance across it, and so do three sides
   that are all mated to each other at one face. Surfaces that touch could count as one instead.
@@ -33,9 +30,12 @@ SPEC.md is a brief, so these were decided here. The owner may want them otherwis
 3. Every other tolerance is a whole number of micrometers that its cost curve covers.
 4. A clearance with no chain, or with two, is refused by name, and then no limits are printed.
 5. No limits that keep the clearances cost less than the printed ones, unless the report says by how
-   much they might. A draft that can be met is never refused as impossible.
+   much they might.
 6. Each side is charged for its own dimensions, and the shares add up to the total.
 7. The report is about the draft as it was written, and no statement is passed over in silence.
+8. Any parts made to the printed limits can be assembled with every mate touching.
+9. A draft with no bad line, no dimension on a loop and no clearance to refuse always gets its
+   report.
 
 ## Other rules
 - Where allocations cost the same, micrometers move from looser dimensions to tighter ones in the

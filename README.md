@@ -75,6 +75,11 @@ clearance tip-gap from plug.tip to socket.floor min 50um max 0.2mm
 - **`clearance`** says how far its `to` surface has to lie beyond its `from` surface. It has a `min`,
   a `max` or both. A negative one is an interference fit.
 
+A dimension is *on a loop* if other dimensions or mates, or both, also join its two surfaces. Such
+parts may not go together, so the draft is refused, even if the sizes agree or are frozen. Each
+dimension on a loop is listed, once there's no bad line or refused clearance to report. A loop of
+mates alone is accepted where no clearance crosses it.
+
 ## Options and exit codes
 - `-` in place of the file reads standard input.
 - `--stacking worst-case` or `--stacking statistical` overrides the draft.
@@ -87,7 +92,7 @@ clearance tip-gap from plug.tip to socket.floor min 50um max 0.2mm
 | Code | Meaning |
 |-|-|
 | 0 | The report was printed. |
-| 1 | Clearances were refused, each by name: they have no chain, have two, or can't be kept. |
+| 1 | Clearances were refused, each by name: they have no chain, have two, or can't be kept. Or else dimensions are on loops, and each is named. |
 | 2 | The options or the draft can't be read. Each bad line is listed. |
 | 3 | The report couldn't be written. |
 
@@ -106,18 +111,20 @@ is only tested.
   line of the input, with that line's names and numbers. Each dimension's curve has the points that
   were written, and no line is passed over. The stacking is the option's, or else the draft's. This
   starts from each line's words: splitting the text into lines, words and comments is only tested.
-- **A draft that can be met is never refused,** once it's been read. The clearances that are refused
-  are exactly those that have no dimension chain, have two chains, or can't be kept by any limits
-  that the draft allows. Each gets a message with its name, and then no report is printed. The
-  reason that a message gives, and writing it out, are only tested.
+- **A draft is refused only for its clearances or its loops,** once it's been read and isn't empty.
+  The clearances that are refused are exactly those that have no dimension chain, have two chains,
+  or can't be kept by any limits that the draft allows. If there are none, the dimensions that are
+  refused are exactly those on loops. Each gets a message with its name, in the draft's order, and
+  then no report is printed. The rest of a message, and writing it out, are only tested.
+- **The parts can be assembled.** Whatever size each dimension is made to, the surfaces can be placed
+  so that every mate touches. This only knows of the distances that the draft has dimensions for.
 - The final check never rejects good limits.
 - **The printed limits are the ones that were checked.** The report is printed once, for that draft.
   Its first three tables hold those limits and their costs, each clearance's requirement and range,
   and each side's share. This stops at the tables' cells: a library lines them up, which is only
   tested, as are the written chains and the percentages.
 - Under worst-case stacking, any parts within those limits have every clearance once they're mated.
-  That takes it that all the mates can touch at once, which nothing checks. For statistical
-  stacking, the proof stops at the root of the sum of squares.
+  For statistical stacking, the proof stops at the root of the sum of squares.
 - A dimension's cost is the one on its curve, rounded half up, and is charged to its own side. A
   side's share is the sum of its charges, and the shares add up to the total.
 

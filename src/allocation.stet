@@ -5,6 +5,7 @@ import ./drafts { Clearance, Dimension, Draft, Stacking }
 import ./expenses { Expense }
 import ./knapsack { Choice, Item, Problem }
 import ./lengths { Span }
+import ./loops { Loops, dimensions_on_loops, has_loop }
 import ./plans { Plan }
 import ./refusals { Refusals, can_be_kept, names_to_refuse }
 import ./solver
@@ -24,12 +25,18 @@ pub data Allocation {
 
 pub fn allocate(draft: Draft, effort: Effort = 1) -> Allocation {
   claim if succeeds { identical(result.plan.draft, draft) }
-  claim succeeds == every clearance in draft.clearances { can_be_kept(draft, clearance) }
+  claim (fails Refusals(_))
+    == any clearance in draft.clearances { not can_be_kept(draft, clearance) }
   claim if fails Refusals(e) {
     e.all.map(refusal => refusal.clearance) == names_to_refuse(draft, draft.clearances)
   }
 
+  // The only other ground for refusal is a loop.
+  claim fails Refusals(_) or succeeds == not has_loop(draft)
+  claim if fails Loops(e) { e.dimensions == dimensions_on_loops(draft) }
+
   chains = refusals.chains_to_keep(draft)
+  loops.refuse_any(draft)
   problem = problem_for(draft, chains)
   max_work = effort * work_per_effort
   var solution = solver.solve(problem, problem.tightest(), max_work)

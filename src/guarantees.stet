@@ -121,7 +121,8 @@ proof fn gap_is_within_stack(
   }
 }
 
-// A draft is refused only for a clearance that can't be kept, so never if it has any plan at all.
+// A draft is refused only for a loop or a clearance that can't be kept, so never if it has any plan
+// at all.
 pub proof fn a_draft_with_a_plan_is_not_refused(plan: Plan, effort: Effort) {
   claim every clearance in plan.draft.clearances { can_be_kept(plan.draft, clearance) }
   claim not (allocate(plan.draft, effort) fails _)

@@ -3,6 +3,7 @@ import cli
 import io
 import ./allocation { Allocation }
 import ./drafts { Stacking }
+import ./loops { Loops }
 import ./parsing { Mistakes }
 import ./refusals { Refusals }
 import ./report { report }
@@ -88,6 +89,15 @@ fn main() -> u8 {
     }
   }
 
+  // The same goes for each dimension that's on a loop.
+  claim after allocation.allocate(_, _) failed Loops(e) {
+    any complain(_, messages) returned _ {
+      messages.size == e.dimensions.size and every at, dimension in e.dimensions {
+        messages[at].starts_with("dimension " + dimension.name + " is on a loop")
+      }
+    }
+  }
+
   claim if allocation.allocate failed _ { result == refused }
 
   options = cli.read<Options>("tolerances") catch e { return cli.report(e) }
@@ -104,8 +114,13 @@ fn main() -> u8 {
   }
 
   if options.stacking is some(stacking) { draft.stacking = stacking }
-  allocated = allocation.allocate(draft, options.effort) catch Refusals(e) {
-    return complain(refused, e.all.map(refusal => "clearance {refusal.clearance} {refusal.reason}"))
+  allocated = allocation.allocate(draft, options.effort) catch e {
+    messages = match e {
+      Refusals(bad) => bad.all.map(refusal => "clearance {refusal.clearance} {refusal.reason}")
+      Loops(found) => found.dimensions.map(dimension => loops.explain(dimension))
+    }
+
+    return complain(refused, messages)
   }
 
   print_report(allocated) catch e {

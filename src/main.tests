@@ -132,6 +132,24 @@ test "a draft with a bad line or a refused clearance hears nothing of its loops"
   })
 }
 
+const three_at_one_face = """
+  curve c 10um=2 50um=1
+  dimension depth from socket.face to socket.floor nominal 3mm curve c
+  dimension thickness from seal.face to seal.back nominal 1mm curve c
+  dimension nose from plug.face to plug.tip nominal 2mm curve c
+  mate socket.face seal.face
+  mate seal.face plug.face
+  mate plug.face socket.face
+  """
+
+test "a loop of mates alone is accepted, unless a clearance crosses it" with scenarios {
+  input = "{three_at_one_face}\nclearance gap from plug.tip to socket.floor min 0mm"
+  with_tool(() => {
+    expect run_command("-", input: three_at_one_face).exit_code == 0
+    expect run_command("-", input: input).stderr.contains("clearance gap has two competing chains")
+  })
+}
+
 test "input that can't be read ends with 2" with scenarios {
   with_tool(() => {
     expect run_command("x") == failure(2, ["x: no such file or folder"])

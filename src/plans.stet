@@ -39,7 +39,7 @@ pub type Plan {
 
 // Checks proposed limits, and returns none if they break a rule.
 pub fn Plan.checked(take draft: Draft, take chains: List<Chain>, take limits: List<Span>) -> Plan? {
-  proved require are_behind_clearances(draft, chains)
+  proved require are_behind_clearances(draft, chains) and not has_loop(draft)
   claim if result is some(plan) {
     identical(plan.draft, old draft) and plan.chains == old chains and plan.limits == old limits
   }

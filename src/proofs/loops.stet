@@ -30,3 +30,82 @@ proof fn pieces_stay_joined<T: Exact>(few: [(T, T)], many: [(T, T)], end: T) {
     pieces_stay_joined(rest, many, to)
   }
 }
+
+proof fn halves_can_swap<T: Exact>(first: [(T, T)], second: [(T, T)]) {
+  claim every at in 0..first.size {
+    is_bypassed(first + second, at) == is_bypassed(second + first, second.size + at)
+  }
+
+  prove every at in 0..first.size {
+    is_bypassed(first + second, at) == is_bypassed(second + first, second.size + at)
+  } by {
+    rest = first.without(at)
+    prove identical((first + second).without(at), rest + second)
+    prove identical((second + first).without(second.size + at), second + rest)
+    more_links_keep_joined(rest + second, second + rest, first[at].0, first[at].1)
+    more_links_keep_joined(second + rest, rest + second, first[at].0, first[at].1)
+  }
+}
+
+// Giving the ends new names, with one for all that `others` join, does the job of those links.
+proof fn renaming_keeps_bypasses<T: Copy>(
+  others: [(T, T)],
+  links: [(T, T)],
+  renamed: [(Int, Int)],
+  name: fn(T) -> Int,
+  has_name: fn(T) -> Bool,
+) {
+  require is_renaming(others, links, renamed, name, has_name)
+  claim every at in 0..links.size {
+    is_bypassed(renamed, at) == is_bypassed(others + links, others.size + at)
+  }
+
+  prove every at in 0..links.size {
+    is_bypassed(renamed, at) == is_bypassed(others + links, others.size + at)
+  } by {
+    prove identical((others + links).without(others.size + at), others + links.without(at))
+    (from, to) = links[at]
+    renaming_keeps_pieces(others, links.without(at), renamed.without(at), name, has_name, from, to)
+  }
+}
+
+spec fn is_renaming<T: Copy>(
+  others: [(T, T)],
+  links: [(T, T)],
+  renamed: [(Int, Int)],
+  name: fn(T) -> Int,
+  has_name: fn(T) -> Bool,
+) -> Bool {
+  renamed.size == links.size
+    and (every at, (from, to) in links {
+      has_name(from) and has_name(to) and renamed[at] == (name(from), name(to))
+    })
+    and every a: T, b: T {
+      if has_name(a) and has_name(b) { (name(a) == name(b)) == are_joined(others, a, b) }
+    }
+}
+
+proof fn renaming_keeps_pieces<T: Copy>(
+  others: [(T, T)],
+  links: [(T, T)],
+  renamed: [(Int, Int)],
+  name: fn(T) -> Int,
+  has_name: fn(T) -> Bool,
+  first: T,
+  second: T,
+) {
+  require is_renaming(others, links, renamed, name, has_name)
+  require has_name(first) and has_name(second)
+  decreases links.size
+  claim are_joined(renamed, name(first), name(second)) == are_joined(others + links, first, second)
+
+  if links.last() is some((from, to)) {
+    (rest, renamed_rest) = (links[..links.size - 1], renamed[..links.size - 1])
+    prove identical((others + links)[..others.size + rest.size], others + rest)
+    renaming_keeps_pieces(others, rest, renamed_rest, name, has_name, first, second)
+    renaming_keeps_pieces(others, rest, renamed_rest, name, has_name, first, from)
+    renaming_keeps_pieces(others, rest, renamed_rest, name, has_name, first, to)
+    renaming_keeps_pieces(others, rest, renamed_rest, name, has_name, second, from)
+    renaming_keeps_pieces(others, rest, renamed_rest, name, has_name, second, to)
+  }
+}
