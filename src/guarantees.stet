@@ -52,14 +52,10 @@ pub proof fn any_parts_can_be_assembled(plan: Plan, sizes: [Int]) {
   prove every at in mate_count..links.size {
     not are_joined(links[..at], links[at].0, links[at].1)
   } by {
-    prove not loops.is_on_loop(plan.draft, at - mate_count)
     loops.more_links_keep_joined(links[..at], links.without(at), links[at].0, links[at].1)
   }
 
   places_fit_links(links, lengths, mate_count)
-  prove every index, dimension in plan.draft.dimensions {
-    links[mate_count + index] == (dimension.from, dimension.to)
-  }
 }
 
 // Sliding a piece stretches none of the links that are in place. The mates come first, and move

@@ -1,4 +1,4 @@
-// Why the order of the links doesn't matter to what they join.
+// Why neither the order of the links nor the names of their ends matter to what they join.
 part of loops
 
 pub proof fn links_join_their_ends<T: Exact>(links: [(T, T)]) {
@@ -15,20 +15,6 @@ pub proof fn more_links_keep_joined<T: Exact>(few: [(T, T)], many: [(T, T)], fir
   claim if are_joined(few, first, second) { are_joined(many, first, second) }
 
   links_join_their_ends(many)
-  pieces_stay_joined(few, many, first)
-  pieces_stay_joined(few, many, second)
-}
-
-proof fn pieces_stay_joined<T: Exact>(few: [(T, T)], many: [(T, T)], end: T) {
-  require every link in few { are_joined(many, link.0, link.1) }
-  claim are_joined(many, piece(few, end), end)
-
-  if few.last() is some((from, to)) {
-    rest = few[..few.size - 1]
-    pieces_stay_joined(rest, many, end)
-    pieces_stay_joined(rest, many, from)
-    pieces_stay_joined(rest, many, to)
-  }
 }
 
 proof fn halves_can_swap<T: Exact>(first: [(T, T)], second: [(T, T)]) {
@@ -40,8 +26,6 @@ proof fn halves_can_swap<T: Exact>(first: [(T, T)], second: [(T, T)]) {
     is_bypassed(first + second, at) == is_bypassed(second + first, second.size + at)
   } by {
     rest = first.without(at)
-    prove identical((first + second).without(at), rest + second)
-    prove identical((second + first).without(second.size + at), second + rest)
     more_links_keep_joined(rest + second, second + rest, first[at].0, first[at].1)
     more_links_keep_joined(second + rest, rest + second, first[at].0, first[at].1)
   }
@@ -63,7 +47,6 @@ proof fn renaming_keeps_bypasses<T: Copy>(
   prove every at in 0..links.size {
     is_bypassed(renamed, at) == is_bypassed(others + links, others.size + at)
   } by {
-    prove identical((others + links).without(others.size + at), others + links.without(at))
     (from, to) = links[at]
     renaming_keeps_pieces(others, links.without(at), renamed.without(at), name, has_name, from, to)
   }
@@ -101,7 +84,6 @@ proof fn renaming_keeps_pieces<T: Copy>(
 
   if links.last() is some((from, to)) {
     (rest, renamed_rest) = (links[..links.size - 1], renamed[..links.size - 1])
-    prove identical((others + links)[..others.size + rest.size], others + rest)
     renaming_keeps_pieces(others, rest, renamed_rest, name, has_name, first, second)
     renaming_keeps_pieces(others, rest, renamed_rest, name, has_name, first, from)
     renaming_keeps_pieces(others, rest, renamed_rest, name, has_name, first, to)
