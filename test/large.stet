@@ -18,6 +18,10 @@ fn main() {
     floor = floor_under(row, report.cost)
     check(floor <= report.cost <= 1.015 * floor, "the cost is {report.cost}, and the floor {floor}")
     check(report.gap <= report.cost / 100.0, "the cost may be {report.gap} too high")
+
+    // Where a search is cut short, any change in its course would show.
+    reversed = reports.run(row, effort: 1, is_reversed: true)
+    check(reversed.lines.sorted() == report.lines.sorted(), "the order of the lines matters")
   }
 }
 

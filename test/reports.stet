@@ -14,10 +14,21 @@ pub fn check(holds: Bool, problem: LogLine) {
   if not holds { fail error.other(problem) }
 }
 
-pub fn run(standard: Standard, effort: Int, timeout: Duration = 5m) -> Report {
+pub fn run(
+  standard: Standard,
+  effort: Int,
+  timeout: Duration = 5m,
+  is_reversed: Bool = false,
+) -> Report {
   program = Env.get("PROGRAM") else fail error.other("PROGRAM isn't set")
   command = exec.any_program(program, ["-", "--effort", "{effort}"])
-  result = exec.run(command, timeout: timeout, input: standard.draft().bytes)
+  draft = if is_reversed {
+    standard.draft().lines().reversed().join("\n")
+  } else {
+    standard.draft()
+  }
+
+  result = exec.run(command, timeout: timeout, input: draft.bytes)
   output = result.output_if_ok() else fail error.other("the program failed, or took too long")
   lines = output.utf8_lossy().lines().map(line => Text(line))
 

@@ -1,0 +1,115 @@
+// Names settle ties, and the order of a draft's lines only sets the order of the report's rows.
+import random { Rng }
+import ./allocation { allocate }
+import ./parsing { read_draft }
+import ./report { report }
+
+// In order of their code points, which isn't that of a dictionary or of UTF-16.
+const names: List<Text> = ["10", "9", "Z", "a", "a-b", "ab", "z", "é", "ﬁ", "🔌"]
+
+// Three sides mated end to end, with up to 24 dimensions under clearances that overlap. There are
+// just two curves, with steps and equal slopes, so that many allocations tie.
+fn lines_with_ties(edit rng: Rng, stacking: Str) -> List<Text> {
+  var lines: List<Text> = ["stacking {stacking}"]
+  for at in 0..2 {
+    var tolerance = 1 + rng.below(5), price = 100, line = "curve c{at}"
+    for _ in 0..2 + rng.below(3) {
+      line.add(" {tolerance}um={price}")
+      run = if rng.chance(0.3) { 1 } else { 1 + rng.below(12) }
+      tolerance += run
+      price -= if run == 1 { 10 } else { run * rng.below(3) }
+    }
+
+    lines.push(line)
+  }
+
+  // Each dimension is listed by its two surfaces.
+  var ends = List<(Text, Text)>()
+  for side in ["socket", "plug", "seal"] {
+    if ends.last() is some((_, last)) { lines.push("mate {last} {side}.0") }
+    for at in 0..1 + rng.below(8) { ends.push(("{side}.{at}", "{side}.{at + 1}")) }
+  }
+
+  for at, (from, to) in ends {
+    name = "{names[rng.below(names.size)]}/{at}"
+    lines.push("dimension {name} from {from} to {to} nominal 0um curve c{rng.below(2)}")
+  }
+
+  for at in 0..1 + rng.below(6) {
+    first = rng.below(ends.size - 1)
+    count = 2 + rng.below(min(ends.size - first - 1, 8))
+    room = if stacking == "statistical" { 16 + rng.below(20) } else { 5 * count + rng.below(40) }
+    (from, to) = (ends[first].0, ends[first + count - 1].1)
+    lines.push("clearance {names[at]} from {from} to {to} max {room}um")
+  }
+
+  rng.shuffle(edit lines)
+  lines
+}
+
+fn report_for(lines: [Text], effort: allocation.Effort = 1) -> Text {
+  report(allocate(read_draft(lines.join("\n")), effort))
+}
+
+// The rows of one of the report's tables, without its headings.
+fn rows(text: Str, section: Size) -> List<Text> {
+  text.split_text("\n\n").list()[section].lines()[2..].map(line => line.words().list().join(" "))
+}
+
+test "shuffling the lines changes nothing but the order of the rows" (seed: Int) {
+  var rng = random.new(seed), lines = lines_with_ties(edit rng, each("worst-case", "statistical"))
+  effort = each(0, 1)
+  before = report_for(lines, effort)
+  rng.shuffle(edit lines)
+  expect report_for(lines, effort).lines().sorted() == before.lines().sorted()
+}
+
+test "of two like dimensions, the first name never gets the looser tolerance" (seed: Int) {
+  var rng = random.new(seed)
+  lines = lines_with_ties(edit rng, each("worst-case", "statistical"))
+  plan = allocate(read_draft(lines.join("\n")), each(0, 1)).plan
+  is_in = List.filled_by(
+    plan.limits.size,
+    index => plan.chains.map(chain => chain.any(step => step.link == :dimension(index))),
+  )
+
+  for a, first in plan.draft.dimensions {
+    for b, second in plan.draft.dimensions {
+      are_alike = first.sizing == second.sizing and is_in[a] == is_in[b]
+      if are_alike and first.name.char_list() < second.name.char_list() {
+        expect plan.limits[a].high <= plan.limits[b].high
+      }
+    }
+  }
+}
+
+test "the spare tenths of a percent go to the sides that lose most, and then by name" (seed: Int) {
+  var rng = random.new(seed), lines = List<Text>()
+  costs = List.filled_by(1 + rng.below(names.size), _ => 1 + rng.below(4))
+  for at, cost in costs {
+    lines.push("curve c{at} 1um={cost}")
+    lines.push("dimension d{at} from {names[at]}.a to {names[at]}.b nominal 1mm curve c{at}")
+  }
+
+  rng.shuffle(edit lines)
+  printed = rows(report_for(lines), 2)
+  total = costs.sum()
+  losses = costs.map(cost => 1000 * cost % total)
+  for at, cost in costs {
+    ahead = losses.count(loss => loss > losses[at]) + losses[..at].count(loss => loss == losses[at])
+    tenths = 1000 * cost / total + if ahead < losses.sum() / total { 1 } else { 0 }
+    expect printed.has("{names[at]} {cost}.0000 {tenths / 10}.{tenths % 10}%")
+  }
+}
+
+test "clearances that cost the same are ranked in the draft's order" {
+  lines: List<Text> = [
+    "curve c 10um=2 50um=1",
+    "dimension d from p.a to p.b nominal 0mm curve c",
+    "clearance b from p.a to p.b max 30um",
+    "clearance c from p.a to p.b max 30um",
+    "clearance a from p.a to p.b max 30um",
+  ]
+
+  expect rows(report_for(lines), 3) == ["b 0.0000 0.5000", "c 0.0000 0.5000", "a 0.0000 0.5000"]
+}
