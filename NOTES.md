@@ -18,9 +18,6 @@ SPEC.md is a brief, so these were decided here. The owner may want them otherwis
 - **Is a second way through the mates a competing chain?** Here it is, even with the same
   dimensions. A mate that's written twice refuses every clearance across it, and so do three sides
   that are all mated to each other at one face. Surfaces that touch could count as one instead.
-- **Who pays when only one of two like parts can have the cheaper process?** Here the order of the
-  lines decides, so swapping two of them can move a share from 83% to 17%. The report doesn't say
-  that there was a tie.
 - **Should a low limit of zero or less be refused?** Here it's allowed, as an offset's can be. So a
   0.1 mm wall with no clearance of its own may be given -0.400 to 0.600.
 
@@ -36,6 +33,7 @@ SPEC.md is a brief, so these were decided here. The owner may want them otherwis
 8. Any parts made to the printed limits can be assembled with every mate touching.
 9. A draft with no bad line, no dimension on a loop and no clearance to refuse always gets its
    report.
+10. The same lines in another order give the same limits, costs and shares.
 
 ## Other rules
 - Where allocations cost the same, micrometers move from looser dimensions to tighter ones in the

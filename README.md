@@ -80,6 +80,18 @@ parts may not go together, so the draft is refused, even if the sizes agree or a
 dimension on a loop is listed, once there's no bad line or refused clearance to report. A loop of
 mates alone is accepted where no clearance crosses it.
 
+## Ties
+The order of the lines sets the order of the report's rows, and changes no number. Several sets of
+limits often cost the same, and then tolerances are evened out where that's free. Names, compared by
+code point, settle the ties that are left:
+- Of two dimensions that have the same curve, and lie in the chains of just the same clearances, the
+  one whose name comes first never gets the looser tolerance.
+- Of sides that tie for a spare 0.1% when the shares are rounded, the one whose name comes first
+  gets it.
+
+So **another split between the sides may cost the same,** and renaming a dimension or a clearance
+may move the bill. If only one of `bore` and `pin` can have a cheaper process, `pin` gets it.
+
 ## Options and exit codes
 - `-` in place of the file reads standard input.
 - `--stacking worst-case` or `--stacking statistical` overrides the draft.
@@ -142,6 +154,7 @@ is only tested.
   - Where many clearances cross on sloping curves, that method only solves small drafts. For a large
     one, under each stacking, the cost is only shown to be within 1.5% of the least, and the
     smaller gap that's printed isn't confirmed.
-- That tolerances are evened out where that costs nothing.
+- That tolerances are evened out where that costs nothing, that names settle ties, and that the
+  order of the lines changes no number.
 - That a well-written draft is accepted, that a name can't be declared twice, and how mistakes are
   listed.

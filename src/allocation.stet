@@ -1,11 +1,13 @@
 // Turns a draft into a knapsack problem, and its solution into a plan. Each dimension is an item,
-// with a choice for each micrometer of its curve, and each clearance is a row.
+// with a choice for each micrometer of its curve, and each clearance is a row. Both are in order of
+// their names, so the same lines in any order make the same problem.
 import ./chains { Step }
 import ./drafts { Clearance, Dimension, Draft, Stacking }
 import ./expenses { Expense }
 import ./knapsack { Choice, Item, Problem }
 import ./lengths { Span }
 import ./loops { Loops, dimensions_on_loops, has_loop }
+import ./name_order { NameOrder }
 import ./plans { Plan }
 import ./refusals { Refusals, can_be_kept, names_to_refuse }
 import ./solver
@@ -37,35 +39,45 @@ pub fn allocate(draft: Draft, effort: Effort = 1) -> Allocation {
 
   chains = refusals.chains_to_keep(draft)
   loops.refuse_any(draft)
-  problem = problem_for(draft, chains)
+  items = NameOrder(draft.dimensions.map(each => each.name))
+  rows = NameOrder(draft.clearances.map(each => each.name))
+  problem = problem_for(draft, chains, items, rows)
   max_work = effort * work_per_effort
   var solution = solver.solve(problem, problem.tightest(), max_work)
-  ties.even_out(problem, draft.dimensions, edit solution.picks)
-  picks = solution.picks
+  ties.even_out(problem, items.sorted(draft.dimensions), edit solution.picks)
+  picks = items.unsorted(solution.picks)
 
   limits = List.filled_by(picks.size, index => draft.dimensions[index].limits(picks[index]))
   plan = Plan.checked(draft, chains, limits) else panic("the search's limits break a rule")
-  Allocation { plan, gap: solution.gap, expenses: expenses.rank(problem, solution, 2 * max_work) }
+  ranked = expenses.rank(problem, solution, rows.positions, 2 * max_work)
+  Allocation { plan, gap: solution.gap, expenses: ranked }
 }
 
-fn problem_for(draft: Draft, chains: [List<Step>]) -> Problem {
-  var items =
-    draft.dimensions.map(each => Item { choices: choices(draft.stacking, each), rows: [] })
+fn problem_for(
+  draft: Draft,
+  chains: [List<Step>],
+  item_order: NameOrder,
+  row_order: NameOrder,
+) -> Problem {
+  var items = item_order.positions.map(index => Item {
+    choices: choices(draft.stacking, draft.dimensions[index]),
+    rows: [],
+  })
+
   var budgets = List<Int>()
   tightest = draft.tightest_limits()
-  for row, chain in chains {
+  for row, at in row_order.positions {
+    (clearance, chain) = (draft.clearances[at], chains[at])
     var loosest_load = 0
     for step in chain {
       :dimension(index) = step.link else continue
-      edit item = items[index]
+      edit item = items[item_order.ranks[index]]
       if item.choices.size > 1 { item.rows.push(row) }
       loosest_load += item.choices[item.choices.size - 1].load
     }
 
     // More room than the chain could ever use is of no interest, and may not fit in an Int.
-    budgets.push(
-      Int(min(room(draft.stacking, draft.clearances[row], chain, tightest), loosest_load))
-    )
+    budgets.push(Int(min(room(draft.stacking, clearance, chain, tightest), loosest_load)))
   }
 
   Problem { items, budgets }

@@ -176,6 +176,18 @@ test "a fixed cost on every curve changes no limit and no figure" (seed: Int, ov
   expect dear.gap == plain.gap and dear.expenses == plain.expenses
 }
 
+test "a fixed cost on just one of two like curves changes no limit" {
+  overhead = each(0, 7)
+  expect tolerances("""
+    curve plain 10um=5 19um=5 20um=1
+    curve dear 10um={5 + overhead} 19um={5 + overhead} 20um={1 + overhead}
+    dimension a from p.0 to p.1 nominal 0mm curve plain
+    dimension b from p.1 to p.2 nominal 0mm curve dear
+    clearance all from p.0 to p.2 max 30um
+    """)
+    == [10, 20]
+}
+
 test "the cost is the least on long, gentle slopes at any price" (seed: Int, price: Overhead) {
   // The cheap process is out of reach, so the price isn't just a fixed cost.
   var rng = random.new(seed), text = "clearance all from p.0 to p.2 max 1001um\n"

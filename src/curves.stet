@@ -154,6 +154,13 @@ pub fn Curve.extra_cost(self, tolerance: Int) -> F64 {
   F64(numerator - fixed * denominator) / (F64(denominator) * 10_000.0)
 }
 
+// Each point's tolerance, and how many of a Cost's units it costs above the loosest. It's the same
+// for curves that differ only by a fixed cost, which mustn't change any limits.
+pub fn Curve.shape(self) -> List<(Int, Int)> {
+  fixed = @points[@points.size - 1].price.units
+  @points.map(point => (Int(point.tolerance), point.price.units - fixed))
+}
+
 // The cost falls by `fall` of a Cost's units over `run` micrometers.
 pub type Slope { fall: Int, run: Int }
 

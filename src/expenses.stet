@@ -12,13 +12,19 @@ const relaxations_to_start_afresh = 4
 pub data Estimate { amount: F64, margin: F64 }
 
 pub data Expense {
-  row: Int,
+  clearance: Int,        // its position in the draft
   if_dropped: Estimate,  // what would be saved without this row
   by_itself: Estimate,   // what it would add to the cost if it were the only row
 }
 
-// Returns the rows that cost anything, with those that would save the most first.
-pub fn rank(problem: Problem, solution: Solution, max_work: Int) -> List<Expense> {
+// Returns the rows that cost anything, with those that would save the most first. `clearances`
+// has each row's position in the draft, which orders those that tie.
+pub fn rank(
+  problem: Problem,
+  solution: Solution,
+  clearances: [Int],
+  max_work: Int,
+) -> List<Expense> {
   all_groups = groups.split(problem)
   row_count = all_groups.sum(group => group.rows.size)
   var expenses = List<Expense>()
@@ -36,12 +42,12 @@ pub fn rank(problem: Problem, solution: Solution, max_work: Int) -> List<Expense
       }
 
       if_dropped.margin = max(if_dropped.margin, solution.gap)
-      expenses.push(Expense { row, if_dropped, by_itself })
+      expenses.push(Expense { clearance: clearances[row], if_dropped, by_itself })
     }
   }
 
   expenses.sorted_by(
-    each => (-in_printed_units(each.if_dropped), -in_printed_units(each.by_itself), each.row)
+    each => (-in_printed_units(each.if_dropped), -in_printed_units(each.by_itself), each.clearance)
   )
 }
 

@@ -12,13 +12,14 @@ fn least_cost_keeping(problem: Problem, is_kept: fn(Int) -> Bool) -> F64 {
 }
 
 fn expect_true(problem: Problem, max_work: Int) -> List<Expense> {
-  expenses = rank(problem, solve(problem, problem.tightest(), max_work), max_work)
+  clearances = List.filled_by(problem.budgets.size, row => row)
+  expenses = rank(problem, solve(problem, problem.tightest(), max_work), clearances, max_work)
   (with_all, with_none) =
     (least_cost_keeping(problem, _ => true), least_cost_keeping(problem, _ => false))
   for row in 0..problem.budgets.size {
     if_dropped = with_all - least_cost_keeping(problem, other => other != row)
     by_itself = least_cost_keeping(problem, other => other == row) - with_none
-    if expenses.first_where(each => each.row == row) is some(expense) {
+    if expenses.first_where(each => each.clearance == row) is some(expense) {
       expect expense.if_dropped.amount.is_near(if_dropped, expense.if_dropped.margin + 1e-9)
       expect expense.by_itself.amount.is_near(by_itself, expense.by_itself.margin + 1e-9)
     } else {

@@ -5,6 +5,7 @@ import ./chains { describe }
 import ./curves { Cost }
 import ./expenses { Estimate, Expense }
 import ./lengths { Span, in_mm, mm_text }
+import ./name_order { NameOrder }
 import ./plans { Charge, Plan }
 import ./stacks
 
@@ -139,9 +140,7 @@ fn share_rows(charges: [Charge]) -> List<Row> {
   claim result[result.size - 1] is ["total", cost] and cost == plans.total(charges).text()
 
   shares = plans.shares(charges)
-
-  // There are no percentages if nothing costs anything.
-  percents = Percent(100).split_by_weights(shares.map((_, cost) => cost.units))
+  percents = percentages(shares)
   var rows: List<Row> = [["side", "cost", "share"]]
   for index, entry in shares.entry_list() {
     percent = if percents is some(each) { "{each[index]}%" } else { "-" }
@@ -152,11 +151,19 @@ fn share_rows(charges: [Charge]) -> List<Row> {
   rows
 }
 
+// There are none if nothing costs anything. Of sides that tie for a spare 0.1%, the one whose name
+// comes first gets it.
+fn percentages(shares: Map<Text, Cost>) -> List<Percent>? {
+  sides = NameOrder(shares.keys())
+  weights = sides.sorted(shares.map((_, cost) => cost.units))
+  sides.unsorted(try Percent(100).split_by_weights(weights))
+}
+
 fn expenses_section(plan: Plan, expenses: [Expense]) -> Text {
   if expenses.is_empty() { return "No clearance adds to the cost.\n" }
   var rows: List<Row> = [["clearance", "saved if dropped", "cost by itself"]], margin = 0.0
   for expense in expenses {
-    name = plan.draft.clearances[expense.row].name
+    name = plan.draft.clearances[expense.clearance].name
     rows.push([name, amount(expense.if_dropped), amount(expense.by_itself)])
     margin = max(margin, max(expense.if_dropped.margin, expense.by_itself.margin))
   }

@@ -4,7 +4,8 @@ import ./curves { Curve }
 import ./drafts { Dimension }
 import ./knapsack { Picks, Problem }
 
-// Evens out the picks, and spends the room that's left. There's an item for each dimension.
+// Evens out the picks, and spends the room that's left. There's an item for each dimension, and
+// they're in order of their names.
 pub fn even_out(problem: Problem, dimensions: [Dimension], edit picks: Picks) {
   // Under statistical stacking, evening out frees room, and spending that may be lopsided again.
   // Only spending changes the sum of the tolerances, and it raises it, so this ends.
@@ -12,7 +13,24 @@ pub fn even_out(problem: Problem, dimensions: [Dimension], edit picks: Picks) {
     level(problem, dimensions, edit picks)
     leveled = copy picks
     problem.loosen(edit picks)
-    if picks == leveled { return }
+    if picks == leveled { break }
+  }
+
+  settle_by_name(problem, dimensions, edit picks)
+}
+
+// Gives the tighter picks to the earlier names, among items with the same rows and the same curve.
+// Swapping their picks changes no load and no total, and leaves nothing more to even out.
+fn settle_by_name(problem: Problem, dimensions: [Dimension], edit picks: Picks) {
+  var alike = Map<(List<Int>, List<(Int, Int)>), List<Int>>()
+  for index, item in problem.items {
+    if item.rows.is_empty() { continue }
+    kind = (copy item.rows, curve_of(dimensions[index]).shape())
+    alike.get_or_insert(kind, []).push(index)
+  }
+
+  for _, members in alike {
+    for at, pick in members.map(index => picks[index]).sorted() { picks[members[at]] = pick }
   }
 }
 
