@@ -272,6 +272,21 @@ test "of sides that tie, the first name gets the spare tenth of a percent" with 
   })
 }
 
+test "a repeated mate is a bad line, and not two competing chains" with scenarios {
+  input = """
+    curve c 10um=2 50um=1
+    dimension pin from plug.face to plug.tip nominal 4.5mm curve c
+    dimension bore from socket.face to socket.floor nominal 4.6mm curve c
+    mate plug.face socket.face
+    mate socket.face plug.face
+    clearance gap from plug.tip to socket.floor min 20um
+    """
+  with_tool(() => {
+    expect run_command("-", input: input)
+      == failure(2, ["line 5: the mate of socket.face and plug.face is declared twice"])
+  })
+}
+
 test "input that can't be read ends with 2" with scenarios {
   with_tool(() => {
     expect run_command("x") == failure(2, ["x: no such file or folder"])
