@@ -425,7 +425,7 @@ fn expect_refusals(connector: Connector, refusals: [(Int, Text)], lines: [Str]) 
     if routes.size > 1 {
       shown = (details else "").split_text(", and ").list()
       expect shown.size == 2 and shown.all(chain => routes.has(chain))
-      expect shown[0] != shown[1] or routes.count(route => route == shown[0]) > 1
+      expect shown[0] != shown[1]
     }
   }
 }
@@ -439,6 +439,17 @@ fn refusal_for_loops(connector: Connector) -> CommandResult {
   failure(1, messages.map(message => message[..]))
 }
 
+fn repeated_mates(connector: Connector) -> List<Text> {
+  var messages = List<Text>()
+  for at, part in connector.parts {
+    if not connector.is_repeat(at) { continue }
+    ends = "{connector.surface(part.from)} and {connector.surface(part.to)}"
+    messages.push("line {connector.line_of(at)}: the mate of {ends} is declared twice")
+  }
+
+  messages
+}
+
 fn expect_agreement(connector: Connector) {
   var refusals = List<(Int, Text)>()
   for at, gap in connector.gaps {
@@ -446,6 +457,12 @@ fn expect_agreement(connector: Connector) {
   }
 
   result = run_command("-", input: connector.draft())
+  repeats = repeated_mates(connector)
+  if not repeats.is_empty() {
+    expect result == failure(2, repeats.map(message => message[..]))
+    return
+  }
+
   if refusals.is_empty() and not connector.on_loops().is_empty() {
     expect result == refusal_for_loops(connector)
     return
@@ -468,9 +485,15 @@ test "they agree too with loops, and with surfaces that nothing joins" (seed: In
   with_tool(() => expect_agreement(Connector(seed, :tangled)))
 }
 
-test "with no clearances, just the dimensions on loops are refused" (seed: Int) with scenarios {
-  connector = Connector { ..Connector(seed, :tangled, max_parts: 24), gaps: [] }
+test "with no clearances, just repeated mates and then loops are refused" (seed: Int)
+    with scenarios {
+  var connector = Connector { ..Connector(seed, :tangled, max_parts: 24), gaps: [] }
   with_tool(() => {
+    if not repeated_mates(connector).is_empty() { expect_agreement(connector) }
+    for at in reverse 0..connector.parts.size {
+      if connector.is_repeat(at) { _ = connector.parts.remove(at) }
+    }
+
     result = run_command("-", input: connector.draft())
     if connector.on_loops().is_empty() {
       expect result.exit_code == 0
@@ -490,7 +513,7 @@ test "the tangled connectors meet every outcome" with scenarios {
     }
   )
 
-  expect errors.contains("is on a loop")
+  expect errors.contains("is on a loop") and errors.contains("is declared twice")
   for words in ["two competing chains", "nothing joins", "mate names", "touch", "can't be kept"] {
     expect errors.contains(words)
   }

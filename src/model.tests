@@ -175,6 +175,21 @@ pub fn Connector.refusal(self, gap: Gap) -> Text? {
   if @least_cost([gap]).is_finite() { none } else { "can't be kept" }
 }
 
+// Whether the part is a mate, and an earlier mate has the same two surfaces.
+pub fn Connector.is_repeat(self, at: Int) -> Bool {
+  Part { from, to, kind, .. } = @parts[at]
+  kind is :mate
+    and @parts[..at].any(
+      earlier => earlier.kind is :mate
+        and [earlier.from, earlier.to].sorted() == [from, to].sorted()
+    )
+}
+
+// The line of the draft that states the part. A curve takes a line too.
+pub fn Connector.line_of(self, at: Int) -> Int {
+  (if @is_statistical { 2 } else { 1 }) + at + @parts[..at].count(part => part.kind is :free(_))
+}
+
 // The dimensions whose surfaces have some other route between them.
 pub fn Connector.on_loops(self) -> List<Int> {
   List

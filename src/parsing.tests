@@ -65,6 +65,14 @@ test "all the mistakes are listed in order, and a bad curve is blamed once" {
     == ["1: expected: mate SURFACE SURFACE", "3: a curve needs a point, such as 10um=2.50"]
 }
 
+test "each repeat of a mate is listed among the other bad lines, as it's written" {
+  expect mistakes("mate p.a s.a\nmate p.a s.a\nmate\nmate p.a s.b\nmate s.a p.a") == [
+    "2: the mate of p.a and s.a is declared twice",
+    "3: expected: mate SURFACE SURFACE",
+    "5: the mate of s.a and p.a is declared twice",
+  ]
+}
+
 test "damaged text is read or refused, and never panics" (position: u16, new_byte: u8?) {
   var bytes = copy sample.bytes
   index = Int(position) % bytes.size
@@ -130,12 +138,15 @@ test "the lines that are listed are just the bad ones, whatever else is bad" (se
 
   var rng = random.new(seed), text = "", bad = List<Text>(), line = 0
   for ways in spellings {
-    // Only a mate may be written twice.
-    for repeat in 0..1 + rng.below(2) {
+    var is_declared = false
+    for _ in 0..1 + rng.below(2) {
       way = if rng.chance(0.5) { 0 } else { rng.below(ways.size) }
       line += 1
       text.add("{ways[way]}\n")
-      if way > 0 or (repeat > 0 and not ways[0].starts_with("mate")) { bad.push("{line}") }
+      if way > 0 or is_declared { bad.push("{line}") }
+
+      // A bad line still declares its name, but a bad mate here has other surfaces.
+      is_declared = way == 0 or not ways[0].starts_with("mate")
     }
   }
 
