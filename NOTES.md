@@ -16,8 +16,8 @@ SPEC.md is a brief, so these were decided here. The owner may want them otherwis
 - **What if the least cost can't be established in reasonable time?** The problem is NP-hard. Here
   the command prints the best limits that it found, and says how far above the least they may be.
 - **Is a second way through the mates a competing chain?** Here it is, even with the same
-  dimensions. A mate that's written twice refuses every clearance across it, and so do three sides
-  that are all mated to each other at one face. Surfaces that touch could count as one instead.
+  dimensions. Three sides that are all mated to each other at one face refuse every clearance across
+  it. Surfaces that touch could count as one instead.
 - **Should a low limit of zero or less be refused?** Here it's allowed, as an offset's can be. So a
   0.1 mm wall with no clearance of its own may be given -0.400 to 0.600.
 

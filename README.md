@@ -71,7 +71,8 @@ clearance tip-gap from plug.tip to socket.floor min 50um max 0.2mm
 - **`dimension`** says how far its `to` surface lies beyond its `from` surface, on the same side.
   Measure all of an axis in one direction, and use a negative length to go back. A `frozen` one has
   the low and high limits from an earlier edition.
-- **`mate`** says that surfaces on two sides touch once they're assembled.
+- **`mate`** says that surfaces on two sides touch once they're assembled. Writing the same two
+  again, in either order, is a mistake.
 - **`clearance`** says how far its `to` surface has to lie beyond its `from` surface. It has a `min`,
   a `max` or both. A negative one is an interference fit.
 
@@ -156,5 +157,5 @@ is only tested.
     smaller gap that's printed isn't confirmed.
 - That tolerances are evened out where that costs nothing, that names settle ties, and that the
   order of the lines changes no number.
-- That a well-written draft is accepted, that a name can't be declared twice, and how mistakes are
-  listed.
+- That a well-written draft is accepted, that a name or a mate can't be declared twice, and how
+  mistakes are listed.

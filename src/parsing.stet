@@ -130,6 +130,8 @@ fn Reader.read_statement(edit self, words: [Str]) {
     ["mate", first, second] => {
       (from, to) = read_ends(first, second)
       if from.side == to.side { fail BadLine { reason: "a mate joins two different sides" } }
+      @declare("the mate of {first} and {second}")
+      @declared.add("the mate of {second} and {first}")  // It's the same mate either way round.
       @draft.mates.push(Mate { from, to })
     }
     ["clearance", name, "from", first, "to", second, ..] => {
