@@ -1,25 +1,12 @@
 # Notes
 
 ## Open questions about the spec
-SPEC.md is a brief, so these were decided here. The owner may want them otherwise.
-
-- **What makes a clearance "expensive to keep"?** Here it's what the group would save by dropping
-  it. Two clearances can hide each other's cost that way, so the report also gives what each would
-  cost if it were the only one.
-- **Does a frozen dimension count toward a side's share?** Here it doesn't: it has no cost curve,
-  and the shares are of the cost that this edition decides.
-- **May the command move a nominal size?** Here it never does. A tolerance is the same on both sides
-  of the nominal, so a clearance that's off center is held by its nearer limit.
-- **What does statistical stacking assume?** Here it's the root of the sum of squares, with every
-  dimension independent and centered between its limits, frozen ones too. There's no allowance for a
-  maker who runs off center. One way of stacking applies to the whole draft.
-- **What if the least cost can't be established in reasonable time?** The problem is NP-hard. Here
-  the command prints the best limits that it found, and says how far above the least they may be.
-- **Is a second way through the mates a competing chain?** Here it is, even with the same
-  dimensions. Three sides that are all mated to each other at one face refuse every clearance across
-  it. Surfaces that touch could count as one instead.
-- **Should a low limit of zero or less be refused?** Here it's allowed, as an offset's can be. So a
-  0.1 mm wall with no clearance of its own may be given -0.400 to 0.600.
+- **What of a side that's mated at two surfaces, with no dimensions between them?** Here that's no
+  loop, so it's accepted. The two may be on different axes, as a face and a bore's wall are. If
+  they're on one, the draft has left out a dimension, and rule 8 can't speak for that distance.
+- **Does rule 9 cover a draft with nothing to allocate, or one whose total can't be held?** Here it
+  doesn't. A draft with neither dimensions nor clearances is a mistake, with exit code 2. A total
+  above about 922 trillion, which takes over 900,000 dimensions, stops the command with a panic.
 
 ## Rules that must always hold
 1. Parts made to the printed limits keep every clearance, under the stacking that was asked for.
@@ -27,7 +14,7 @@ SPEC.md is a brief, so these were decided here. The owner may want them otherwis
 3. Every other tolerance is a whole number of micrometers that its cost curve covers.
 4. A clearance with no chain, or with two, is refused by name, and then no limits are printed.
 5. No limits that keep the clearances cost less than the printed ones, unless the report says by how
-   much they might.
+   much they might. A draft that can be met is never refused as impossible.
 6. Each side is charged for its own dimensions, and the shares add up to the total.
 7. The report is about the draft as it was written, and no statement is passed over in silence.
 8. Any parts made to the printed limits can be assembled with every mate touching.
@@ -36,6 +23,20 @@ SPEC.md is a brief, so these were decided here. The owner may want them otherwis
 10. The same lines in another order give the same limits, costs and shares.
 
 ## Other rules
+- A clearance is as expensive as what the group would save by dropping it. Two can hide each other's
+  cost that way, so the report also gives what each would cost if it were the only one.
+- A frozen dimension doesn't count toward its side's share. It has no cost curve, and the shares are
+  of the cost that this edition decides.
+- A nominal size never moves. A tolerance is the same on both sides of it, so a clearance that's off
+  center is held by its nearer limit.
+- Statistical stacking is the root of the sum of squares, with every dimension independent and
+  centered between its limits, frozen ones too. There's no allowance for a maker who runs off
+  center. One way of stacking applies to the whole draft.
+- A search that's cut short prints the best limits that it found, and says how far above the least
+  cost they may be.
+- A second way through the mates is a competing chain, even with the same dimensions. So three sides
+  that are all mated to each other at one face refuse every clearance across it.
+- A low limit of zero or less is allowed, since a draft can't tell a wall from an offset.
 - Where allocations cost the same, micrometers move from looser dimensions to tighter ones in the
   same chain, so that like parts get like tolerances. Room that's left is used even if it saves
   nothing.
@@ -45,12 +46,10 @@ SPEC.md is a brief, so these were decided here. The owner may want them otherwis
 - A clearance between surfaces that only mates join is refused as having no dimension chain.
 - A line of a draft ends at any of Unicode's line breaks: LF, CR LF, CR, VT, FF, NEL, LS or PS.
 - Names are compared exactly. A curve, dimension or clearance can't share a name with another of its
-  kind, and a draft with neither dimensions nor clearances is a mistake.
+  kind.
 - Each dimension's cost is rounded half up to four places, and the shares and the total add those
   up. The search and the clearances' costs use unrounded ones, so they may differ in the last places.
 - A saving of less than 0.000001, which the report couldn't show, isn't looked for.
 - A fixed cost that's added to every point of a curve changes no limits, and no clearance's figures.
-- A total above about 922 trillion, which takes over 900,000 dimensions, stops the command with a
-  panic.
 - A statistical range is printed rounded outward. The percentages are rounded to add up to 100.
 - A clearance that costs less than 0.00005 by itself is left out of the ranking.

@@ -81,6 +81,16 @@ parts may not go together, so the draft is refused, even if the sizes agree or a
 dimension on a loop is listed, once there's no bad line or refused clearance to report. A loop of
 mates alone is accepted where no clearance crosses it.
 
+A low limit may be zero or less, since a draft can't tell a wall from an offset. To guard a wall, put
+a clearance across it. Here `wall` gets 0.040 to 0.160, while `offset` gets -0.410 to 0.610:
+
+```
+curve molded 10um=2 510um=1
+dimension wall from plug.inside to plug.outside nominal 0.1mm curve molded
+dimension offset from plug.face to plug.rim nominal 0.1mm curve molded
+clearance solid from plug.inside to plug.outside min 40um
+```
+
 ## Ties
 The order of the lines sets the order of the report's rows, and changes no number. Several sets of
 limits often cost the same, and then tolerances are evened out where that's free. Names, compared by

@@ -287,6 +287,39 @@ test "a repeated mate is a bad line, and not two competing chains" with scenario
   })
 }
 
+test "a low limit may be negative, and a clearance across a wall guards it" with scenarios {
+  input = """
+    curve molded 10um=2 510um=1
+    dimension wall from plug.inside to plug.outside nominal 0.1mm curve molded
+    dimension offset from plug.face to plug.rim nominal 0.1mm curve molded
+    clearance solid from plug.inside to plug.outside min 40um
+    """
+  stdout = """
+    Limits in mm, under worst-case stacking
+    dimension  side     low   high  tolerance    cost
+    wall       plug   0.040  0.160     ±0.060  1.9000
+    offset     plug  -0.410  0.610     ±0.510  1.0000
+
+    Clearances in mm, checked with those limits
+    clearance  required        at worst        chain
+    solid      at least 0.040  0.040 to 0.160  +wall
+
+    Shares of the cost
+    side     cost   share
+    plug   2.9000  100.0%
+    total  2.9000
+    That is the least possible cost.
+
+    Clearances that are most expensive to keep
+    clearance  saved if dropped  cost by itself
+    solid                0.9000          0.9000
+
+    """
+  with_tool(() => {
+    expect run_command("-", input: input) == CommandResult { stdout }
+  })
+}
+
 test "input that can't be read ends with 2" with scenarios {
   with_tool(() => {
     expect run_command("x") == failure(2, ["x: no such file or folder"])
