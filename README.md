@@ -81,8 +81,8 @@ parts may not go together, so the draft is refused, even if the sizes agree or a
 dimension on a loop is listed, once there's no bad line or refused clearance to report. A loop of
 mates alone is accepted where no clearance crosses it.
 
-A low limit may be zero or less, since a draft can't tell a wall from an offset. To guard a wall, put
-a clearance across it. Here `wall` gets 0.040 to 0.160, while `offset` gets -0.410 to 0.610:
+A low limit may be zero or less, since a draft can't tell a wall from an offset. To guard a wall,
+put a clearance across it. Here `wall` gets 0.040 to 0.160, while `offset` gets -0.410 to 0.610:
 
 ```
 curve molded 10um=2 510um=1
@@ -100,8 +100,9 @@ code point, settle the ties that are left:
 - Of sides that tie for a spare 0.1% when the shares are rounded, the one whose name comes first
   gets it.
 
-So **another split between the sides may cost the same,** and renaming a dimension or a clearance
-may move the bill. If only one of `bore` and `pin` can have a cheaper process, `pin` gets it.
+Other ties may fall either way, but always the same way for the same names. So **another split
+between the sides may cost the same,** and renaming a dimension or a clearance may move the bill. If
+only one of two like parts, `bore` and `pin`, can have a cheaper process, `pin` gets it.
 
 ## Options and exit codes
 - `-` in place of the file reads standard input.
@@ -139,8 +140,8 @@ is only tested.
   or can't be kept by any limits that the draft allows. If there are none, the dimensions that are
   refused are exactly those on loops. Each gets a message with its name, in the draft's order, and
   then no report is printed. The rest of a message, and writing it out, are only tested.
-- **The parts can be assembled.** Whatever size each dimension is made to, the surfaces can be placed
-  so that every mate touches. This only knows of the distances that the draft has dimensions for.
+- **The parts can be assembled.** Whatever size each dimension is made to, the surfaces can be
+  placed so that every mate touches. A distance that no dimensions give is taken to be free.
 - The final check never rejects good limits.
 - **The printed limits are the ones that were checked.** The report is printed once, for that draft.
   Its first three tables hold those limits and their costs, each clearance's requirement and range,
