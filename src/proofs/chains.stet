@@ -114,6 +114,7 @@ proof fn other_chains_follow(
     if chain.find_where(step => step.link == last.link) is some(at) {
       prove joins(draft, chain[at], stop(draft, chain, end, at), stop(draft, chain, end, at + 1))
       if last.is_forward == chain[at].is_forward {
+        // It has just gone the chain's way, from one stop to the next.
         prove here == stop(draft, chain, end, at + 1) and before == stop(draft, chain, end, at)
         other_chains_follow(draft, nodes, pieces, chain, start, end, rest, before, at)
         stops_are_distinct(draft, rest, start, before, at)
