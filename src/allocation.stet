@@ -85,7 +85,7 @@ fn problem_for(
 
 // A load is what a tolerance adds to a stack, beyond what the tightest one does.
 fn choices(stacking: Stacking, dimension: Dimension) -> List<Choice> {
-  :free(_, curve) = dimension.sizing else return [Choice { load: 0, cost: 0.0 }]
+  :free(_, curve, _) = dimension.sizing else return [Choice { load: 0, cost: 0.0 }]
   tightest = curve.tightest()
   List.filled_by(curve.loosest() - tightest + 1, loosening => {
     tolerance = tightest + loosening

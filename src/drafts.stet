@@ -14,7 +14,10 @@ Surface is Shown {
   fn text(self) -> Text { "{@side}.{@name}" }
 }
 
-pub type Sizing = free(nominal: Length, curve: Curve) | frozen(limits: Span)
+// How far a dimension's limits may be centered off its nominal size. It may always stay put.
+pub data Play { low: Length, high: Length } where low <= 0 <= high
+
+pub type Sizing = free(nominal: Length, curve: Curve, shift: Play?) | frozen(limits: Span)
 
 // How far `to` lies beyond `from`. Both are on one side, since no maker can control another's part.
 pub data Dimension { name: Text, from: Surface, to: Surface, sizing: Sizing }
@@ -36,7 +39,7 @@ pub data Draft {
 pub fn Dimension.limits(self, loosening: Int) -> Span {
   match @sizing {
     :frozen(limits) => limits
-    :free(nominal, curve) => {
+    :free(nominal, curve, _) => {
       tolerance = curve.tightest() + loosening
       Span { low: nominal - tolerance, high: nominal + tolerance }
     }
@@ -48,7 +51,7 @@ pub fn Dimension.limits(self, loosening: Int) -> Span {
 pub spec fn Dimension.allows(self, limits: Span) -> Bool {
   match @sizing {
     :frozen(earlier) => limits == earlier
-    :free(nominal, curve) => limits.low + limits.high == 2 * nominal
+    :free(nominal, curve, _) => limits.low + limits.high == 2 * nominal
       and curve.points[0].tolerance
         <= limits.high - nominal
         <= curve.points[curve.points.size - 1].tolerance

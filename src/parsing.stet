@@ -1,9 +1,9 @@
 // Reads a draft from its text, which has one statement on each line. README.md has the format.
 import unicode
 import ./curves { BadCurve, Curve }
-import ./drafts { Clearance, Dimension, Draft, Mate, Stacking, Surface }
+import ./drafts { Clearance, Dimension, Draft, Mate, Play, Stacking, Surface }
 import ./lengths { Length, Span }
-import ./statements { Statement, begins, is_stated, is_written, names, state_bounds }
+import ./statements { Statement, begins, is_stated, is_written, names, state_bounds, state_shift }
 
 part proofs/parsing
 
@@ -110,12 +110,14 @@ fn Reader.read_statement(edit self, words: [Str]) {
       @curves[name] = none
       @curves[name] = Curve.read(words[2..])
     }
-    ["dimension", name, "from", first, "to", second, "nominal", size, "curve", curve_name] => {
+    ["dimension", name, "from", first, "to", second, "nominal", size, "curve", curve_name, ..]
+        if words[10..] is [] | ["shift", ..] => {
       (from, to) = @declare_dimension(name, first, second)
       nominal = read_length(size)
+      shift = read_shift(words[10..])
       found = @curves.get(curve_name) else fail BadLine { reason: "there's no curve {curve_name}" }
       if copy found is some(curve) {
-        @draft.dimensions.push(Dimension { name, from, to, sizing: :free(nominal, curve) })
+        @draft.dimensions.push(Dimension { name, from, to, sizing: :free(nominal, curve, shift) })
       }
     }
     ["dimension", name, "from", first, "to", second, "frozen", low, high] => {
@@ -126,6 +128,10 @@ fn Reader.read_statement(edit self, words: [Str]) {
       }
 
       @draft.dimensions.push(Dimension { name, from, to, sizing: :frozen(limits) })
+    }
+    ["dimension", name, "from", first, "to", second, "frozen", _, _, "shift", ..] => {
+      _ = @declare_dimension(name, first, second)
+      fail BadLine { reason: "a frozen dimension can't shift" }
     }
     ["mate", first, second] => {
       (from, to) = read_ends(first, second)
@@ -193,6 +199,19 @@ fn read_bounds(words: [Str]) -> (Length?, Length?) {
     }
     else => fail BadLine { reason: usage("clearance") }
   }
+}
+
+fn read_shift(words: [Str]) -> Play? {
+  claim if succeeds { state_shift(words, result) }
+
+  if words.is_empty() { return none }
+  ["shift", first, second] = words else fail BadLine { reason: "expected: shift LOW HIGH" }
+  (low, high) = (read_length(first), read_length(second))
+  if not low <= 0 <= high {
+    fail BadLine { reason: "the shift's range must include zero" }
+  }
+
+  Play { low, high }
 }
 
 fn read_length(word: Str) -> Length {

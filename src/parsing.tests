@@ -24,7 +24,7 @@ test "reads every kind of statement" {
   expect draft.stacking == :statistical
   expect draft.dimensions.map(each => "{each.name} {each.from} {each.to}")
     == ["nose plug.shoulder plug.tip", "bore socket.face socket.floor"]
-  expect draft.dimensions[0].sizing is :free(8000, curve) and curve.loosest() == 40
+  expect draft.dimensions[0].sizing is :free(8000, curve, _) and curve.loosest() == 40
   expect draft.dimensions[1].sizing == :frozen(Span { low: 8200, high: 8255 })
   expect draft.mates.map(mate => "{mate.from} {mate.to}") == ["plug.shoulder socket.face"]
   expect draft.clearances is [gap] and gap.name == "tip-gap" and gap.min == 50 and gap.max == 400
@@ -34,6 +34,24 @@ test "a clearance may have just one limit, and stacking is worst-case unless it'
   draft = read_draft("clearance a from p.a to s.a min -1um\nclearance b from p.a to s.a max 2um")
   expect draft.clearances.map(each => (each.min, each.max)) == [(-1, none), (none, 2)]
   expect draft.stacking == :worst_case
+}
+
+test "a dimension with a curve may end with a shift" {
+  line = "curve shift 1um=1\ndimension d from p.a to p.b nominal 1mm curve shift"
+  expect read_draft(line).dimensions[0].sizing is :free(1000, _, none)
+  expect read_draft("{line} shift -0.05mm {each("30um", "+30um", "+0.03mm")}").dimensions[0].sizing
+    is :free(1000, _, some(Play { low: -50, high: 30 }))
+}
+
+test "a shift needs a curve, and two lengths that include zero" {
+  free = "dimension d from p.a to p.b nominal 1mm curve turned"
+  frozen = "dimension d from p.a to p.b frozen 1mm 2mm"
+  range = each("1um 5um", "-5um -1um", "5um -5um")
+  expect is_refused("{free} shift {range}", "the shift's range must include zero")
+  expect is_refused("{frozen} shift 0um 0um", "a frozen dimension can't shift")
+  expect is_refused("{free} shift 0um 0.5um", "'0.5um' isn't a length")
+  expect is_refused("{free} shift{each("", " 0um", " 0um 1um 2um")}", "expected: shift LOW HIGH")
+  expect is_refused("{free} drift 0um 1um", "expected: dimension NAME")
 }
 
 test "a file from Windows reads the same" {
@@ -130,6 +148,8 @@ test "the lines that are listed are just the bad ones, whatever else is bad" (se
       "dimension d from p.a to b nominal 1mm curve c",
       "dimension d from p.a to p.b nominal 1 curve c",
       "dimension d from p.a to p.b nominal 1mm curve other",
+      "dimension d from p.a to p.b nominal 1mm curve c shift 1um 2um",
+      "dimension d from p.a to p.b frozen 1mm 2mm shift 0um 2um",
     ],
     ["dimension e from s.a to s.b frozen 1mm 2mm", "dimension e from s.a to s.b frozen 2mm 1mm"],
     ["mate p.a s.a", "mate p.a p.b"],

@@ -21,7 +21,7 @@ pub type Plan {
 
   // Any other is centered on its nominal, with a tolerance that its curve covers.
   claim every index, dimension in @draft.dimensions {
-    if dimension.sizing is :free(nominal, curve) {
+    if dimension.sizing is :free(nominal, curve, _) {
       @limits[index].low + @limits[index].high == 2 * nominal
         and curve.points[0].tolerance <= @limits[index].high - nominal
         and @limits[index].high - nominal <= curve.points[curve.points.size - 1].tolerance
@@ -66,7 +66,7 @@ pub fn Plan.checked(take draft: Draft, take chains: List<Chain>, take limits: Li
 fn is_offered(dimension: Dimension, limits: Span) -> Bool {
   match dimension.sizing {
     :frozen(earlier) => limits == earlier
-    :free(nominal, curve) =>
+    :free(nominal, curve, _) =>
       limits.high - nominal == nominal - limits.low and curve.covers(limits.high - nominal)
   }
 }
@@ -76,7 +76,7 @@ pub spec fn Plan.costs(self, index: Int, cost: Cost) -> Bool {
   dimension = @draft.dimensions.get(index) else return false
   match dimension.sizing {
     :frozen(_) => cost == 0
-    :free(nominal, curve) => curve.gives(@limits[index].high - nominal, cost)
+    :free(nominal, curve, _) => curve.gives(@limits[index].high - nominal, cost)
   }
 }
 
@@ -85,7 +85,7 @@ pub fn Plan.cost_of(self, index: Size) -> Cost {
 
   match @draft.dimensions[index].sizing {
     :frozen(_) => 0
-    :free(nominal, curve) => curve.cost(@limits[index].high - nominal)
+    :free(nominal, curve, _) => curve.cost(@limits[index].high - nominal)
   }
 }
 

@@ -55,7 +55,7 @@ spec fn shows_limits(row: Row, plan: Plan, index: Int) -> Bool {
     and high == mm_text(limits.high)
     and match dimension.sizing {
       :frozen(_) => row is [_, _, _, _, "frozen"]
-      :free(nominal, _) => row is [_, _, _, _, tolerance, price]
+      :free(nominal, _, _) => row is [_, _, _, _, tolerance, price]
         and tolerance == "±" + mm_text(limits.high - nominal)
         and any cost: Cost {
           plan.costs(index, cost) and price == fixed_point_text(cost.units, 4)
@@ -81,7 +81,7 @@ fn limit_row(plan: Plan, index: Size) -> Row {
   (dimension, limits) = (plan.draft.dimensions[index], plan.limits[index])
   sizing: Row = match dimension.sizing {
     :frozen(_) => ["frozen"]
-    :free(nominal, _) => ["±{in_mm(limits.high - nominal)}", plan.cost_of(index).text()]
+    :free(nominal, _, _) => ["±{in_mm(limits.high - nominal)}", plan.cost_of(index).text()]
   }
 
   row: Row = [dimension.name, dimension.from.side, in_mm(limits.low), in_mm(limits.high)]

@@ -1,6 +1,6 @@
 // What it means for a draft to be the one that was written. Nothing here runs.
 import ./curves { Curve, spell_curve }
-import ./drafts { Clearance, Dimension, Draft, Mate, Stacking, Surface }
+import ./drafts { Clearance, Dimension, Draft, Mate, Play, Stacking, Surface }
 import ./lengths { spells }
 
 // The words of one line.
@@ -20,6 +20,11 @@ pub spec fn states_curve(words: [Str], name: Str, curve: Curve) -> Bool {
   words is ["curve", own_name, ..] and own_name == name and spell_curve(words[2..], curve)
 }
 
+pub spec fn state_shift(words: [Str], shift: Play?) -> Bool {
+  play = shift else return words.is_empty()
+  words is ["shift", low, high] and spells(low, play.low) and spells(high, play.high)
+}
+
 pub spec fn states_dimension(words: [Str], dimension: Dimension) -> Bool {
   words is ["dimension", name, "from", from, "to", to, ..]
     and name == dimension.name
@@ -30,15 +35,16 @@ pub spec fn states_dimension(words: [Str], dimension: Dimension) -> Bool {
       :frozen(limits) => words is [_, _, _, _, _, _, "frozen", low, high]
         and spells(low, limits.low)
         and spells(high, limits.high)
-      :free(nominal, _) =>
-        words is [_, _, _, _, _, _, "nominal", size, "curve", _] and spells(size, nominal)
+      :free(nominal, _, shift) => words is [_, _, _, _, _, _, "nominal", size, "curve", _, ..]
+        and spells(size, nominal)
+        and state_shift(words[10..], shift)
     }
 }
 
-// A dimension's curve is stated on a line of its own, under the name that ends the dimension's.
+// A dimension's curve is stated on a line of its own, under the name that follows `curve`.
 pub spec fn has_named_curve(statements: [Statement], words: [Str], dimension: Dimension) -> Bool {
-  :free(_, curve) = dimension.sizing else return true
-  words.last() is some(name) and any other in statements { states_curve(other, name, curve) }
+  :free(_, curve, _) = dimension.sizing else return true
+  words.get(9) is some(name) and any other in statements { states_curve(other, name, curve) }
 }
 
 pub spec fn states_mate(words: [Str], mate: Mate) -> Bool {

@@ -61,7 +61,7 @@ fn level(problem: Problem, dimensions: [Dimension], edit picks: Picks) {
 }
 
 fn curve_of(dimension: Dimension) -> read Curve {
-  :free(_, curve) = dimension.sizing else panic("a frozen dimension is in no row")
+  :free(_, curve, _) = dimension.sizing else panic("a frozen dimension is in no row")
   curve
 }
 

@@ -32,8 +32,8 @@ spec fn adds_curve(before: Curves, words: [Str], after: Curves, is_good: Bool) -
 }
 
 spec fn has_curve(curves: Curves, words: [Str], dimension: Dimension) -> Bool {
-  :free(_, curve) = dimension.sizing else return true
-  words.last() is some(name) and curves.get(name) is some(some(named)) and named == curve
+  :free(_, curve, _) = dimension.sizing else return true
+  words.get(9) is some(name) and curves.get(name) is some(some(named)) and named == curve
 }
 
 // Whether `after` is `before` with what one line states.
