@@ -1,6 +1,6 @@
 // A draft of a connector standard: its dimensions, how its parts meet, and its clearances.
 import ./curves { Curve }
-import ./lengths { Length, Span, in_mm, mm_text }
+import ./lengths { Length, Span, half_width, in_mm, mm_text }
 
 pub table Stacking | word: Str {
   worst_case       | "worst-case"
@@ -46,14 +46,29 @@ pub fn Dimension.limits(self, loosening: Int) -> Span {
   }
 }
 
-// A frozen dimension may only have its own limits. Any other is centered on its nominal, with a
-// tolerance that its curve covers.
+// A dimension that's frozen, or has no shift, has no play at all.
+pub fn Dimension.play(self) -> Play {
+  if @sizing is :free(_, _, some(play)) { play } else { Play { low: 0, high: 0 } }
+}
+
+pub fn Draft.has_shifts(self) -> Bool {
+  @dimensions.any(each => each.sizing is :free(_, _, some(_)))
+}
+
+// How far the limits are centered off the nominal.
+pub spec fn Dimension.shift_in(self, limits: Span) -> Int {
+  if @sizing is :free(nominal, _, _) { limits.low + half_width(limits) - nominal } else { 0 }
+}
+
+// A frozen dimension may only have its own limits. Any other is centered on its nominal plus a
+// shift within its play, with a tolerance that its curve covers.
 pub spec fn Dimension.allows(self, limits: Span) -> Bool {
   match @sizing {
     :frozen(earlier) => limits == earlier
-    :free(nominal, curve, _) => limits.low + limits.high == 2 * nominal
+    :free(_, curve, _) => limits.high - limits.low == 2 * half_width(limits)
+      and @play().low <= @shift_in(limits) <= @play().high
       and curve.points[0].tolerance
-        <= limits.high - nominal
+        <= half_width(limits)
         <= curve.points[curve.points.size - 1].tolerance
   }
 }

@@ -8,6 +8,9 @@ pub type Length = Int where -max_length <= it <= max_length
 // The sizes from `low` to `high`, both included.
 pub data Span { low: Int, high: Int }
 
+// The tolerance of limits that are centered on a whole micrometer.
+pub spec fn half_width(span: Span) -> Int { (span.high - span.low) / 2 }
+
 type Millimeters = Decimal(3)
 
 // Whether the word is a number and its unit that come to this many micrometers.
@@ -47,6 +50,17 @@ pub fn in_mm(micrometers: Int) -> Text {
   Millimeters.units(micrometers).text()
 }
 
+// The same, with a plus sign if it's above zero.
+pub spec fn signed_mm_text(micrometers: Int) -> [u8] {
+  if micrometers > 0 { "+" + mm_text(micrometers) } else { mm_text(micrometers) }
+}
+
+pub fn signed_mm(micrometers: Int) -> Text {
+  claim result == signed_mm_text(micrometers)
+
+  if micrometers > 0 { "+{in_mm(micrometers)}" } else { in_mm(micrometers) }
+}
+
 // So printed limits can be copied into the next edition's draft as frozen ones.
 pub proof fn printed_lengths_read_back(length: Length, word: Str) {
   require word == mm_text(length) + "mm"
@@ -58,6 +72,7 @@ expect read("20um") == 20 and read("20\u{b5}m") == 20 and read("20\u{3bc}m") == 
 expect read("0.0005mm") is none and read("2.5um") is none
 expect read("8.25") is none and read("mm") is none and read("1000000.001mm") is none
 expect in_mm(8250) == "8.250" and in_mm(-7) == "-0.007"
+expect signed_mm(45) == "+0.045" and signed_mm(-15) == "-0.015" and signed_mm(0) == "0.000"
 
 test "a length reads back as it's printed" (length: Length) {
   expect read("{in_mm(length)}mm") == length

@@ -376,6 +376,52 @@ test "a clearance that hides behind another still shows what it costs by itself"
   })
 }
 
+test "a frozen dimension with a shift is a bad line" with scenarios {
+  input = """
+    curve c 10um=2 50um=1
+    dimension pin from plug.face to plug.tip nominal 4.5mm curve c shift -20um 20um
+    dimension depth from socket.face to socket.floor frozen 4.58mm 4.62mm shift 0um 50um
+    mate plug.face socket.face
+    clearance tip-gap from plug.tip to socket.floor min 50um
+    """
+  with_tool(() => {
+    expect run_command("-", input: input) == failure(2, ["line 3: a frozen dimension can't shift"])
+  })
+}
+
+test "a shift that saves nothing is printed as 0, and the limits stay as they were" with scenarios {
+  input = """
+    curve c 10um=2 20um=1 50um=1
+    dimension pin from plug.face to plug.tip nominal 4.5mm curve c shift -100um 100um
+    dimension depth from socket.face to socket.floor frozen 4.58mm 4.62mm
+    mate plug.face socket.face
+    clearance tip-gap from plug.tip to socket.floor min 50um
+    """
+  stdout = """
+    Limits in mm, under worst-case stacking
+    dimension  side      low   high  tolerance    cost  shift
+    pin        plug    4.470  4.530     ±0.030  1.0000  0.000
+    depth      socket  4.580  4.620     frozen
+
+    Clearances in mm, checked with those limits
+    clearance  required        at worst        chain
+    tip-gap    at least 0.050  0.050 to 0.150  -pin (plug.face = socket.face) +depth
+
+    Shares of the cost
+    side      cost   share
+    plug    1.0000  100.0%
+    socket  0.0000    0.0%
+    total   1.0000
+    That is the least possible cost.
+
+    No clearance adds to the cost.
+
+    """
+  with_tool(() => {
+    expect run_command("-", input: input) == CommandResult { stdout }
+  })
+}
+
 // The numbers that follow `skip` other words, on the section's line that starts with `name`.
 fn printed(report: Str, section: Size, name: Str, skip: Size) -> List<F64> {
   lines = report.split_text("\n\n").list()[section].lines()

@@ -3,7 +3,7 @@
 import ./chains { Chain, are_behind_clearances, is_behind }
 import ./curves { Cost }
 import ./drafts { Dimension, Draft }
-import ./lengths { Span }
+import ./lengths { Span, half_width }
 import ./loops { has_loop }
 import ./stacks
 
@@ -19,12 +19,25 @@ pub type Plan {
     if dimension.sizing is :frozen(earlier) { @limits[index] == earlier }
   }
 
-  // Any other is centered on its nominal, with a tolerance that its curve covers.
+  // Any other has a whole tolerance that its curve covers.
   claim every index, dimension in @draft.dimensions {
-    if dimension.sizing is :free(nominal, curve, _) {
-      @limits[index].low + @limits[index].high == 2 * nominal
-        and curve.points[0].tolerance <= @limits[index].high - nominal
-        and @limits[index].high - nominal <= curve.points[curve.points.size - 1].tolerance
+    if dimension.sizing is :free(_, curve, _) {
+      @limits[index].high - @limits[index].low == 2 * half_width(@limits[index])
+        and curve.points[0].tolerance <= half_width(@limits[index])
+        and half_width(@limits[index]) <= curve.points[curve.points.size - 1].tolerance
+    }
+  }
+
+  // It's centered on its nominal, or no further off than its line allows.
+  claim every index, dimension in @draft.dimensions {
+    if dimension.sizing is :free(nominal, _, shift) {
+      if shift is some(play) {
+        2 * (nominal + play.low)
+          <= @limits[index].low + @limits[index].high
+          <= 2 * (nominal + play.high)
+      } else {
+        @limits[index].low + @limits[index].high == 2 * nominal
+      }
     }
   }
 
@@ -66,8 +79,12 @@ pub fn Plan.checked(take draft: Draft, take chains: List<Chain>, take limits: Li
 fn is_offered(dimension: Dimension, limits: Span) -> Bool {
   match dimension.sizing {
     :frozen(earlier) => limits == earlier
-    :free(nominal, curve, _) =>
-      limits.high - nominal == nominal - limits.low and curve.covers(limits.high - nominal)
+    :free(nominal, curve, _) => {
+      (tolerance, play) = ((limits.high - limits.low) / 2, dimension.play())
+      limits.low + tolerance == limits.high - tolerance
+        and curve.covers(tolerance)
+        and play.low <= limits.low + tolerance - nominal <= play.high
+    }
   }
 }
 
@@ -76,7 +93,7 @@ pub spec fn Plan.costs(self, index: Int, cost: Cost) -> Bool {
   dimension = @draft.dimensions.get(index) else return false
   match dimension.sizing {
     :frozen(_) => cost == 0
-    :free(nominal, curve, _) => curve.gives(@limits[index].high - nominal, cost)
+    :free(_, curve, _) => curve.gives(half_width(@limits[index]), cost)
   }
 }
 
@@ -85,7 +102,7 @@ pub fn Plan.cost_of(self, index: Size) -> Cost {
 
   match @draft.dimensions[index].sizing {
     :frozen(_) => 0
-    :free(nominal, curve, _) => curve.cost(@limits[index].high - nominal)
+    :free(_, curve, _) => curve.cost((@limits[index].high - @limits[index].low) / 2)
   }
 }
 

@@ -37,3 +37,11 @@ test "the check rejects limits that break a rule" {
   expect is_rejected(3, (4961, 5040))  // This moves the nominal.
   expect check(good[..3]) is none
 }
+
+test "the check lets a dimension shift just as far as its line allows" {
+  draft =
+    read_draft("curve c 5um=1\ndimension d from p.a to p.b nominal 0mm curve c shift -2um 3um")
+  (low, high) = (each(-9..=0), each(1..=10))
+  is_allowed = high - low == 10 and -7 <= low <= -2
+  expect (Plan.checked(draft, [], [Span { low, high }]) is not none) == is_allowed
+}

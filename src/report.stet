@@ -4,7 +4,7 @@ import ./allocation { Allocation }
 import ./chains { describe }
 import ./curves { Cost }
 import ./expenses { Estimate, Expense }
-import ./lengths { Span, in_mm, mm_text }
+import ./lengths { Span, half_width, in_mm, mm_text, signed_mm, signed_mm_text }
 import ./name_order { NameOrder }
 import ./plans { Charge, Plan }
 import ./stacks
@@ -12,7 +12,7 @@ import ./stacks
 type Percent = Decimal(1)
 type Row = List<Text>
 
-const limit_columns: List<Align> = [:left, :left, :right, :right, :right, :right]
+const limit_columns: List<Align> = [:left, :left, :right, :right, :right, :right, :right]
 const cost_columns: List<Align> = [:left, :right, :right]
 
 pub fn report(allocation: Allocation) -> Text {
@@ -44,7 +44,8 @@ fn verdict(gap: F64) -> Text {
     + "A larger --effort searches longer.\n"
 }
 
-// Whether the row has the name, the side, the limits and the cost of the dimension at `index`.
+// Whether the row has the name, the side, the limits, the cost and any shift of the dimension at
+// `index`.
 spec fn shows_limits(row: Row, plan: Plan, index: Int) -> Bool {
   dimension = plan.draft.dimensions.get(index) else return false
   limits = plan.limits[index]
@@ -55,8 +56,10 @@ spec fn shows_limits(row: Row, plan: Plan, index: Int) -> Bool {
     and high == mm_text(limits.high)
     and match dimension.sizing {
       :frozen(_) => row is [_, _, _, _, "frozen"]
-      :free(nominal, _, _) => row is [_, _, _, _, tolerance, price]
-        and tolerance == "±" + mm_text(limits.high - nominal)
+      :free(_, _, shift) => row is [_, _, _, _, tolerance, price, ..]
+        and tolerance == "±" + mm_text(half_width(limits))
+        and row.size == (if shift is none { 6 } else { 7 })
+        and (shift is none or row[6] == signed_mm_text(dimension.shift_in(limits)))
         and any cost: Cost {
           plan.costs(index, cost) and price == fixed_point_text(cost.units, 4)
         }
@@ -65,12 +68,19 @@ spec fn shows_limits(row: Row, plan: Plan, index: Int) -> Bool {
 
 fn limit_rows(plan: Plan) -> List<Row> {
   claim result.size == 1 + plan.draft.dimensions.size
-  claim result[0] is ["dimension", "side", "low", "high", "tolerance", "cost"]
+  claim if plan.draft.has_shifts() {
+    result[0] is ["dimension", "side", "low", "high", "tolerance", "cost", "shift"]
+  } else {
+    result[0] is ["dimension", "side", "low", "high", "tolerance", "cost"]
+  }
+
   claim every index in 0..plan.draft.dimensions.size {
     shows_limits(result[1 + index], plan, index)
   }
 
-  var rows: List<Row> = [["dimension", "side", "low", "high", "tolerance", "cost"]]
+  var header: Row = ["dimension", "side", "low", "high", "tolerance", "cost"]
+  if plan.draft.has_shifts() { header.push("shift") }
+  var rows: List<Row> = [header]
   for index in 0..plan.draft.dimensions.size { rows.push(limit_row(plan, index)) }
   rows
 }
@@ -81,7 +91,12 @@ fn limit_row(plan: Plan, index: Size) -> Row {
   (dimension, limits) = (plan.draft.dimensions[index], plan.limits[index])
   sizing: Row = match dimension.sizing {
     :frozen(_) => ["frozen"]
-    :free(nominal, _, _) => ["±{in_mm(limits.high - nominal)}", plan.cost_of(index).text()]
+    :free(nominal, _, shift) => {
+      tolerance = (limits.high - limits.low) / 2
+      var cells: Row = ["±{in_mm(tolerance)}", plan.cost_of(index).text()]
+      if shift is not none { cells.push(signed_mm(limits.low + tolerance - nominal)) }
+      cells
+    }
   }
 
   row: Row = [dimension.name, dimension.from.side, in_mm(limits.low), in_mm(limits.high)]
