@@ -1,6 +1,8 @@
-// Knapsack problems for the tests of the solver's modules.
+// Knapsack problems and windows for the tests of the solver's modules.
 import random
+import ./drafts { Play }
 import ./knapsack { Choice, Item, Problem }
+import ./linkage { Slide, Window }
 
 // It has few enough choices to try them all. Costs have ties, flat stretches and sudden drops.
 pub fn small_problem(seed: Int) -> Problem {
@@ -33,4 +35,51 @@ pub fn least_cost(items: [Item], budgets: [Int]) -> F64 {
   }
 
   least
+}
+
+// Windows between pieces of a tree. Item i is a slide between piece i + 1 and an earlier one.
+pub fn small_windows(edit rng: random.Rng, item_count: Int, count: Int) -> List<Window> {
+  var slides = List<Slide>(), paths: List<List<Int>> = [[]]
+  for item in 0..item_count {
+    parent = rng.below(item + 1)
+    (from, to) = if rng.chance(0.5) { (parent, item + 1) } else { (item + 1, parent) }
+    slides.push(Slide { item, from, to, play: Play { low: -rng.below(4), high: rng.below(4) } })
+    paths.push(paths[parent] + [item])
+  }
+
+  List.filled_by(count, _ => {
+    (from, to) = (rng.below(paths.size), rng.below(paths.size))
+    (center, kind) = (rng.below(7) - 3, rng.below(3))
+    Window {
+      from,
+      to,
+      least: if kind == 0 { none } else { center - rng.below(6) },
+      most: if kind == 1 { none } else { center + rng.below(6) },
+      slides: slides.filter(slide => paths[from].has(slide.item) != paths[to].has(slide.item)),
+    }
+  })
+}
+
+// Every way to shift the windows' slides.
+pub fn all_shifts(windows: [Window], item_count: Int) -> List<List<Int>> {
+  var ways: List<List<Int>> = [[]]
+  for item in 0..item_count {
+    slide = windows.flat_map(window => window.slides).first_where(each => each.item == item)
+    (low, high) = (slide?.play.low else 0, slide?.play.high else 0)
+    ways = ways.flat_map(way => List.filled_by(high - low + 1, step => way + [low + step]))
+  }
+
+  ways
+}
+
+// How far the window's gap may spread with these shifts, which is negative if it's missed.
+pub fn allowed_spread(window: Window, shifts: [Int]) -> Int {
+  var travel = 0, here = window.from, rest = copy window.slides
+  while rest.find_where(slide => slide.from == here or slide.to == here) is some(at) {
+    slide = rest.remove(at)
+    travel += if slide.from == here { shifts[slide.item] } else { -shifts[slide.item] }
+    here = slide.from + slide.to - here
+  }
+
+  min(travel - (window.least else -1000), (window.most else 1000) - travel)
 }
