@@ -2,10 +2,12 @@
 // with a choice for each micrometer of its curve, and each clearance is a row. Both are in order of
 // their names, so the same lines in any order make the same problem.
 import ./chains { Step }
+import ./conflicts { Conflict }
 import ./drafts { Clearance, Dimension, Draft, Stacking }
 import ./expenses { Expense }
 import ./knapsack { Choice, Item, Problem }
 import ./lengths { Span }
+import ./linkage { Window, least_shifts }
 import ./loops { Loops, dimensions_on_loops, has_loop }
 import ./name_order { NameOrder }
 import ./plans { Plan }
@@ -13,6 +15,7 @@ import ./refusals { Refusals, can_be_kept, names_to_refuse }
 import ./solver
 import ./stacks
 import ./ties
+import ./windows { windows_for }
 
 const work_per_effort = 200_000_000  // This takes about a second.
 
@@ -33,29 +36,47 @@ pub fn allocate(draft: Draft, effort: Effort = 1) -> Allocation {
     e.all.map(refusal => refusal.clearance) == names_to_refuse(draft, draft.clearances)
   }
 
-  // The only other ground for refusal is a loop.
-  claim fails Refusals(_) or succeeds == not has_loop(draft)
+  // The only other grounds for refusal are a loop, and then a conflict over shifts.
+  claim fails Refusals(_) or (fails Loops(_)) == has_loop(draft)
   claim if fails Loops(e) { e.dimensions == dimensions_on_loops(draft) }
+  claim if fails Conflict(_) { draft.has_shifts() }
 
   chains = refusals.chains_to_keep(draft)
   loops.refuse_any(draft)
   items = NameOrder(draft.dimensions.map(each => each.name))
   rows = NameOrder(draft.clearances.map(each => each.name))
-  problem = problem_for(draft, chains, items, rows)
+  var windows = List<Window>()
+  if draft.has_shifts() {
+    windows = windows_for(draft, chains, items, rows)
+    conflicts.refuse_any(windows, rows.positions)
+  }
+
+  // Nothing shifts at first, unless the tightest tolerances need it to.
+  shifts = least_shifts(windows, windows.map(_ => 0), draft.dimensions.size)
+  tightest = limits_for(draft, items, shifts.map(_ => 0), shifts)
+  problem = problem_for(draft, chains, tightest, items, rows)
   max_work = effort * work_per_effort
   var solution = solver.solve(problem, problem.tightest(), max_work)
   ties.even_out(problem, items.sorted(draft.dimensions), edit solution.picks)
-  picks = items.unsorted(solution.picks)
 
-  limits = List.filled_by(picks.size, index => draft.dimensions[index].limits(picks[index]))
+  limits = limits_for(draft, items, solution.picks, shifts)
   plan = Plan.checked(draft, chains, limits) else panic("the search's limits break a rule")
   ranked = expenses.rank(problem, solution, rows.positions, 2 * max_work)
   Allocation { plan, gap: solution.gap, expenses: ranked }
 }
 
+// The picks and the shifts are in order of the names, and the limits are in the draft's.
+fn limits_for(draft: Draft, items: NameOrder, picks: [Int], shifts: [Int]) -> List<Span> {
+  List.filled_by(picks.size, index => {
+    rank = items.ranks[index]
+    draft.dimensions[index].limits(picks[rank], shifts[rank])
+  })
+}
+
 fn problem_for(
   draft: Draft,
   chains: [List<Step>],
+  tightest: [Span],
   item_order: NameOrder,
   row_order: NameOrder,
 ) -> Problem {
@@ -65,7 +86,6 @@ fn problem_for(
   })
 
   var budgets = List<Int>()
-  tightest = draft.tightest_limits()
   for row, at in row_order.positions {
     (clearance, chain) = (draft.clearances[at], chains[at])
     var loosest_load = 0

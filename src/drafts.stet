@@ -36,12 +36,12 @@ pub data Draft {
 }
 
 // The limits with a tolerance that's `loosening` micrometers above the tightest on its curve.
-pub fn Dimension.limits(self, loosening: Int) -> Span {
+pub fn Dimension.limits(self, loosening: Int, shift: Int) -> Span {
   match @sizing {
     :frozen(limits) => limits
     :free(nominal, curve, _) => {
       tolerance = curve.tightest() + loosening
-      Span { low: nominal - tolerance, high: nominal + tolerance }
+      Span { low: nominal + shift - tolerance, high: nominal + shift + tolerance }
     }
   }
 }
@@ -78,22 +78,26 @@ pub spec fn Draft.allows(self, limits: [Span]) -> Bool {
     and every index, dimension in @dimensions { dimension.allows(limits[index]) }
 }
 
-// Each of the tight limits is the same as its loose one, or lies within it and has its center.
-pub spec fn is_tighter(tight: [Span], loose: [Span]) -> Bool {
-  tight.size == loose.size and every index, span in tight {
-    span == loose[index]
-      or (loose[index].low <= span.low <= span.high
-        and span.low + span.high == loose[index].low + loose[index].high)
+pub spec fn Draft.shift_at(self, limits: [Span], index: Int) -> Int {
+  dimension = @dimensions.get(index) else return 0
+  span = limits.get(index) else return 0
+  dimension.shift_in(span)
+}
+
+// Whether nothing is shifted, and each tolerance is the first on its curve.
+pub spec fn Draft.are_tightest(self, limits: [Span]) -> Bool {
+  @allows(limits) and every index, dimension in @dimensions {
+    if dimension.sizing is :free(nominal, curve, _) {
+      limits[index].low == nominal - curve.points[0].tolerance
+        and limits[index].high == nominal + curve.points[0].tolerance
+    }
   }
 }
 
 pub fn Draft.tightest_limits(self) -> List<Span> {
-  claim @allows(result)
-  claim every limits: List<Span> {
-    if @allows(limits) { is_tighter(result, limits) }
-  }
+  claim @are_tightest(result)
 
-  @dimensions.map(each => each.limits(0))
+  @dimensions.map(each => each.limits(0, 0))
 }
 
 // The clearance's limits in millimeters, as in "at least 0.050".

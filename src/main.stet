@@ -2,6 +2,7 @@
 import cli
 import io
 import ./allocation { Allocation }
+import ./conflicts { Conflict }
 import ./drafts { Stacking }
 import ./loops { Loops }
 import ./parsing { Mistakes }
@@ -118,6 +119,7 @@ fn main() -> u8 {
     messages = match e {
       Refusals(bad) => bad.all.map(refusal => "clearance {refusal.clearance} {refusal.reason}")
       Loops(found) => found.dimensions.map(dimension => loops.explain(dimension))
+      Conflict(conflict) => [conflicts.explain(draft, conflict)]
     }
 
     return complain(refused, messages)

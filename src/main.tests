@@ -422,6 +422,52 @@ test "a shift that saves nothing is printed as 0, and the limits stay as they we
   })
 }
 
+test "clearances that pull a size both ways are refused together" with scenarios {
+  input = """
+    curve c 10um=2 25um=1 50um=0.6
+    dimension pin from plug.face to plug.tip nominal 4.5mm curve c shift -100um 100um
+    dimension depth from socket.face to socket.floor nominal 4.55mm curve c
+    dimension contact from socket.face to socket.spring frozen 2.44mm 2.48mm
+    mate plug.face socket.face
+    clearance tip-gap from plug.tip to socket.floor min 50um
+    clearance reach from plug.face to plug.tip max 4.7mm
+    clearance engagement from socket.spring to plug.tip min 2mm
+    """
+  with_tool(() => {
+    expect run_command("-", input: input)
+      == failure(1, ["these clearances can't be kept together: tip-gap, engagement"])
+  })
+}
+
+const tug_of_war = """
+  curve c 10um=1
+  dimension pin from plug.a to plug.b nominal 1mm curve c shift -50um 50um
+  clearance short from plug.a to plug.b max 1mm
+  clearance long from plug.a to plug.b min 1mm
+  """
+
+test "bad lines, refused clearances and loops are reported instead of a conflict" with scenarios {
+  with_tool(() => {
+    expect run_command("-", input: tug_of_war)
+      == failure(1, ["these clearances can't be kept together: short, long"])
+    expect run_command("-", input: "{tug_of_war}\nmate")
+      == failure(2, ["line 5: expected: mate SURFACE SURFACE"])
+    expect run_command("-", input: "{tug_of_war}\nclearance lost from plug.a to cap.a min 0mm")
+      == failure(1, ["clearance lost has no dimension chain: no dimension or mate names cap.a"])
+    loop_lines =
+      "dimension x from q.a to q.b frozen 1mm 1mm\ndimension y from q.a to q.b frozen 1mm 1mm"
+    expect run_command("-", input: "{tug_of_war}\n{loop_lines}")
+      == failure(1, [on_loop("x", "q.a", "q.b"), on_loop("y", "q.a", "q.b")])
+  })
+}
+
+test "a size moves as little as it must to keep a clearance" with scenarios {
+  with_tool(() => {
+    expect run_command("-", input: tug_of_war.replace("max 1mm", "max 2mm")).stdout
+      .contains("pin        plug  1.000  1.020     ±0.010  1.0000  +0.010\n")
+  })
+}
+
 // The numbers that follow `skip` other words, on the section's line that starts with `name`.
 fn printed(report: Str, section: Size, name: Str, skip: Size) -> List<F64> {
   lines = report.split_text("\n\n").list()[section].lines()

@@ -1,10 +1,9 @@
 // Decides whether a draft can be given limits at all, and words the reasons if it can't.
-import ./chains { Assembly, Chain, NoSingleChain, Step, are_behind_clearances, describe, is_behind }
-import ./drafts { Clearance, Draft, Stacking, is_tighter }
-import ./lengths { Span, in_mm }
+import ./chains { Assembly, Chain, NoSingleChain, are_behind_clearances, describe, is_behind }
+import ./drafts { Clearance, Draft }
+import ./lengths { Span, in_mm, signed_mm }
 import ./stacks
-
-part proofs/refusals
+import ./travels
 
 pub data Refusal { clearance: Text, reason: Text }
 pub data Refusals { all: List<Refusal> }
@@ -25,7 +24,7 @@ pub spec fn names_to_refuse(draft: Draft, clearances: [Clearance]) -> [Text] {
 }
 
 // Returns a chain for each clearance, or fails with every clearance that has no chain, has two, or
-// isn't kept even by the tightest tolerances.
+// isn't kept even by the tightest tolerances, however they're shifted.
 pub fn chains_to_keep(draft: Draft) -> List<Chain> {
   claim succeeds == every clearance in draft.clearances { can_be_kept(draft, clearance) }
   claim if succeeds { are_behind_clearances(draft, result) }
@@ -57,11 +56,7 @@ pub fn chains_to_keep(draft: Draft) -> List<Chain> {
 }
 
 fn chain_to_keep(assembly: Assembly, clearance: Clearance, tightest: [Span]) -> Chain {
-  proved require assembly.draft.allows(tightest)
-  proved require every limits: List<Span> {
-    if assembly.draft.allows(limits) { is_tighter(tightest, limits) }
-  }
-
+  proved require assembly.draft.are_tightest(tightest)
   claim succeeds == can_be_kept(assembly.draft, clearance)
   claim if succeeds { is_behind(assembly.draft, result, clearance) }
   claim if fails Refusal(refusal) { refusal.clearance == clearance.name }
@@ -72,19 +67,22 @@ fn chain_to_keep(assembly: Assembly, clearance: Clearance, tightest: [Span]) -> 
   }
 
   if stacks.is_kept(draft.stacking, clearance, chain, tightest) { return chain }
-  prove every limits: List<Span> {
-    if draft.allows(limits) {
-      not stacks.survives(draft.stacking, clearance, chain, limits)
-    }
-  } by {
-    if stacks.survives(draft.stacking, clearance, chain, limits) {
-      tightening_loses_no_clearance(draft.stacking, clearance, chain, tightest, limits)
-    }
+  play = travels.play_of(draft, chain)
+  (least, most) = travels.window_of(draft, clearance, chain, tightest)
+  distance = max(play.low, least else play.low)
+  if distance <= min(play.high, most else play.high) {
+    limits = travels.moved(draft, chain, distance)
+    if stacks.is_kept(draft.stacking, clearance, chain, limits) { return chain }
+    panic("a gap that's moved into its window keeps the clearance")
   }
 
   gap = stacks.stack_up(draft.stacking, chain, tightest)
-  reason = "can't be kept: it must be {clearance.requirement()} mm, but at their tightest, "
+  var reason = "can't be kept: it must be {clearance.requirement()} mm, but at their tightest, "
     + "{describe(draft, chain)} give {in_mm(gap.low)} to {in_mm(gap.high)} mm"
+  if play.low < play.high {
+    reason.add(", which shifts can move by {signed_mm(play.low)} to {signed_mm(play.high)} mm")
+  }
+
   fail Refusal { clearance: clearance.name, reason }
 }
 

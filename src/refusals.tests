@@ -42,3 +42,23 @@ test "statistical stacking keeps a clearance that worst-case stacking can't" {
   expect reasons(snug).size == 1
   expect reasons("{snug}\nstacking statistical") == []
 }
+
+const shifting = """
+  dimension lip from socket.floor to socket.lip nominal 1mm curve turned shift -5um 20um
+  dimension pin from plug.shoulder to plug.pin nominal 9mm curve turned shift -30um 10um
+  clearance fit from plug.pin to socket.lip
+  """
+
+test "a clearance is kept if its chain can shift far enough, either way" {
+  // At their tightest they give 0.170 to 0.230 mm.
+  expect reasons("{shifting} {each("min 220um", "max 215um", "min 190um max 250um")}") == []
+  expect reasons("{shifting} {each("min 221um", "max 214um", "min 190um max 249um")}").size == 1
+}
+
+test "a refusal says how far the chain can shift" {
+  expect reasons("{shifting} min 0.3mm") == [
+    "fit can't be kept: it must be at least 0.300 mm, but at their tightest, "
+      + "-pin (plug.shoulder = socket.face) +bore +lip give 0.170 to 0.230 mm, "
+      + "which shifts can move by -0.015 to +0.050 mm",
+  ]
+}

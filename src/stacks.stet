@@ -40,7 +40,7 @@ spec fn reaches_root(width: Int, square: Int) -> Bool { width >= 0 and width * w
 
 // Statistically, the distance from the gap's center to the bound has to be at least the root of the
 // sum of the squared tolerances. Both are doubled here, to stay in whole numbers.
-spec fn stays_above(stacking: Stacking, chain: [Step], limits: [Span], bound: Int) -> Bool {
+pub spec fn stays_above(stacking: Stacking, chain: [Step], limits: [Span], bound: Int) -> Bool {
   twice_center = least_gap(chain, limits) + most_gap(chain, limits)
   match stacking {
     :worst_case => least_gap(chain, limits) >= bound
@@ -48,7 +48,7 @@ spec fn stays_above(stacking: Stacking, chain: [Step], limits: [Span], bound: In
   }
 }
 
-spec fn stays_below(stacking: Stacking, chain: [Step], limits: [Span], bound: Int) -> Bool {
+pub spec fn stays_below(stacking: Stacking, chain: [Step], limits: [Span], bound: Int) -> Bool {
   twice_center = least_gap(chain, limits) + most_gap(chain, limits)
   match stacking {
     :worst_case => most_gap(chain, limits) <= bound
