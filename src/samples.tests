@@ -2,7 +2,9 @@
 import random
 import ./drafts { Play }
 import ./knapsack { Choice, Item, Problem }
+import ./lengths { Span }
 import ./linkage { Slide, Window }
+import ./shifting { Room, Shifting }
 
 // It has few enough choices to try them all. Costs have ties, flat stretches and sudden drops.
 pub fn small_problem(seed: Int) -> Problem {
@@ -82,4 +84,59 @@ pub fn allowed_spread(window: Window, shifts: [Int]) -> Int {
   }
 
   min(travel - (window.least else -1000), (window.most else 1000) - travel)
+}
+
+// Its tightest picks fit, and it has few enough choices and shifts to try them all.
+pub fn small_shifting(seed: Int) -> Shifting {
+  var rng = random.new(seed), windows = List<Window>()
+  (is_statistical, size) = (rng.chance(0.5), 2 + rng.below(3))
+  for window in small_windows(edit rng, size, 2 + rng.below(5)) {
+    more = windows + [window]
+    if all_shifts(more, size).any(way => more.all(each => allowed_spread(each, way) >= 0)) {
+      windows = more
+    }
+  }
+
+  items = List.filled_by(size, _ => {
+    var choices = List<Choice>(), cost = 40.0
+    tightest = 1 + rng.below(3)
+    for tolerance in tightest..=tightest + rng.below(5) {
+      choices.push(Choice { load: if is_statistical { tolerance.pow(2) } else { tolerance }, cost })
+      cost -= F64(rng.below(8))
+    }
+
+    Item { choices, rows: List.filled_by(windows.size, row => row).filter(_ => rng.below(3) > 0) }
+  })
+
+  ways = all_shifts(windows, size)
+  rooms = List.filled_by(windows.size, row => {
+    base = items.filter(item => item.rows.has(row)).sum(item => item.choices[0].load)
+    allowed = ways.map(way => allowed_spread(windows[row], way)).sorted()
+    Room {
+      base,
+      width: if is_statistical { 2 * base.isqrt() + 2 + rng.below(3) } else { none },
+      spreads: Span { low: allowed[0], high: allowed[allowed.size - 1] },
+    }
+  })
+
+  Shifting { items, rooms, windows }
+}
+
+pub fn all_picks(items: [Item]) -> List<List<Int>> {
+  var ways: List<List<Int>> = [[]]
+  for item in items {
+    ways = ways.flat_map(way => List.filled_by(item.choices.size, pick => way + [pick]))
+  }
+
+  ways
+}
+
+pub fn fits_with(shifting: Shifting, picks: [Int], shifts: [Int]) -> Bool {
+  loads = shifting.loads(picks)
+  for row, window in shifting.windows {
+    spread = allowed_spread(window, shifts)
+    if spread < 0 or shifting.rooms[row].budget(spread) < loads[row] { return false }
+  }
+
+  true
 }
