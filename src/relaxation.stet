@@ -214,7 +214,7 @@ fn Relaxation.exchange(edit self, position: Int, entering: Int) {
 }
 
 // Rewrites `entries` for a basis that has `column` at `position`.
-fn eliminate(edit entries: [F64], column: [F64], position: Int) {
+pub fn eliminate(edit entries: [F64], column: [F64], position: Int) {
   factor = entries[position] / column[position]
   if factor.abs() < negligible {
     entries[position] = 0.0
@@ -225,7 +225,7 @@ fn eliminate(edit entries: [F64], column: [F64], position: Int) {
   entries[position] = factor
 }
 
-fn add_multiple(edit totals: [F64], terms: [F64], factor: F64) {
+pub fn add_multiple(edit totals: [F64], terms: [F64], factor: F64) {
   require totals.size == terms.size
 
   if factor == 0.0 { return }
