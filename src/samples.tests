@@ -140,3 +140,16 @@ pub fn fits_with(shifting: Shifting, picks: [Int], shifts: [Int]) -> Bool {
 
   true
 }
+
+// Tries every way to pick, with every way to shift.
+pub fn least_shifted_cost(shifting: Shifting) -> F64 {
+  (problem, ways) = (shifting.widest(), all_shifts(shifting.windows, shifting.items.size))
+  var least = F64.infinity()
+  for picks in all_picks(shifting.items) {
+    if problem.cost(picks) < least and ways.any(shifts => fits_with(shifting, picks, shifts)) {
+      least = problem.cost(picks)
+    }
+  }
+
+  least
+}

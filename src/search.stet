@@ -7,7 +7,8 @@ import ./relaxation { Blend, Relaxation }
 const precision = 1e-9
 const unprintable = 1e-6
 
-const max_queued_ranges = 4_000_000  // Past this the search goes depth first, to bound its memory.
+// Past this the search goes depth first, to bound its memory.
+pub const max_queued_ranges = 4_000_000
 
 pub data Outcome {
   picks: Picks?,  // none if nothing was found that's cheaper than the cost to beat
@@ -17,7 +18,7 @@ pub data Outcome {
 }
 
 // The picks within some ranges, none of which cost less than `floor`.
-type Branch { ranges: List<Range>, floor: F64 }
+pub data Branch { ranges: List<Range>, floor: F64 }
 
 type Search {
   relaxation: Relaxation,
@@ -63,10 +64,12 @@ pub fn first_relaxation(problem: Problem) -> (Relaxation, Int) {
   (state.relaxation, state.work)
 }
 
-fn is_lower(a: Branch, b: Branch) -> Bool { a.floor < b.floor }
+pub fn is_lower(a: Branch, b: Branch) -> Bool { a.floor < b.floor }
 
 // What picks have to cost less than, to be worth finding.
-fn Search.target(self) -> F64 { max(@cost * (1.0 - precision), @cost - unprintable) }
+pub fn target_for(cost: F64) -> F64 { max(cost * (1.0 - precision), cost - unprintable) }
+
+fn Search.target(self) -> F64 { target_for(@cost) }
 
 fn Search.examine(edit self, problem: Problem, take branch: Branch) {
   Branch { ranges: given, floor: known_floor } = take branch
