@@ -7,7 +7,7 @@ import ./drafts { Clearance, Dimension, Draft, Stacking }
 import ./expenses { Expense }
 import ./knapsack { Choice, Item, Problem }
 import ./lengths { Span }
-import ./linkage { Window, least_shifts }
+import ./linkage { Linkage, Window }
 import ./loops { Loops, dimensions_on_loops, has_loop }
 import ./name_order { NameOrder }
 import ./plans { Plan }
@@ -52,7 +52,7 @@ pub fn allocate(draft: Draft, effort: Effort = 1) -> Allocation {
   }
 
   // Nothing shifts at first, unless the tightest tolerances need it to.
-  shifts = least_shifts(windows, windows.map(_ => 0), draft.dimensions.size)
+  shifts = Linkage.with_least_shifts(windows, windows.map(_ => 0)).shifts(draft.dimensions.size)
   tightest = limits_for(draft, items, shifts.map(_ => 0), shifts)
   problem = problem_for(draft, chains, tightest, items, rows)
   max_work = effort * work_per_effort

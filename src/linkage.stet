@@ -28,6 +28,7 @@ data Arc { from: Int, to: Int, length: Int, capacity: Int }
 data Visit { piece: Int, distance: Int, by_arc: Int? }
 
 pub type Linkage {
+  slides: List<Slide>,
   pieces: Map<Int, Int> = Map(),  // numbers them from 0
   moves: List<Int> = [],          // how far each has moved
   leaving: List<List<Int>> = [],  // the arcs from each
@@ -37,8 +38,8 @@ pub type Linkage {
 }
 
 pub fn Linkage.new(windows: [Window]) -> Linkage {
-  var linkage = Linkage {}
-  for slide in slides_of(windows) {
+  var linkage = Linkage { slides: slides_of(windows) }
+  for slide in copy linkage.slides {
     linkage.add_arc(slide.from, slide.to, slide.play.high, unlimited)
     linkage.add_arc(slide.to, slide.from, -slide.play.low, unlimited)
   }
@@ -91,12 +92,19 @@ pub fn Linkage.travel(self, from: Int, to: Int) -> Int {
   @moves[@pieces[to]] - @moves[@pieces[from]]
 }
 
+// The shift of each item, with the pieces where they are now.
+pub fn Linkage.shifts(self, item_count: Int) -> List<Int> {
+  var shifts = List.filled(item_count, 0)
+  for slide in @slides { shifts[slide.item] = @travel(slide.from, slide.to) }
+  shifts
+}
+
 // Of the shifts that leave room for the spreads, finds those that add up to the least, ignoring
 // signs. Where that ties, the first item shifts least, then the next, and so on.
-pub fn least_shifts(windows: [Window], spreads: [Int], item_count: Int) -> List<Int> {
-  var linkage = Linkage(windows), shifts = List.filled(item_count, 0)
+pub fn Linkage.with_least_shifts(windows: [Window], spreads: [Int]) -> Linkage {
+  var linkage = Linkage(windows)
   if linkage.settle(windows, spreads) is not none { panic("some shifts leave room for them") }
-  slides = slides_of(windows)
+  slides = copy linkage.slides
 
   // This is the dual of a least-cost flow. Each slide pulls toward zero with a force of 1, and one
   // that can't get there sends that force around the cycle that holds it back.
@@ -117,11 +125,9 @@ pub fn least_shifts(windows: [Window], spreads: [Int], item_count: Int) -> List<
       arc = linkage.add_arc(from, to, 0, unlimited)
       if linkage.pull(arc) is not none { linkage.arcs[arc].length = linkage.travel(from, to) }
     }
-
-    shifts[slide.item] = linkage.travel(slide.from, slide.to)
   }
 
-  shifts
+  linkage
 }
 
 fn Linkage.add_arc(edit self, from: Int, to: Int, length: Int, capacity: Int) -> ignorable Int {

@@ -21,8 +21,7 @@ test "it settles just when some shifts will do, however often the spreads change
   for _ in 0..5 {
     spreads = windows.map(_ => rng.below(3))
     jam = linkage.settle(windows, spreads) else {
-      var shifts = List.filled(item_count, 0)
-      for slide in slides_of(windows) { shifts[slide.item] = linkage.travel(slide.from, slide.to) }
+      shifts = linkage.shifts(item_count)
       expect ways.has(shifts) and suits(windows, spreads, shifts)
       continue
     }
@@ -42,7 +41,7 @@ test "the least shifts are those of trying every way" (seed: Int) {
     ways = all_shifts(windows, item_count).filter(shifts => suits(windows, spreads, shifts))
     least = ways.min_by(way => (way.sum(shift => shift.abs()), way.map(shift => shift.abs())))
       else continue
-    expect least_shifts(windows, spreads, item_count) == least
+    expect Linkage.with_least_shifts(windows, spreads).shifts(item_count) == least
   }
 }
 

@@ -5,7 +5,7 @@ import ./relaxation { Blend, Relaxation }
 
 // A saving isn't worth looking for if it's less than this part of the cost, and too small to print.
 const precision = 1e-9
-const unprintable = 1e-6
+pub const unprintable = 1e-6
 
 // Past this the search goes depth first, to bound its memory.
 pub const max_queued_ranges = 4_000_000

@@ -39,9 +39,21 @@ pub fn Shifting.spreads_for(self, picks: [Int]) -> List<Int> {
   List.filled_by(loads.size, row => @rooms[row].spread_for(loads[row]))
 }
 
-pub fn Shifting.fits(self, picks: [Int]) -> Bool {
+pub fn Shifting.has_room_for(self, spreads: [Int]) -> Bool {
   var linkage = Linkage(@windows)
-  linkage.settle(@windows, @spreads_for(picks)) is none
+  linkage.settle(@windows, spreads) is none
+}
+
+pub fn Shifting.fits(self, picks: [Int]) -> Bool { @has_room_for(@spreads_for(picks)) }
+
+// It's added up an item at a time, so that large costs that don't change can't blur it.
+pub fn Shifting.saving(self, before: [Int], after: [Int]) -> F64 {
+  var saving = 0.0
+  for index, item in @items {
+    saving += item.choices[before[index]].cost - item.choices[after[index]].cost
+  }
+
+  saving
 }
 
 // Each row as if the shifts were chosen for it alone. Any picks that fit, fit this.

@@ -46,7 +46,7 @@ fn solve_group(problem: Problem, take start: Picks, max_work: Int) -> Solution {
   }
 }
 
-fn bound_of(problem: Problem) -> Bound {
+pub fn bound_of(problem: Problem) -> Bound {
   ranges = problem.full_ranges()
   var relaxation = Relaxation(problem)
   _ = relaxation.solve(problem, ranges)
