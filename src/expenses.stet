@@ -2,7 +2,9 @@
 import ./groups
 import ./knapsack { Problem }
 import ./relaxation { Relaxation }
-import ./search { first_relaxation, search_from }
+import ./search { first_relaxation, search_from, unprintable }
+import ./shift_solver
+import ./shifting { Shifting }
 import ./solver { Solution, solve }
 
 // Solving a group afresh takes up to three relaxations from nothing, and needs work for its search.
@@ -34,7 +36,7 @@ pub fn rank(
     for at, row in group.rows {
       share = max_work / row_count
       by_itself = cost_by_itself(group.problem, at, share)
-      if in_printed_units(by_itself) == 0.0 { continue }
+      if not is_printable(by_itself.amount) { continue }
       var if_dropped = if share >= relaxations_to_start_afresh * relaxing_work {
         saving_without(group.problem, at, picks, share)
       } else {
@@ -46,6 +48,64 @@ pub fn rank(
     }
   }
 
+  dearest_first(expenses)
+}
+
+// The same, with the shifts chosen afresh for each figure. A row that costs nothing by itself may
+// now save something if it's dropped, since it held a shift back.
+pub fn rank_with_shifts(
+  whole: Shifting,
+  solution: Solution,
+  clearances: [Int],
+  max_work: Int,
+) -> List<Expense> {
+  parts = whole.split().filter(part => not part.rows.is_empty())
+  row_count = parts.sum(part => part.rows.size)
+  var expenses = List<Expense>()
+  for part in parts {
+    (share, widest) = (max_work / row_count, part.shifting.widest())
+    savings = savings_with_shifts(part.shifting, part.items.map(at => solution.picks[at]), share)
+    for at, row in part.rows {
+      by_itself = cost_by_itself(widest, at, share)
+      if_dropped = Estimate { ..savings[at], margin: max(savings[at].margin, solution.gap) }
+      if is_printable(by_itself.amount) or is_printable(if_dropped.amount) {
+        expenses.push(Expense { clearance: clearances[row], if_dropped, by_itself })
+      }
+    }
+  }
+
+  dearest_first(expenses)
+}
+
+// What dropping each row would save, with up to `max_work` for each.
+fn savings_with_shifts(shifting: Shifting, picks: [Int], max_work: Int) -> List<Estimate> {
+  widest = shifting.widest()
+  (widest_relaxation, relaxing_work) = first_relaxation(widest)
+  if max_work >= relaxations_to_start_afresh * relaxing_work {
+    return List.filled_by(shifting.rooms.size, row => {
+      solution = shift_solver.solve(shifting, picks, max_work, dropped: row)
+      Estimate { amount: shifting.saving(picks, solution.picks), margin: solution.gap }
+    })
+  }
+
+  // It's at least what's saved with the shifts as they are, and at most what would be if each row
+  // had the shifts that suit it best.
+  has_tug = shifting.has_tug()
+  held = shifting.held_for(picks)
+  held_relaxation = if has_tug { first_relaxation(held).0 } else { none }
+  List.filled_by(shifting.rooms.size, row => {
+    most = quick_saving_without(copy widest, copy widest_relaxation, row, picks, max_work / 2)
+    relaxation = copy held_relaxation else return most
+    least = quick_saving_without(copy held, relaxation, row, picks, max_work / 2)
+    margin = most.amount + most.margin - least.amount
+    Estimate { amount: least.amount, margin: if margin < unprintable { 0.0 } else { margin } }
+  })
+}
+
+// Whether it comes to at least 0.0001 once it's rounded.
+pub fn is_printable(amount: F64) -> Bool { (amount * 10_000.0).round() > 0.0 }
+
+fn dearest_first(expenses: [Expense]) -> List<Expense> {
   expenses.sorted_by(
     each => (-in_printed_units(each.if_dropped), -in_printed_units(each.by_itself), each.clearance)
   )

@@ -1,4 +1,4 @@
-import ./samples { least_cost, small_problem }
+import ./samples { least_cost, least_shifted_cost, small_problem, small_shifting }
 
 // The least cost if only some of the rows have to fit.
 fn least_cost_keeping(problem: Problem, is_kept: fn(Int) -> Bool) -> F64 {
@@ -44,4 +44,37 @@ test "with no work allowed, they're within their margins" (seed: Int) {
 
 test "they're within their margins however the work is limited" (seed: Int, max_work: u16) {
   _ = expect_true(small_problem(seed), Int(max_work) / each(1, 8))
+}
+
+// The least cost, with any shifts, if only some of the rows have to fit.
+fn least_shifted_cost_keeping(shifting: Shifting, is_kept: fn(Int) -> Bool) -> F64 {
+  var eased = copy shifting
+  for row, edit window in eased.windows {
+    if not is_kept(row) { (window.least, window.most) = (-100, 100) }
+  }
+
+  least_shifted_cost(eased)
+}
+
+test "with shifts, each figure is within its margin of trying every way" (seed: Int) {
+  (shifting, max_work) = (small_shifting(seed), each(0, 20_000, Int.max_value()))
+  solution = shift_solver.solve(shifting, shifting.widest().tightest(), max_work)
+  expenses = rank_with_shifts(shifting, solution, List.filled_by(9, row => row), max_work)
+  with_all = least_shifted_cost(shifting)
+  with_none = least_shifted_cost_keeping(shifting, _ => false)
+  for row in 0..shifting.rooms.size {
+    if_dropped = with_all - least_shifted_cost_keeping(shifting, other => other != row)
+    by_itself = least_shifted_cost_keeping(shifting, other => other == row) - with_none
+    expense = expenses.first_where(each => each.clearance == row) else {
+      expect by_itself == 0.0 and (if_dropped == 0.0 or max_work < Int.max_value())
+      continue
+    }
+
+    expect expense.if_dropped.amount.is_near(if_dropped, expense.if_dropped.margin + 1e-9)
+    expect expense.by_itself.amount.is_near(by_itself, expense.by_itself.margin + 1e-9)
+    if max_work == Int.max_value() {
+      expect expense.if_dropped.margin + expense.by_itself.margin == 0.0
+      expect if_dropped + by_itself > 0.0
+    }
+  }
 }

@@ -1,7 +1,6 @@
 // Solves a problem with shifts, a part at a time.
 import ./bundles { Bundling }
-import ./knapsack { Picks, Problem }
-import ./linkage { Linkage }
+import ./knapsack { Picks }
 import ./search { unprintable }
 import ./shift_search
 import ./shifting { Shifting }
@@ -31,7 +30,7 @@ pub fn solve(shifting: Shifting, start: [Int], max_work: Int, dropped: Int? = no
 // Often each row can have the shifts that suit it best, and then the plain solver is enough.
 fn solve_part(shifting: Shifting, take start: Picks, max_work: Int) -> Solution {
   widest = shifting.widest()
-  has_tug = not shifting.has_room_for(shifting.rooms.map(room => room.spreads.high))
+  has_tug = shifting.has_tug()
   var hopeful = solver.solve(widest, start, if has_tug { max_work / 20 } else { max_work })
   shifting.trim(edit hopeful.picks)
   fits = shifting.fits(hopeful.picks)
@@ -72,9 +71,7 @@ fn solve_tug(shifting: Shifting, take start: Picks, max_work: Int) -> Solution {
 
 // Holds some shifts that suit the picks, and lets the plain solver look for cheaper ones.
 fn polish(shifting: Shifting, edit solution: Solution, max_work: Int) {
-  linkage = Linkage.with_least_shifts(shifting.windows, shifting.spreads_for(solution.picks))
-  problem = Problem { items: shifting.items, budgets: shifting.budgets_at(linkage) }
-  polished = solver.solve(problem, solution.picks, max_work)
+  polished = solver.solve(shifting.held_for(solution.picks), solution.picks, max_work)
   solution.picks = polished.picks
   solution.work += polished.work
 }

@@ -39,12 +39,15 @@ pub fn Shifting.spreads_for(self, picks: [Int]) -> List<Int> {
   List.filled_by(loads.size, row => @rooms[row].spread_for(loads[row]))
 }
 
-pub fn Shifting.has_room_for(self, spreads: [Int]) -> Bool {
+fn Shifting.has_room_for(self, spreads: [Int]) -> Bool {
   var linkage = Linkage(@windows)
   linkage.settle(@windows, spreads) is none
 }
 
 pub fn Shifting.fits(self, picks: [Int]) -> Bool { @has_room_for(@spreads_for(picks)) }
+
+// Whether some rows can't all have the shifts that suit them best.
+pub fn Shifting.has_tug(self) -> Bool { not @has_room_for(@rooms.map(room => room.spreads.high)) }
 
 // It's added up an item at a time, so that large costs that don't change can't blur it.
 pub fn Shifting.saving(self, before: [Int], after: [Int]) -> F64 {
@@ -71,6 +74,12 @@ pub fn Shifting.budgets_at(self, linkage: Linkage) -> List<Int> {
     if window.most is some(most) { spread = min(spread, most - travel) }
     room.budget(spread)
   })
+}
+
+// The plain problem with the least shifts that suit these picks, which have to fit.
+pub fn Shifting.held_for(self, picks: [Int]) -> Problem {
+  linkage = Linkage.with_least_shifts(@windows, @spreads_for(picks))
+  Problem { items: @items, budgets: @budgets_at(linkage) }
 }
 
 // Gives up each micrometer that saves nothing, so that no size has to move for it.
