@@ -12,10 +12,11 @@ import ./loops { Loops, dimensions_on_loops, has_loop }
 import ./name_order { NameOrder }
 import ./plans { Plan }
 import ./refusals { Refusals, can_be_kept, names_to_refuse }
-import ./solver
+import ./shift_choice { Shifted }
+import ./solver { Solution }
 import ./stacks
 import ./ties
-import ./windows { windows_for }
+import ./windows { shifting_for, windows_for }
 
 const work_per_effort = 200_000_000  // This takes about a second.
 
@@ -26,6 +27,7 @@ pub data Allocation {
   plan: Plan,
   gap: F64,  // no limits are cheaper than the plan's by more than this
   expenses: List<Expense>,
+  added_cost: F64,  // by all the clearances together
 }
 
 pub fn allocate(draft: Draft, effort: Effort = 1) -> Allocation {
@@ -52,17 +54,26 @@ pub fn allocate(draft: Draft, effort: Effort = 1) -> Allocation {
   }
 
   // Nothing shifts at first, unless the tightest tolerances need it to.
-  shifts = Linkage.with_least_shifts(windows, windows.map(_ => 0)).shifts(draft.dimensions.size)
+  dimensions = items.sorted(draft.dimensions)
+  shifts = Linkage.with_least_shifts(windows, windows.map(_ => 0)).shifts(dimensions.size)
   tightest = limits_for(draft, items, shifts.map(_ => 0), shifts)
   problem = problem_for(draft, chains, tightest, items, rows)
   max_work = effort * work_per_effort
-  var solution = solver.solve(problem, problem.tightest(), max_work)
-  ties.even_out(problem, items.sorted(draft.dimensions), edit solution.picks)
+  var answer = Shifted { solution: solver.solve(problem, problem.tightest(), max_work), shifts }
+  ties.even_out(problem, dimensions, edit answer.solution.picks)
 
-  limits = limits_for(draft, items, solution.picks, shifts)
+  ranked = if draft.has_shifts() {
+    shifting = shifting_for(draft, rows.sorted(chains), windows, dimensions, problem.items)
+    answer = shift_choice.choose(shifting, dimensions, answer, max_work)
+    expenses.rank_with_shifts(shifting, answer.solution, rows.positions, 2 * max_work)
+  } else {
+    expenses.rank(problem, answer.solution, rows.positions, 2 * max_work)
+  }
+
+  Solution { picks, gap, .. } = answer.solution
+  limits = limits_for(draft, items, picks, answer.shifts)
   plan = Plan.checked(draft, chains, limits) else panic("the search's limits break a rule")
-  ranked = expenses.rank(problem, solution, rows.positions, 2 * max_work)
-  Allocation { plan, gap: solution.gap, expenses: ranked }
+  Allocation { plan, gap, expenses: ranked, added_cost: problem.cost(picks) }
 }
 
 // The picks and the shifts are in order of the names, and the limits are in the draft's.

@@ -468,6 +468,194 @@ test "a size moves as little as it must to keep a clearance" with scenarios {
   })
 }
 
+test "a fit that's drafted at one basic size gets its clearance by shifting" with scenarios {
+  input = """
+    curve ground 2um=1.40 5um=0.62 10um=0.35 20um=0.25
+    curve turned 5um=0.90 10um=0.52 25um=0.24 50um=0.14
+    dimension barrel from plug.left to plug.right nominal 4.6mm curve ground
+    dimension bore from socket.left to socket.right nominal 4.6mm curve turned shift 0um 100um
+    mate plug.left socket.left
+    clearance slide from plug.right to socket.right min 10um max 80um
+    """
+  stdout = """
+    Limits in mm, under worst-case stacking
+    dimension  side      low   high  tolerance    cost   shift
+    barrel     plug    4.590  4.610     ±0.010  0.3500
+    bore       socket  4.620  4.670     ±0.025  0.2400  +0.045
+
+    Clearances in mm, checked with those limits
+    clearance  required        at worst        chain
+    slide      0.010 to 0.080  0.010 to 0.080  -barrel (plug.left = socket.left) +bore
+
+    Shares of the cost
+    side      cost  share
+    plug    0.3500  59.3%
+    socket  0.2400  40.7%
+    total   0.5900
+    That is the least possible cost.
+
+    Clearances that are most expensive to keep
+    clearance  saved if dropped  cost by itself
+    slide                0.2000          0.2000
+
+    """
+  with_tool(() => {
+    expect run_command("-", input: input) == CommandResult { stdout }
+  })
+}
+
+test "where shifts tie, the first name shifts least" with scenarios {
+  input = """
+    curve ground 2um=1.40 5um=0.62 10um=0.35 20um=0.25
+    curve turned 5um=0.90 10um=0.52 25um=0.24 50um=0.14
+    dimension barrel from plug.left to plug.right nominal 4.6mm curve ground shift -0.05mm 0mm
+    dimension bore from socket.left to socket.right nominal 4.6mm curve turned shift 0um +30um
+    mate plug.left socket.left
+    clearance slide from plug.right to socket.right min 10um max 80um
+    """
+  stdout = """
+    Limits in mm, under worst-case stacking
+    dimension  side      low   high  tolerance    cost   shift
+    barrel     plug    4.575  4.595     ±0.010  0.3500  -0.015
+    bore       socket  4.605  4.655     ±0.025  0.2400  +0.030
+
+    Clearances in mm, checked with those limits
+    clearance  required        at worst        chain
+    slide      0.010 to 0.080  0.010 to 0.080  -barrel (plug.left = socket.left) +bore
+
+    Shares of the cost
+    side      cost  share
+    plug    0.3500  59.3%
+    socket  0.2400  40.7%
+    total   0.5900
+    That is the least possible cost.
+
+    Clearances that are most expensive to keep
+    clearance  saved if dropped  cost by itself
+    slide                0.2000          0.2000
+
+    """
+  with_tool(() => {
+    expect run_command("-", input: input) == CommandResult { stdout }
+  })
+}
+
+test "shifts and tolerances are chosen together under statistical stacking" with scenarios {
+  input = """
+    curve turned 5um=0.90 10um=0.52 25um=0.24 50um=0.14
+    dimension pin from plug.face to plug.tip nominal 4.5mm curve turned shift -15um 15um
+    dimension depth from socket.face to socket.floor frozen 4.53mm 4.561mm
+    mate plug.face socket.face
+    clearance tip-gap from plug.tip to socket.floor min 20um max 120um
+    """
+  stdout = """
+    Limits in mm, under statistical stacking
+    dimension  side      low   high  tolerance    cost   shift
+    pin        plug    4.448  4.522     ±0.037  0.1920  -0.015
+    depth      socket  4.530  4.561     frozen
+
+    Clearances in mm, checked with those limits
+    clearance  required        statistically   at worst        chain
+    tip-gap    0.020 to 0.120  0.020 to 0.101  0.008 to 0.113  -pin (plug.face = socket.face) +depth
+
+    Shares of the cost
+    side      cost   share
+    plug    0.1920  100.0%
+    socket  0.0000    0.0%
+    total   0.1920
+    That is the least possible cost.
+
+    Clearances that are most expensive to keep
+    clearance  saved if dropped  cost by itself
+    tip-gap              0.0520          0.0520
+
+    """
+  with_tool(() => {
+    expect run_command("- --stacking statistical", input: input) == CommandResult { stdout }
+  })
+}
+
+test "two clearances may cost nothing by themselves, and much together" with scenarios {
+  input = """
+    curve c 10um=2 25um=1 50um=0.6
+    dimension pin from plug.face to plug.tip nominal 4.5mm curve c shift -100um 100um
+    dimension depth from socket.face to socket.floor nominal 4.6mm curve c
+    dimension contact from socket.face to socket.spring frozen 2.44mm 2.48mm
+    mate plug.face socket.face
+    clearance tip-gap from plug.tip to socket.floor min 50um
+    clearance engagement from socket.spring to plug.tip min 2mm
+    """
+  stdout = """
+    Limits in mm, under worst-case stacking
+    dimension  side      low   high  tolerance    cost   shift
+    pin        plug    4.480  4.524     ±0.022  1.2000  +0.002
+    depth      socket  4.574  4.626     ±0.026  0.9840
+    contact    socket  2.440  2.480     frozen
+
+    Clearances in mm, checked with those limits
+    clearance   required        at worst        chain
+    tip-gap     at least 0.050  0.050 to 0.146  -pin (plug.face = socket.face) +depth
+    engagement  at least 2.000  2.000 to 2.084  -contact (socket.face = plug.face) +pin
+
+    Shares of the cost
+    side      cost  share
+    plug    1.2000  54.9%
+    socket  0.9840  45.1%
+    total   2.1840
+    That is the least possible cost.
+
+    Clearances that are most expensive to keep
+    clearance   saved if dropped  cost by itself
+    tip-gap               0.9840          0.0000
+    engagement            0.9840          0.0000
+
+    """
+  with_tool(() => {
+    expect run_command("-", input: input) == CommandResult { stdout }
+  })
+}
+
+test "the shifts add up to the least, where one can serve two clearances" with scenarios {
+  input = """
+    curve c 10um=2 20um=1
+    dimension base from plug.face to plug.root nominal 1mm curve c shift -15um 0um
+    dimension ground-pin from plug.root to plug.ground nominal 4mm curve c shift -20um 0um
+    dimension signal-pin from plug.root to plug.signal nominal 3mm curve c shift -20um 0um
+    dimension ground-well from socket.face to socket.ground frozen 5.07mm 5.1mm
+    dimension signal-well from socket.face to socket.signal frozen 4.078mm 4.1mm
+    mate plug.face socket.face
+    clearance ground-gap from plug.ground to socket.ground min 50um
+    clearance signal-gap from plug.signal to socket.signal min 50um
+    """
+  stdout = """
+    Limits in mm, under worst-case stacking
+    dimension    side      low   high  tolerance    cost   shift
+    base         plug    0.968  1.008     ±0.020  1.0000  -0.012
+    ground-pin   plug    3.972  4.012     ±0.020  1.0000  -0.008
+    signal-pin   plug    2.980  3.020     ±0.020  1.0000   0.000
+    ground-well  socket  5.070  5.100     frozen
+    signal-well  socket  4.078  4.100     frozen
+
+    Clearances in mm, checked with those limits
+    clearance   required        at worst        chain
+    ground-gap  at least 0.050  0.050 to 0.160  -ground-pin -base (plug.face = socket.face) +ground-well
+    signal-gap  at least 0.050  0.050 to 0.152  -signal-pin -base (plug.face = socket.face) +signal-well
+
+    Shares of the cost
+    side      cost   share
+    plug    3.0000  100.0%
+    socket  0.0000    0.0%
+    total   3.0000
+    That is the least possible cost.
+
+    No clearance adds to the cost.
+
+    """
+  with_tool(() => {
+    expect run_command("-", input: input) == CommandResult { stdout }
+  })
+}
+
 // The numbers that follow `skip` other words, on the section's line that starts with `name`.
 fn printed(report: Str, section: Size, name: Str, skip: Size) -> List<F64> {
   lines = report.split_text("\n\n").list()[section].lines()

@@ -3,7 +3,7 @@ import unicode { Align, format_table }
 import ./allocation { Allocation }
 import ./chains { describe }
 import ./curves { Cost }
-import ./expenses { Estimate, Expense }
+import ./expenses { Estimate, is_printable }
 import ./lengths { Span, half_width, in_mm, mm_text, signed_mm, signed_mm_text }
 import ./name_order { NameOrder }
 import ./plans { Charge, Plan }
@@ -35,7 +35,7 @@ pub fn report(allocation: Allocation) -> Text {
   text.add(format_table(clearance_rows(plan), []))
   text.add("\nShares of the cost\n")
   text.add(format_table(share_rows(plan.charges()), cost_columns))
-  text + verdict(allocation.gap) + "\n" + expenses_section(plan, allocation.expenses)
+  text + verdict(allocation.gap) + "\n" + expenses_section(allocation)
 }
 
 fn verdict(gap: F64) -> Text {
@@ -174,8 +174,16 @@ fn percentages(shares: Map<Text, Cost>) -> List<Percent>? {
   sides.unsorted(try Percent(100).split_by_weights(weights))
 }
 
-fn expenses_section(plan: Plan, expenses: [Expense]) -> Text {
-  if expenses.is_empty() { return "No clearance adds to the cost.\n" }
+fn expenses_section(allocation: Allocation) -> Text {
+  Allocation { plan, expenses, added_cost, .. } = allocation
+  if expenses.is_empty() {
+    if plan.draft.has_shifts() and is_printable(added_cost) {
+      return "No one clearance accounts for the cost.\n"
+    }
+
+    return "No clearance adds to the cost.\n"
+  }
+
   var rows: List<Row> = [["clearance", "saved if dropped", "cost by itself"]], margin = 0.0
   for expense in expenses {
     name = plan.draft.clearances[expense.clearance].name

@@ -1,9 +1,13 @@
-// Describes a draft's clearances as a linkage's windows.
+// Describes a draft's clearances by how their gaps may move and spread.
 import graph { UnionFind }
 import ./chains { Chain }
-import ./drafts { Draft, Surface }
+import ./drafts { Dimension, Draft, Surface }
+import ./knapsack { Item }
+import ./lengths { Span }
 import ./linkage { Slide, Window }
 import ./name_order { NameOrder }
+import ./shifting { Room, Shifting }
+import ./stacks
 import ./travels
 
 // There's a window for each clearance, in the order of `rows`. No dimension may be on a loop.
@@ -44,4 +48,57 @@ fn rigid_pieces(draft: Draft) -> Map<Surface, Int> {
 
   for _, edit piece in pieces { piece = sets.find(piece) }
   pieces
+}
+
+// `items` are those of the plain problem, for these dimensions, and `chains` has the windows'.
+pub fn shifting_for(
+  draft: Draft,
+  chains: [Chain],
+  take windows: List<Window>,
+  dimensions: [Dimension],
+  take items: List<Item>,
+) -> Shifting {
+  var bases = List.filled(windows.size, 0), loosest_loads = copy bases
+  for index, edit item in items {
+    :free(_, curve, _) = dimensions[index].sizing else continue
+    base = if draft.stacking == :statistical { curve.tightest().pow(2) } else { curve.tightest() }
+    for edit choice in item.choices { choice.load += base }
+    item.charge(edit bases, -base)
+    item.charge(edit loosest_loads, -item.choices[item.choices.size - 1].load)
+  }
+
+  tightest = draft.tightest_limits()
+  rooms = List.filled_by(windows.size, row => {
+    var room = Room { base: bases[row], width: none, spreads: Span { low: 0, high: 0 } }
+    if draft.stacking == :statistical {
+      // The tightest gap is rounded outward, which leaves a little room in it.
+      gap = stacks.stack_up(draft.stacking, chains[row], tightest)
+      width = gap.high - gap.low
+      room.width = width
+      room.base += Int(
+        (i128(width) * width - stacks.sum_of_squared_widths(chains[row], tightest)) / 4
+      )
+    }
+
+    play = travels.play_of(draft, chains[row])
+    room.spreads = spreads_in(windows[row], play, room.spread_for(loosest_loads[row]))
+    room
+  })
+
+  Shifting { items, rooms, windows }
+}
+
+// The spreads that the window has room for at the worst and the best place in its play.
+fn spreads_in(window: Window, play: Span, usable: Int) -> Span {
+  var worst = usable, best = usable
+  if window.least is some(least) {
+    (worst, best) = (min(worst, play.low - least), min(best, play.high - least))
+  }
+
+  if window.most is some(most) {
+    (worst, best) = (min(worst, most - play.high), min(best, most - play.low))
+    if window.least is some(least) { best = min(best, (most - least) / 2) }
+  }
+
+  Span { low: worst, high: best }
 }
