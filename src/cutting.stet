@@ -82,6 +82,17 @@ pub fn Cutting.cost(self, index: Int) -> F64 {
   seat.cost - variable.price * (@sizes[index] - seat.size)
 }
 
+// For each variable, what one more unit of its size would save in the cuts that it eases.
+pub fn Cutting.worths(self) -> List<F64> {
+  var worths = List.filled(@variables.size, 0.0)
+  for held in @held {
+    :cut(cut, price) = held else continue
+    for (index, weight) in cut.terms { worths[index] += price * max(-weight, 0.0) }
+  }
+
+  worths
+}
+
 // No sizes that meet the cuts cost less than `cost` plus the penalties of their options.
 pub type Floor { pub readonly cost: F64, prices: List<F64>, cheapest: List<Corner> }
 

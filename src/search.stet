@@ -18,7 +18,7 @@ pub data Outcome {
 }
 
 // The picks within some ranges, none of which cost less than `floor`.
-pub data Branch { ranges: List<Range>, floor: F64 }
+type Branch { ranges: List<Range>, floor: F64 }
 
 type Search {
   relaxation: Relaxation,
@@ -64,7 +64,7 @@ pub fn first_relaxation(problem: Problem) -> (Relaxation, Int) {
   (state.relaxation, state.work)
 }
 
-pub fn is_lower(a: Branch, b: Branch) -> Bool { a.floor < b.floor }
+fn is_lower(a: Branch, b: Branch) -> Bool { a.floor < b.floor }
 
 // What picks have to cost less than, to be worth finding.
 pub fn target_for(cost: F64) -> F64 { max(cost * (1.0 - precision), cost - unprintable) }

@@ -7,13 +7,18 @@
 import ./cutting { Corner, Cut, Cutting, Floor }
 import ./knapsack { Picks, Problem, Range }
 import ./linkage { Jam, Linkage }
-import ./search { Branch, Outcome, is_lower, max_queued_ranges, target_for }
-import ./shifting { Shifting }
+import ./search { Outcome, max_queued_ranges, target_for }
+import ./shifting { Room, Shifting }
 import ./solver
+import ./splits { History, Split }
 
 const least_work = 2_000_000  // It's enough to relax a connector of a real size once.
 const near_enough = 1e-3      // of a micrometer
 const rounding_error = 1e-5
+
+// The picks within some ranges, none of which cost less than `floor`. Only the whole problem comes
+// from no split.
+type Branch { ranges: List<Range>, floor: F64, split: Split? }
 
 type Search {
   options: List<List<Corner>>,  // each item's choices
@@ -22,6 +27,7 @@ type Search {
   offered: List<Range?>,  // what the cutting has of each variable
   linkage: Linkage,
   jams: List<Cut> = [],  // those that have been met so far
+  history: History,
   queued: Heap<Branch> = Heap(),
   urgent: List<Branch> = [],  // taken first, so that the search dives until it reaches an answer
   picks: Picks? = none,
@@ -34,10 +40,10 @@ pub fn search(shifting: Shifting, cost_to_beat: F64, max_work: Int) -> Outcome {
   var state = Search(shifting, cost_to_beat, max(max_work, least_work))
   ranges = shifting.widest().full_ranges()
     + shifting.rooms.map(room => Range { first: max(room.spreads.low, 0), last: room.spreads.high })
-  state.examine(shifting, Branch { ranges, floor: 0.0 }, is_first: true)
+  state.examine(shifting, Branch { ranges, floor: 0.0, split: none })
   while state.work() < max_work {
     branch = state.urgent.pop() else state.queued.pop(is_lower) else break
-    if branch.floor < state.target() { state.examine(shifting, branch, is_first: false) }
+    if branch.floor < state.target() { state.examine(shifting, branch) }
   }
 
   var floor = state.cost
@@ -67,32 +73,35 @@ fn Search.new(shifting: Shifting, cost: F64, max_work: Int) -> Search {
     cutting: Cutting(count),
     offered: List.filled(count, none),
     linkage: Linkage(shifting.windows),
+    history: History(count),
     cost,
     max_work,
   }
 }
 
+fn is_lower(a: Branch, b: Branch) -> Bool { a.floor < b.floor }
+
 fn Search.work(self) -> Int { @own_work + @cutting.work + @linkage.work }
 
 fn Search.target(self) -> F64 { target_for(@cost) }
 
-fn Search.examine(edit self, shifting: Shifting, take branch: Branch, is_first: Bool) {
-  Branch { ranges: given, floor: known_floor } = take branch
+fn Search.examine(edit self, shifting: Shifting, take branch: Branch) {
+  Branch { ranges: given, floor: known_floor, split } = take branch
   var ranges = given
   if not @tighten(shifting, edit ranges) { return }
 
   @relax(shifting, ranges)
   bound = @cutting.floor()
+  if split is some(made) { @history.record(made, min(bound.cost, @cost)) }
   floor = max(known_floor, bound.cost)
   if floor >= @target() { return }
 
-  picks = @rounded_down(ranges)
-  if is_first { @solve_at_relaxed_shifts(shifting, ranges) }
-  @consider(shifting, copy picks)
+  if split is none { @solve_at_relaxed_shifts(shifting, ranges) }
+  @consider(shifting, @rounded_down(ranges))
   if floor >= @target() { return }
 
   @narrow(bound, edit ranges)
-  @divide(shifting, Branch { ranges, floor })
+  @divide(shifting, ranges, floor, bound.cost)
 }
 
 // Trims what can't fit from the ranges, and spreads that nothing could use. Returns false if
@@ -143,7 +152,7 @@ fn Search.relax(edit self, shifting: Shifting, ranges: [Range]) {
   loop {
     @cutting.solve(@max_work - @own_work - @linkage.work, sizes => {
       @own_work += @members.sum(row => 4 + row.size) + @jams.size
-      broken_tangent(shifting, @members, sizes) else broken_jam(@jams, sizes)
+      broken_tangent(shifting.rooms, @members, sizes) else broken_jam(@jams, sizes)
     })
 
     // Spreads that are rounded either way may show a jam that isn't known yet.
@@ -168,32 +177,33 @@ fn Search.spreads(self, ranges: [Range], bias: F64) -> List<Int> {
 }
 
 // A tangent to the row whose spread is furthest short of what its items need.
-fn broken_tangent(shifting: Shifting, members: [List<Int>], sizes: [F64]) -> Cut? {
-  var worst: Cut? = none, worst_excess = near_enough
-  for row, room in shifting.rooms {
-    spread = shifting.items.size + row
-    if room.width is some(width) {
-      // The radius is half the gap's width. The rest is written so as not to subtract it, since a
-      // frozen dimension may make it huge.
-      load = members[row].sum(index => sizes[index] * sizes[index])
-      radius = (F64(width) * F64(width) / 4.0 + load - F64(room.base)).sqrt()
-      needed = (load - F64(room.base)) / (radius + F64(width) / 2.0)
-      if needed - sizes[spread] > worst_excess {
-        worst_excess = needed - sizes[spread]
-        terms = members[row].map(index => (index, sizes[index] / radius)) + [(spread, -1.0)]
-        worst = Cut { terms, limit: load / radius - needed }
-      }
-    } else {
-      needed = members[row].sum(index => sizes[index]) - F64(room.base)
-      if needed - sizes[spread] > worst_excess {
-        worst_excess = needed - sizes[spread]
-        terms = members[row].map(index => (index, 1.0)) + [(spread, -1.0)]
-        worst = Cut { terms, limit: F64(room.base) }
-      }
-    }
+fn broken_tangent(rooms: [Room], members: [List<Int>], sizes: [F64]) -> Cut? {
+  first_spread = sizes.size - rooms.size
+  shortfalls = List.filled_by(rooms.size, row => {
+    needed_spread(rooms[row], members[row], sizes) - sizes[first_spread + row]
+  })
+
+  row = try shortfalls.find_max_by(shortfall => shortfall)
+  if shortfalls[row] <= near_enough { return none }
+  var terms: List<(Int, F64)> = [(first_spread + row, -1.0)]
+  width = rooms[row].width else return Cut {
+    terms: terms + members[row].map(index => (index, 1.0)),
+    limit: F64(rooms[row].base),
   }
 
-  worst
+  radius = F64(width) / 2.0 + sizes[first_spread + row] + shortfalls[row]
+  terms += members[row].map(index => (index, sizes[index] / radius))
+  Cut { terms, limit: terms.sum(((index, weight)) => weight * sizes[index]) - shortfalls[row] }
+}
+
+// The spread whose budget is just these items' load, if it needn't be whole.
+fn needed_spread(room: Room, members: [Int], sizes: [F64]) -> F64 {
+  width = room.width else return members.sum(index => sizes[index]) - F64(room.base)
+  if members.is_empty() { return 0.0 }
+
+  // This is written so as not to subtract the half width, which a frozen dimension may make huge.
+  (half, excess) = (F64(width) / 2.0, members.sum(index => sizes[index].powi(2)) - F64(room.base))
+  excess / ((half * half + excess).sqrt() + half)
 }
 
 fn broken_jam(jams: [Cut], sizes: [F64]) -> Cut? {
@@ -245,28 +255,37 @@ fn Search.option(self, index: Int, at: Int) -> Corner {
   if index < @options.size { @options[index][at] } else { spread_option(at) }
 }
 
-// Splits the range of the item that loses the most by rounding, and goes on with the nearer half.
-fn Search.divide(edit self, shifting: Shifting, take branch: Branch) {
-  picks = @rounded_down(branch.ranges)
-  losses = List.filled_by(picks.size, index => {
-    if branch.ranges[index].first == branch.ranges[index].last { return F64.min_value() }
-    @options[index][picks[index]].cost - @cutting.cost(index)
-  })
-
-  index = losses.find_max_by(loss => loss) else return
-  range = branch.ranges[index]
-  if range.first == range.last {
-    @consider(shifting, picks)
+// Splits the most promising range, and goes on with the nearer half.
+fn Search.divide(edit self, shifting: Shifting, ranges: [Range], floor: F64, relaxed_cost: F64) {
+  count = @options.size
+  rounded = @rounded_down(ranges) + @spreads(ranges, rounding_error)
+  if ranges[..count].all(range => range.first == range.last) {
+    @consider(shifting, copy rounded[..count])
     return
   }
 
-  split = min(picks[index], range.last - 1)
-  var near = copy branch, far = branch
-  near.ranges[index].last = split
-  far.ranges[index].first = split + 1
-  if 2.0 * @cutting.sizes[index] > @option(index, split).size + @option(index, split + 1).size {
-    swap(edit near, edit far)
-  }
+  worths = @cutting.worths()
+  promises = List.filled_by(ranges.size, index => {
+    if ranges[index].first == ranges[index].last { return F64.min_value() }
+    if index < count {
+      loss = @options[index][rounded[index]].cost - @cutting.cost(index)
+      return @history.promise(index, max(loss, 0.0))
+    }
+
+    // A spread that's already whole is never worth splitting.
+    fraction = @cutting.sizes[index] - F64(rounded[index])
+    if fraction < near_enough { -1.0 } else { @history.promise(index, worths[index] * fraction) }
+  })
+
+  variable = promises.find_max_by(promise => promise) else panic("some item has a choice left")
+  last = min(rounded[variable], ranges[variable].last - 1)
+  split = Split { variable, is_upper: false, cost_before: relaxed_cost }
+  var near = Branch { ranges, floor, split }
+  var far = Branch { ranges, floor, split: Split { ..split, is_upper: true } }
+  near.ranges[variable].last = last
+  far.ranges[variable].first = last + 1
+  middle = (@option(variable, last).size + @option(variable, last + 1).size) / 2.0
+  if @cutting.sizes[variable] > middle { swap(edit near, edit far) }
 
   if @queued.size * far.ranges.size < max_queued_ranges {
     @queued.push(far, is_lower)
