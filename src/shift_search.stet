@@ -13,8 +13,11 @@ import ./solver
 import ./splits { History, Split }
 
 const least_work = 2_000_000  // It's enough to relax a connector of a real size once.
-const near_enough = 1e-3      // of a micrometer
 const rounding_error = 1e-5
+
+// How far a spread may fall short in a relaxed solution, in micrometers.
+const roughly = 0.5
+const near_enough = 1e-3
 
 // The picks within some ranges, none of which cost less than `floor`. Only the whole problem comes
 // from no split.
@@ -36,8 +39,10 @@ type Search {
   max_work: Int,
 }
 
-pub fn search(shifting: Shifting, cost_to_beat: F64, max_work: Int) -> Outcome {
-  var state = Search(shifting, cost_to_beat, max(max_work, least_work))
+// It takes up no more branches after `max_work`, but may go on to `overtime` to finish relaxing
+// one.
+pub fn search(shifting: Shifting, cost_to_beat: F64, max_work: Int, overtime: Int = 0) -> Outcome {
+  var state = Search(shifting, cost_to_beat, max(max(max_work, overtime), least_work))
   ranges = shifting.widest().full_ranges()
     + shifting.rooms.map(room => Range { first: max(room.spreads.low, 0), last: room.spreads.high })
   state.examine(shifting, Branch { ranges, floor: 0.0, split: none })
@@ -90,13 +95,17 @@ fn Search.examine(edit self, shifting: Shifting, take branch: Branch) {
   var ranges = given
   if not @tighten(shifting, edit ranges) { return }
 
-  @relax(shifting, ranges)
+  @offer(ranges)
+
+  // Tangents would be wasted on fine work while most of the jams are still unknown.
+  if split is none { @relax(shifting, ranges, roughly) }
+  @relax(shifting, ranges, near_enough)
   bound = @cutting.floor()
   if split is some(made) { @history.record(made, min(bound.cost, @cost)) }
   floor = max(known_floor, bound.cost)
   if floor >= @target() { return }
 
-  if split is none { @solve_at_relaxed_shifts(shifting, ranges) }
+  if split is none { @solve_at_relaxed_shifts(shifting) }
   @consider(shifting, @rounded_down(ranges))
   if floor >= @target() { return }
 
@@ -124,19 +133,32 @@ fn Search.tighten(edit self, shifting: Shifting, edit ranges: [Range]) -> Bool {
     ranges[index].last = min(ranges[index].last, item.reach(ranges[index].first, slack))
   }
 
-  @settle(shifting, ranges[count..].map(range => range.first))
+  @settle(shifting, ranges[count..].map(range => range.first)) is none
 }
 
-// Whether some shifts suit the spreads. If none do, it remembers the jam.
-fn Search.settle(edit self, shifting: Shifting, spreads: [Int]) -> Bool {
-  jam = @linkage.settle(shifting.windows, spreads) else return true
+// Finds shifts that suit the spreads, or else remembers the jam.
+fn Search.settle(edit self, shifting: Shifting, spreads: [Int]) -> Jam? {
+  jam = try @linkage.settle(shifting.windows, spreads)
   terms = jam.stops.map(stop => stop.window).sorted().map(row => (@options.size + row, 1.0))
   @own_work += @jams.size
   @jams.push_unique(Cut { terms, limit: F64(jam.room) })
-  false
+  jam
 }
 
-fn Search.relax(edit self, shifting: Shifting, ranges: [Range]) {
+// Finds shifts for the relaxed spreads, rounded down, and lowered where they jam.
+fn Search.settle_near(edit self, shifting: Shifting, ranges: [Range]) {
+  var spreads = @spreads(ranges, rounding_error)
+  while @settle(shifting, spreads) is some(jam) {
+    share = (jam.stops.sum(stop => spreads[stop.window]) - jam.room).ceil_div(jam.stops.size)
+    for stop in jam.stops {
+      // The first spreads don't jam, so this ends.
+      spreads[stop.window] =
+        max(spreads[stop.window] - share, ranges[@options.size + stop.window].first)
+    }
+  }
+}
+
+fn Search.offer(edit self, ranges: [Range]) {
   for index, range in ranges {
     if @offered[index] == range { continue }
     @offered[index] = range
@@ -148,19 +170,20 @@ fn Search.relax(edit self, shifting: Shifting, ranges: [Range]) {
       @cutting.offer(index, ends)
     }
   }
+}
 
+// It leaves the linkage settled near the relaxed spreads.
+fn Search.relax(edit self, shifting: Shifting, ranges: [Range], tolerance: F64) {
   loop {
     @cutting.solve(@max_work - @own_work - @linkage.work, sizes => {
       @own_work += @members.sum(row => 4 + row.size) + @jams.size
-      broken_tangent(shifting.rooms, @members, sizes) else broken_jam(@jams, sizes)
+      broken_tangent(shifting.rooms, @members, sizes, tolerance) else broken_jam(@jams, sizes)
     })
 
     // Spreads that are rounded either way may show a jam that isn't known yet.
     known = @jams.size
-    if not @settle(shifting, @spreads(ranges, 1.0 - near_enough)) {
-      _ = @settle(shifting, @spreads(ranges, rounding_error))
-    }
-
+    _ = @settle(shifting, @spreads(ranges, 1.0 - near_enough))
+    @settle_near(shifting, ranges)
     is_met = @jams[known..].all(jam => jam.excess(@cutting.sizes) <= rounding_error)
     if is_met or @work() >= @max_work { return }
   }
@@ -177,14 +200,14 @@ fn Search.spreads(self, ranges: [Range], bias: F64) -> List<Int> {
 }
 
 // A tangent to the row whose spread is furthest short of what its items need.
-fn broken_tangent(rooms: [Room], members: [List<Int>], sizes: [F64]) -> Cut? {
+fn broken_tangent(rooms: [Room], members: [List<Int>], sizes: [F64], tolerance: F64) -> Cut? {
   first_spread = sizes.size - rooms.size
   shortfalls = List.filled_by(rooms.size, row => {
     needed_spread(rooms[row], members[row], sizes) - sizes[first_spread + row]
   })
 
   row = try shortfalls.find_max_by(shortfall => shortfall)
-  if shortfalls[row] <= near_enough { return none }
+  if shortfalls[row] <= tolerance { return none }
   var terms: List<(Int, F64)> = [(first_spread + row, -1.0)]
   width = rooms[row].width else return Cut {
     terms: terms + members[row].map(index => (index, 1.0)),
@@ -221,9 +244,8 @@ fn Search.rounded_down(self, ranges: [Range]) -> Picks {
   })
 }
 
-// Rounded picks often jam, but the relaxed spreads don't, and the plain solver can fill those.
-fn Search.solve_at_relaxed_shifts(edit self, shifting: Shifting, ranges: [Range]) {
-  if not @settle(shifting, @spreads(ranges, rounding_error)) { return }
+// Rounded picks often jam, but the plain solver can fill the room that any shifts leave.
+fn Search.solve_at_relaxed_shifts(edit self, shifting: Shifting) {
   problem = Problem { items: shifting.items, budgets: shifting.budgets_at(@linkage) }
   solution = solver.solve(problem, problem.tightest(), 0)
   @own_work += solution.work
@@ -232,7 +254,7 @@ fn Search.solve_at_relaxed_shifts(edit self, shifting: Shifting, ranges: [Range]
 
 fn Search.consider(edit self, shifting: Shifting, take picks: Picks) {
   @own_work += 100 * picks.size
-  if not @settle(shifting, shifting.spreads_for(picks)) { return }
+  if @settle(shifting, shifting.spreads_for(picks)) is not none { return }
   problem = Problem { items: shifting.items, budgets: shifting.budgets_at(@linkage) }
   problem.loosen(edit picks)
   cost = problem.cost(picks)

@@ -46,7 +46,7 @@ fn solve_part(shifting: Shifting, take start: Picks, max_work: Int) -> Solution 
 // the rest.
 fn solve_tug(shifting: Shifting, take start: Picks, max_work: Int) -> Solution {
   widest = shifting.widest()
-  short = shift_search.search(shifting, widest.cost(start), max_work / 10)
+  short = shift_search.search(shifting, widest.cost(start), max_work / 10, overtime: max_work)
   var solution = Solution {
     picks: short.picks else start,
     gap: short.cost - short.floor,
