@@ -656,6 +656,40 @@ test "the shifts add up to the least, where one can serve two clearances" with s
   })
 }
 
+test "clearances that stand in for each other may leave none to rank" with scenarios {
+  input = """
+    curve c 10um=2 50um=1
+    dimension pin from plug.a to plug.b nominal 1mm curve c shift -50um 50um
+    clearance short from plug.a to plug.b max 1.03mm
+    clearance short-too from plug.a to plug.b max 1.03mm
+    clearance long from plug.a to plug.b min 0.97mm
+    clearance long-too from plug.a to plug.b min 0.97mm
+    """
+  with_tool(() => {
+    expect run_command("-", input: input).stdout.ends_with(
+      "total  1.5000\nThat is the least possible cost.\n\nNo one clearance accounts for the cost.\n"
+    )
+  })
+}
+
+test "a shift that would raise the printed total isn't made, and the gap says so" with scenarios {
+  // With a shift, 5 and 10 would cost 0.000067 and 0, which prints as 0.0001. Without, 6 and 8 cost
+  // 0.000033 and 0.000044, which both print as nothing.
+  input = """
+    curve a 1um=0.0002 7um=0
+    curve b 1um=0.0002 10um=0
+    dimension a from p.0 to p.1 nominal 0mm curve a shift -9um 9um
+    dimension b from p.1 to p.2 nominal 0mm curve b
+    clearance all from p.0 to p.2 max 14um
+    clearance a from p.0 to p.1 min -6um
+    """
+  with_tool(() => {
+    stdout = run_command("-", input: input).stdout
+    expect stdout.contains("±0.006  0.0000  0.000\n") and stdout.contains("±0.008  0.0000\n")
+    expect stdout.contains("total  0.0000\nThat is at most 0.0001 above the least possible cost.")
+  })
+}
+
 // The numbers that follow `skip` other words, on the section's line that starts with `name`.
 fn printed(report: Str, section: Size, name: Str, skip: Size) -> List<F64> {
   lines = report.split_text("\n\n").list()[section].lines()
@@ -693,11 +727,17 @@ fn expect_percentages(shares: Map<Text, F64>, total: F64, report: Str) {
   expect sum.is_near(100.0, 1e-9)
 }
 
-fn expect_report(connector: Connector, report: Str) {
-  var limits = List<(Int, Int)>(), shares = Map<Text, F64>(), total = 0.0
-  for at, part in connector.parts {
+fn printed_limits(connector: Connector, report: Str) -> List<(Int, Int)> {
+  List.filled_by(connector.parts.size, at => {
     numbers = printed(report, 0, "d{at}", 2).map(micrometers)
-    limits.push(if part.kind is :mate { (0, 0) } else { (numbers[0], numbers[1]) })
+    if connector.parts[at].kind is :mate { (0, 0) } else { (numbers[0], numbers[1]) }
+  })
+}
+
+fn expect_report(connector: Connector, report: Str) {
+  limits = printed_limits(connector, report)
+  var shares = Map<Text, F64>(), total = 0.0
+  for at, part in connector.parts {
     (_, cost) = part.offers().first_where(offer => offer.0 == limits[at])
       else panic("the limits have to be frozen ones, or on the curve")
     if part.kind is not :mate { shares.get_or_insert(connector.side(part.from), 0.0) += cost }
@@ -724,6 +764,46 @@ fn expect_report(connector: Connector, report: Str) {
     (saved, by_itself) = if figures is [first, second] { (first, second) } else { (0.0, 0.0) }
     expect saved.is_near(least - connector.least_cost(others), 0.00005)
     expect by_itself.is_near(connector.least_cost([gap]) - connector.least_cost([]), 0.00005)
+  }
+}
+
+// Just the parts that have a shift print one, and those are the least.
+fn expect_least_shifts(connector: Connector, report: Str) {
+  limits = printed_limits(connector, report)
+  for at, shift in connector.least_shifts(limits) {
+    part = connector.parts[at]
+    expect part.shift_in(limits[at]) == shift
+    expect printed(report, 0, "d{at}", 5).map(micrometers).get(1) == part.shift.map(_ => shift)
+  }
+}
+
+// It never costs more than it would without its shifts, and has the same limits unless it's
+// cheaper.
+fn expect_worth_shifting(connector: Connector, report: Str, effort: Int) {
+  plain = run_command("- --effort {effort}", input: connector.without_shifts().draft())
+  if plain.exit_code != 0 { return }
+  (total, plain_total) =
+    (printed(report, 2, "total", 1)[0], printed(plain.stdout, 2, "total", 1)[0])
+  limits = printed_limits(connector, report)
+  has_shifted = connector.least_shifts(limits).any(shift => shift != 0)
+  expect if has_shifted {
+    total < plain_total
+  } else {
+    limits == printed_limits(connector, plain.stdout)
+  }
+}
+
+// The gaps that it names, in order, can't be kept together, but could be without any one.
+fn expect_conflict(connector: Connector, result: CommandResult) {
+  names = result.stderr.cut_last(':').1 else panic("the message has a list")
+  members = names.split(',').map(name => name.trim()[1..].to_int() else panic("it's a gap's name"))
+  listed = members.sorted().map(at => "g{at}").join(", ")
+  expect result == failure(1, ["these clearances can't be kept together: {listed}"])
+
+  gaps = members.map(at => connector.gaps[at])
+  expect not connector.least_cost(gaps).is_finite()
+  for at in 0..gaps.size {
+    expect connector.least_cost(gaps[..at] + gaps[at + 1..]).is_finite()
   }
 }
 
@@ -781,6 +861,11 @@ fn expect_agreement(connector: Connector) {
     return
   }
 
+  if refusals.is_empty() and not connector.least_cost(connector.gaps).is_finite() {
+    expect_conflict(connector, result)
+    return
+  }
+
   expect_refusals(connector, refusals, result.stderr.lines())
   if refusals.is_empty() {
     expect result.exit_code == 0
@@ -829,5 +914,40 @@ test "the tangled connectors meet every outcome" with scenarios {
   expect errors.contains("is on a loop") and errors.contains("is declared twice")
   for words in ["two competing chains", "nothing joins", "mate names", "touch", "can't be kept"] {
     expect errors.contains(words)
+  }
+}
+
+fn expect_agreement_on_shifts(connector: Connector) -> CommandResult {
+  expect_agreement(connector)
+  (usual, hasty) = (
+    run_command("-", input: connector.draft()),
+    run_command("- --effort 0", input: connector.draft()),
+  )
+
+  expect hasty.exit_code == usual.exit_code and hasty.stderr == usual.stderr
+  if usual.exit_code != 0 { return usual }
+  for effort, result in [hasty, usual] {
+    expect_least_shifts(connector, result.stdout)
+    expect_worth_shifting(connector, result.stdout, effort)
+  }
+
+  usual
+}
+
+test "with shifts, the report and the refusals agree with the model" (seed: Int) with scenarios {
+  with_tool(() => { _ = expect_agreement_on_shifts(Connector.with_shifts(seed)) })
+}
+
+test "the connectors with shifts meet every outcome" with scenarios {
+  var text = ""
+  with_tool(
+    () => for seed in 0..200 {
+      result = expect_agreement_on_shifts(Connector.with_shifts(seed))
+      text.add(result.stdout + result.stderr)
+    }
+  )
+
+  for words in ["kept together", "shifts can move", "  +0.003\n", "  -0.003\n", "  0.000\n"] {
+    expect text.contains(words)
   }
 }

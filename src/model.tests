@@ -1,9 +1,9 @@
 // A slow, plain model of SPEC.md, which calls nothing of the program's. It makes up a small
-// connector, writes its draft, and finds the least cost by trying every tolerance.
+// connector, writes its draft, and finds the least cost by trying every tolerance and shift.
 import random
 
 // Surfaces are numbers, and sizes are micrometers.
-pub data Part { from: Int, to: Int, kind: Kind, nominal: Int }
+pub data Part { from: Int, to: Int, kind: Kind, nominal: Int, shift: (Int, Int)? = none }
 
 pub type Kind = mate | frozen(below: Int, above: Int) | free(points: List<(Int, Int)>)
 
@@ -36,6 +36,32 @@ pub fn Connector.new(seed: Int, shape: Shape, max_parts: Int = 5) -> Connector {
 
   for _ in 0..1 + rng.below(3) { connector.add_gap(edit rng) }
   connector
+}
+
+// A tree whose dimensions may shift, with gaps that are often tight on one side only.
+pub fn Connector.with_shifts(seed: Int) -> Connector {
+  var rng = random.new(seed), connector = Connector { ..Connector(seed, :tree, 4), gaps: [] }
+  for edit part in connector.parts {
+    if part.kind is :free(_) and rng.below(3) > 0 { part.shift = (-rng.below(4), rng.below(4)) }
+  }
+
+  for _ in 0..2 + rng.below(6) { connector.add_gap(edit rng) }
+  for edit gap in connector.gaps {
+    offset = rng.below(7)
+    gap.min = gap.min.map(least => least + offset)
+    gap.max = gap.max.map(most => if gap.min is none { most - offset } else { most + offset })
+  }
+
+  // Most of them go without the gaps that would be refused, so that the rest count for something.
+  if rng.below(8) > 0 {
+    connector.gaps = connector.gaps.filter(gap => connector.refusal(gap) is none)
+  }
+
+  connector
+}
+
+pub fn Connector.without_shifts(self) -> Connector {
+  Connector { ..self, parts: @parts.map(part => Part { ..part, shift: none }) }
 }
 
 // Joins a new surface to one of the last two. A mate begins a new side.
@@ -125,10 +151,11 @@ pub fn Connector.draft(self) -> Text {
   var text = if @is_statistical { "stacking statistical\n" } else { "" }
   for at, part in @parts {
     start = "dimension d{at} from {@surface(part.from)} to {@surface(part.to)}"
+    shift = if part.shift is some((low, high)) { " shift {low}um {high}um" } else { "" }
     text += match part.kind {
       :mate => "mate {@surface(part.from)} {@surface(part.to)}\n"
       :frozen(below, above) => "{start} frozen {part.nominal - below}um {part.nominal + above}um\n"
-      :free(points) => "{start} nominal {part.nominal}um curve c{at}\ncurve c{at} "
+      :free(points) => "{start} nominal {part.nominal}um curve c{at}{shift}\ncurve c{at} "
         + points.map(((tolerance, cost)) => "{tolerance}um={cost}").join(" ")
         + "\n"
     }
@@ -160,9 +187,41 @@ pub fn Part.offers(self) -> List<((Int, Int), F64)> {
         }
       }
 
-      offers
+      offers.flat_map(
+        (((low, high), price)) => @shifts().map(shift => ((low + shift, high + shift), price))
+      )
     }
   }
+}
+
+fn Part.shifts(self) -> List<Int> {
+  (low, high) = @shift else (0, 0)
+  List.filled_by(high - low + 1, step => low + step)
+}
+
+// Of the shifts that keep every gap with the tolerances of these limits, those that add up to the
+// least, and then the ones where the first part shifts least, and so on.
+pub fn Connector.least_shifts(self, limits: [(Int, Int)]) -> List<Int> {
+  var ways: List<List<Int>> = [[]]
+  for part in @parts {
+    ways = ways.flat_map(way => part.shifts().map(shift => way + [shift]))
+  }
+
+  ways.retain(way => {
+    moved = List.filled_by(way.size, at => {
+      change = way[at] - @parts[at].shift_in(limits[at])
+      (limits[at].0 + change, limits[at].1 + change)
+    })
+
+    @gaps.all(gap => @keeps(gap, moved))
+  })
+
+  ways.min_by(way => (way.sum(shift => shift.abs()), way.map(shift => shift.abs())))
+    else panic("the limits keep every gap")
+}
+
+pub fn Part.shift_in(self, limits: (Int, Int)) -> Int {
+  if @kind is :free(_) { (limits.0 + limits.1) / 2 - @nominal } else { 0 }
 }
 
 // How the command's reason for refusing the gap begins, or none if it has to be kept.
