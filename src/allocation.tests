@@ -85,7 +85,7 @@ test "like parts share a statistical clearance evenly where their curve is flat"
 
 // A row of dimensions under clearances that overlap. Their curves have flat stretches and equal
 // slopes, so that many allocations tie. Every price has `overhead` added.
-fn draft_with_ties(seed: Int, overhead: Int = 0) -> Draft {
+fn draft_with_ties(seed: Int, overhead: Int = 0, has_shifts: Bool = false) -> Draft {
   var rng = random.new(seed), text = if rng.chance(0.5) { "stacking statistical\n" } else { "" }
   for at in 0..2 {
     var tolerance = 1 + rng.below(5), price = overhead + 100
@@ -102,7 +102,9 @@ fn draft_with_ties(seed: Int, overhead: Int = 0) -> Draft {
 
   size = 2 + rng.below(5)
   for at in 0..size {
-    text.add("dimension d{at} from p.{at} to p.{at + 1} nominal 0um curve c{rng.below(2)}\n")
+    text.add("dimension d{at} from p.{at} to p.{at + 1} nominal 0um curve c{rng.below(2)}")
+    if has_shifts and rng.chance(0.5) { text.add(" shift -{rng.below(20)}um {rng.below(20)}um") }
+    text.add("\n")
   }
 
   for at in 0..1 + rng.below(3) {
@@ -110,6 +112,9 @@ fn draft_with_ties(seed: Int, overhead: Int = 0) -> Draft {
     count = 2 + rng.below(size - from - 1)
     room = 5 * count + rng.below(40)
     text.add("clearance g{at} from p.{from} to p.{from + count} max {room}um\n")
+    if has_shifts {
+      text.add("clearance h{at} from p.{from + 1} to p.{size} min -{25 + room}um\n")
+    }
   }
 
   read_draft(text)
@@ -127,14 +132,15 @@ fn cost_after(plan: Plan, changes: [(Int, Int)]) -> Cost? {
 }
 
 test "no room is left, and no chain could be evened out for free" (seed: Int) {
-  plan = allocate(draft_with_ties(seed)).plan
+  plan = allocate(draft_with_ties(seed, has_shifts: each(false, true))).plan
   for index in 0..plan.limits.size { expect cost_after(plan, [(index, 1)]) is none }
 
+  widths = plan.limits.map(limits => limits.high - limits.low)
   for chain in plan.chains {
     members = chain.filter_map(step => if step.link is :dimension(index) { index } else { none })
     for looser in members {
       for tighter in members {
-        if plan.limits[looser].high <= plan.limits[tighter].high + 1 { continue }
+        if widths[looser] <= widths[tighter] + 2 { continue }
         cost = cost_after(plan, [(looser, -1), (tighter, 1)]) else continue
         expect cost > plans.total(plan.charges())
       }
@@ -169,9 +175,9 @@ test "a clearance's cost is right to four places among many large costs" {
 type Overhead = Int where 0 <= it <= 999_999_900
 
 test "a fixed cost on every curve changes no limit and no figure" (seed: Int, overhead: Overhead) {
-  effort = each(0, 1)
-  plain = allocate(draft_with_ties(seed), effort)
-  dear = allocate(draft_with_ties(seed, overhead), effort)
+  (effort, has_shifts) = (each(0, 1), each(false, true))
+  plain = allocate(draft_with_ties(seed, 0, has_shifts), effort)
+  dear = allocate(draft_with_ties(seed, overhead, has_shifts), effort)
   expect dear.plan.limits == plain.plan.limits
   expect dear.gap == plain.gap and dear.expenses == plain.expenses
 }
@@ -200,4 +206,39 @@ test "the cost is the least on long, gentle slopes at any price" (seed: Int, pri
   // The steeper one should get all of the room. Each of the two costs is rounded.
   least = Cost(2 * price) + min(falls[0], falls[1])
   expect plans.total(allocate(read_draft(text)).plan.charges()) <= least + 0.0001
+}
+
+test "no size moves for a looser tolerance that saves nothing" {
+  plan = allocate(read_draft("""
+    curve c 10um=2 20um=1 50um=1
+    dimension pin from p.a to p.b nominal 0mm curve c shift -100um 100um
+    clearance short from p.a to p.b max 15um
+    """)).plan
+  expect plan.limits == [Span { low: -25, high: 15 }]
+}
+
+test "a fit that gains nothing by shifting stays put, though another gains" {
+  plan = allocate(read_draft("""
+    curve c 10um=2 50um=1
+    dimension a from p.0 to p.1 nominal 0mm curve c shift -9um 9um
+    dimension b from p.1 to p.2 nominal 0mm curve c shift -9um 9um
+    clearance both from p.0 to p.2 min -60um max 60um
+    clearance first from p.0 to p.1 max 25um
+    dimension other from q.0 to q.1 nominal 0mm curve c shift -9um 9um
+    clearance other from q.0 to q.1 max 25um
+    """)).plan
+  expect plan.limits.map(limits => (limits.low, limits.high)) == [(-25, 25), (-35, 35), (-43, 25)]
+}
+
+test "shifts of a kilometer are exact, beside the widest frozen limits" {
+  plan = allocate(read_draft("""
+    stacking {each("worst-case", "statistical")}
+    curve c 1um=2 10mm=1
+    dimension a from p.0 to p.1 nominal 1000000mm curve c shift -1000000mm 1000000mm
+    dimension b from p.1 to p.2 frozen -999000mm 999000mm
+    clearance all from p.0 to p.2 min -1000000mm max 1000000mm
+    clearance low from p.0 to p.1 min 0mm
+    clearance high from p.0 to p.1 max 7mm
+    """)).plan
+  expect plan.limits[0] == Span { low: 0, high: 7000 }
 }

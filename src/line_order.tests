@@ -1,6 +1,7 @@
 // Names settle ties, and the order of a draft's lines only sets the order of the report's rows.
 import random { Rng }
 import ./allocation { allocate }
+import ./conflicts { Conflict }
 import ./parsing { read_draft }
 import ./report { report }
 
@@ -47,6 +48,26 @@ fn lines_with_ties(edit rng: Rng, stacking: Str) -> List<Text> {
   lines
 }
 
+// Lets half of the dimensions shift, and opposes each clearance with one that has a min. If
+// `may_conflict`, some of those mins are too much.
+fn with_shifts(edit rng: Rng, lines: [Text], may_conflict: Bool) -> List<Text> {
+  var changed = List<Text>()
+  for line in lines {
+    if line.starts_with("dimension") and rng.chance(0.5) {
+      changed.push("{line} shift -{rng.below(40)}um {rng.below(40)}um")
+      continue
+    }
+
+    changed.push(line)
+    if line.words().list() is ["clearance", name, "from", from, "to", to, "max", most] {
+      least = if may_conflict and rng.chance(0.5) { most } else { "-{40 + rng.below(30)}um" }
+      changed.push("clearance {name}' from {from} to {to} min {least}")
+    }
+  }
+
+  changed
+}
+
 fn report_for(lines: [Text], effort: allocation.Effort = 1) -> Text {
   report(allocate(read_draft(lines.join("\n")), effort))
 }
@@ -64,10 +85,34 @@ test "shuffling the lines changes nothing but the order of the rows" (seed: Int)
   expect report_for(lines, effort).lines().sorted() == before.lines().sorted()
 }
 
-test "of two like dimensions, the first name never gets the looser tolerance" (seed: Int) {
+// The report's lines, or the names that it's refused for, in no particular order.
+fn outcome_for(lines: [Text], effort: allocation.Effort) -> List<Text> {
+  draft = read_draft(lines.join("\n"))
+  allocation = allocate(draft, effort) catch e {
+    return match e {
+      Conflict(conflict) => conflict.clearances.map(at => draft.clearances[at].name).sorted()
+      else => ["refused"]
+    }
+  }
+
+  report(allocation).lines().map(line => Text(line)).sorted()
+}
+
+test "with shifts too, shuffling changes no number, and no conflict" (seed: Int) {
   var rng = random.new(seed)
-  lines = lines_with_ties(edit rng, each("worst-case", "statistical"))
+  plain = lines_with_ties(edit rng, each("worst-case", "statistical"))
+  var lines = with_shifts(edit rng, plain, may_conflict: rng.chance(0.3))
+  effort = each(0, 1)
+  before = outcome_for(lines, effort)
+  rng.shuffle(edit lines)
+  expect outcome_for(lines, effort) == before
+}
+
+test "of two like dimensions, the first name never gets the looser tolerance" (seed: Int) {
+  var rng = random.new(seed), lines = lines_with_ties(edit rng, each("worst-case", "statistical"))
+  if each(false, true) { lines = with_shifts(edit rng, lines, may_conflict: false) }
   plan = allocate(read_draft(lines.join("\n")), each(0, 1)).plan
+  widths = plan.limits.map(limits => limits.high - limits.low)
   is_in = List.filled_by(
     plan.limits.size,
     index => plan.chains.map(chain => chain.any(step => step.link == :dimension(index))),
@@ -75,9 +120,10 @@ test "of two like dimensions, the first name never gets the looser tolerance" (s
 
   for a, first in plan.draft.dimensions {
     for b, second in plan.draft.dimensions {
-      are_alike = first.sizing == second.sizing and is_in[a] == is_in[b]
+      (:free(_, curve, _), :free(_, other, _)) = (first.sizing, second.sizing) else continue
+      are_alike = curve == other and is_in[a] == is_in[b]
       if are_alike and first.name.char_list() < second.name.char_list() {
-        expect plan.limits[a].high <= plan.limits[b].high
+        expect widths[a] <= widths[b]
       }
     }
   }
