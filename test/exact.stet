@@ -47,6 +47,22 @@ pub fn least_cost(standard: Standard) -> F64 {
   costs.get([]) else F64.infinity()
 }
 
+// The same, trying every way to shift the dimensions that come after those in `shifts`.
+pub fn least_shifted_cost(standard: Standard, shifts: List<Int> = []) -> F64 {
+  dimension = standard.dimensions.get(shifts.size) else {
+    clearances = standard.shifted(shifts)
+    if clearances.any(clearance => clearance.room < 0) { return F64.infinity() }
+    return least_cost(Standard { ..standard, clearances })
+  }
+
+  var least = F64.infinity()
+  for shift in -dimension.play..=dimension.play {
+    least = min(least, least_shifted_cost(standard, shifts + [shift]))
+  }
+
+  least
+}
+
 // Groups the dimensions by the clearances that they're in, and gives each group's options.
 fn options_by_clearances(standard: Standard) -> Map<List<Int>, List<Option>> {
   var memberships = List.filled(standard.dimensions.size, List<Int>())

@@ -2,7 +2,7 @@
 // dimensions with curves to about 100 µm. Given a number, it tries that many seeds.
 import error
 import system
-import ./exact { least_cost }
+import ./exact { least_shifted_cost }
 import ./reports { Report, check, numbers_after }
 import ./standards { Standard }
 
@@ -11,7 +11,9 @@ fn main() {
   var count = 0, dearer = 0
   for seed in 0..seed_count {
     for is_statistical in [false, true] {
-      for shape, standard in samples(seed, is_statistical) {
+      var drawn = samples(seed, is_statistical)
+      if seed % 10 == 0 { drawn.append(samples_with_shifts(seed, is_statistical)) }
+      for shape, standard in drawn {
         was_dearer = check_standard(standard) catch e {
           fail error.other("seed {seed}, shape {shape}, statistical {is_statistical}: {e}")
         }
@@ -37,10 +39,19 @@ fn samples(seed: Int, is_statistical: Bool) -> List<Standard> {
   ]
 }
 
+// Each takes an exact answer for every way to shift.
+fn samples_with_shifts(seed: Int, is_statistical: Bool) -> List<Standard> {
+  [
+    standards.with_arms(seed, is_statistical, arm_count: 3, is_ring: true).with_shifts(2, play: 1),
+    standards.entangled(seed, is_statistical, size: 20).with_shifts(2, play: 3),
+    standards.crossing(seed, is_statistical).with_shifts(2, play: 1),
+  ]
+}
+
 // With no effort the search is cut short, so that it has a gap to tell the truth about. Returns
 // whether that answer was dearer than the least.
 fn check_standard(standard: Standard) -> Bool {
-  least = least_cost(standard)
+  least = least_shifted_cost(standard)
   (hasty, usual) = (reports.run(standard, effort: 0), reports.run(standard, effort: 1))
   for report in [hasty, usual] {
     report.check_against(least)
@@ -57,9 +68,9 @@ fn check_dearest_clearance(standard: Standard, report: Report, least: F64) {
   line = report.lines[heading + 2]
   at = line.cut(' ').0.trim_prefix("g").to_int() else panic("the line begins with a name")
   others = standard.clearances[..at] + standard.clearances[at + 1..]
-  saved = least - least_cost(Standard { ..standard, clearances: others })
-  by_itself = least_cost(Standard { ..standard, clearances: [standard.clearances[at]] })
-    - least_cost(Standard { ..standard, clearances: [] })
+  saved = least - least_shifted_cost(Standard { ..standard, clearances: others })
+  by_itself = least_shifted_cost(Standard { ..standard, clearances: [standard.clearances[at]] })
+    - least_shifted_cost(Standard { ..standard, clearances: [] })
 
   margin = numbers_after(report.lines, "A figure marked").first() else 0.0
   for position, exact in [saved, by_itself] {

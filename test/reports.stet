@@ -32,19 +32,22 @@ pub fn run(
   output = result.output_if_ok() else fail error.other("the program failed, or took too long")
   lines = output.utf8_lossy().lines().map(line => Text(line))
 
-  var tolerances = List<Int>(), cost = 0.0
+  var tolerances = List<Int>(), shifts = List<Int>(), cost = 0.0
   for at, dimension in standard.dimensions {
     limits = numbers_after(lines, "d{at} ").map(mm => (mm * 1000.0).round())
-    (tolerance, price) = dimension.offers()
-        .first_where(((each, _)) => limits[0] == F64(1000 - each) and limits[1] == F64(1000 + each))
-      else fail error.other("d{at} has limits that it can't have")
+    center = ((limits[0] + limits[1]) / 2.0).to_int() else panic("it's a small number")
+    check((center - 1000).abs() <= dimension.play, "d{at} is centered on {center}")
+    shifts.push(center - 1000)
+    (tolerance, price) = dimension.offers().first_where(
+      ((each, _)) => limits[0] == F64(center - each) and limits[1] == F64(center + each)
+    ) else fail error.other("d{at} has limits that it can't have")
     tolerances.push(tolerance)
     cost += price
   }
 
-  for at, clearance in standard.clearances {
+  for at, clearance in standard.shifted(shifts) {
     weight = standard.chain(clearance).sum(index => standard.weight(tolerances[index]))
-    check(weight <= standard.weight(clearance.room), "g{at} is lost")
+    check(clearance.room >= 0 and weight <= standard.weight(clearance.room), "g{at} is lost")
   }
 
   // Each dimension's cost is rounded to four places.

@@ -5,8 +5,9 @@ import random { Rng }
 // A tolerance and its cost.
 pub type Point = (Int, F64)
 
-// Dimension i is 1 mm long, and runs from the surface `parent` to surface i + 1.
-pub data Dimension { parent: Int, points: List<Point>, is_frozen: Bool = false }
+// Dimension i is 1 mm long, and runs from the surface `parent` to surface i + 1. It may shift by
+// `play` either way.
+pub data Dimension { parent: Int, points: List<Point>, is_frozen: Bool = false, play: Int = 0 }
 
 // The gap between the two surfaces may stray this far above its nominal size.
 pub data Clearance { from: Int, to: Int, room: Int }
@@ -21,6 +22,15 @@ pub data Standard {
 pub fn Standard.chain(self, clearance: Clearance) -> List<Int> {
   (first, second) = (@descent(clearance.from), @descent(clearance.to))
   first.filter(at => not second.has(at)) + second.filter(at => not first.has(at))
+}
+
+// The clearances with the room that these shifts leave them, which may be negative.
+pub fn Standard.shifted(self, shifts: [Int]) -> List<Clearance> {
+  @clearances.map(clearance => {
+    travel =
+      @descent(clearance.to).sum(at => shifts[at]) - @descent(clearance.from).sum(at => shifts[at])
+    Clearance { ..clearance, room: clearance.room - travel }
+  })
 }
 
 // The dimensions between the surface and surface 0.
@@ -64,6 +74,26 @@ pub fn Standard.with_overhead(self, overhead: F64) -> Standard {
   dearer
 }
 
+// The same standard, with every other clearance turned around, so that they pull the shifts both
+// ways. Up to `count` dimensions may shift, starting with those that are in the most chains.
+pub fn Standard.with_shifts(self, count: Int, play: Int) -> Standard {
+  var standard = copy self, uses = List.filled(@dimensions.size, 0)
+  for at, edit clearance in standard.clearances {
+    if at % 2 == 1 {
+      (clearance.from, clearance.to) = (clearance.to, clearance.from)
+    }
+
+    for index in @chain(clearance) { uses[index] += 1 }
+  }
+
+  free = List.filled_by(uses.size, at => at).filter(at => not @dimensions[at].is_frozen)
+  for at in free.sorted_by(at => -uses[at]).first_items(count) {
+    standard.dimensions[at].play = play
+  }
+
+  standard
+}
+
 pub fn Standard.draft(self) -> Text {
   var text = if @is_statistical { "stacking statistical\n" } else { "" }
   for at, dimension in @dimensions {
@@ -72,7 +102,8 @@ pub fn Standard.draft(self) -> Text {
       text.add("frozen {1000 - dimension.points[0].0}um {1000 + dimension.points[0].0}um\n")
     } else {
       points = dimension.points.map(((tolerance, cost)) => "{tolerance}um={cost.to_fixed(2)}")
-      text.add("nominal 1mm curve c{at}\ncurve c{at} {points.join(" ")}\n")
+      shift = if dimension.play > 0 { " shift -{dimension.play}um {dimension.play}um" } else { "" }
+      text.add("nominal 1mm curve c{at}{shift}\ncurve c{at} {points.join(" ")}\n")
     }
   }
 
@@ -132,6 +163,15 @@ pub fn crossing(seed: Int, is_statistical: Bool) -> Standard {
   }
 
   standard
+}
+
+// Adds clearances between any two surfaces.
+pub fn Standard.add_clearances(edit self, seed: Int, count: Int) {
+  var rng = random.new(seed)
+  for _ in 0..count {
+    (from, surfaces) = (rng.below(@dimensions.size + 1), @dimensions.size + 1)
+    @add_clearance(edit rng, from, (from + 1 + rng.below(surfaces - 1)) % surfaces)
+  }
 }
 
 // Adds dimensions end to end, and returns the last one's surface.
