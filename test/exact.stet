@@ -52,12 +52,12 @@ pub fn least_shifted_cost(standard: Standard, shifts: List<Int> = []) -> F64 {
   dimension = standard.dimensions.get(shifts.size) else {
     clearances = standard.shifted(shifts)
     if clearances.any(clearance => clearance.room < 0) { return F64.infinity() }
-    return least_cost(Standard { ..standard, clearances })
+    return least_cost(Standard { ..copy standard, clearances })
   }
 
   var least = F64.infinity()
   for shift in -dimension.play..=dimension.play {
-    least = min(least, least_shifted_cost(standard, shifts + [shift]))
+    least = min(least, least_shifted_cost(standard, copy shifts + [shift]))
   }
 
   least
