@@ -2,7 +2,7 @@
 // with a choice for each micrometer of its curve, and each clearance is a row. Both are in order of
 // their names, so the same lines in any order make the same problem.
 import ./chains { Step }
-import ./conflicts { Conflict }
+import ./conflicts { Conflict, are_in_conflict }
 import ./drafts { Clearance, Dimension, Draft, Stacking }
 import ./expenses { Expense }
 import ./knapsack { Choice, Item, Problem }
@@ -41,7 +41,7 @@ pub fn allocate(draft: Draft, effort: Effort = 1) -> Allocation {
   // The only other grounds for refusal are a loop, and then a conflict over shifts.
   claim fails Refusals(_) or (fails Loops(_)) == has_loop(draft)
   claim if fails Loops(e) { e.dimensions == dimensions_on_loops(draft) }
-  claim if fails Conflict(_) { draft.has_shifts() }
+  claim if fails Conflict(e) { draft.has_shifts() and are_in_conflict(draft, e.clearances) }
 
   chains = refusals.chains_to_keep(draft)
   loops.refuse_any(draft)
@@ -50,7 +50,7 @@ pub fn allocate(draft: Draft, effort: Effort = 1) -> Allocation {
   var windows = List<Window>()
   if draft.has_shifts() {
     windows = windows_for(draft, chains, items, rows)
-    conflicts.refuse_any(windows, rows.positions)
+    conflicts.refuse_any(draft, chains, windows, rows.positions)
   }
 
   // Nothing shifts at first, unless the tightest tolerances need it to.

@@ -1,6 +1,7 @@
 // What a plan means for real parts, said without chains or stacks. Nothing here runs.
 import ./allocation { Effort, allocate }
 import ./chains { Step, leads, start_of }
+import ./conflicts { keeps }
 import ./drafts { Draft, Surface }
 import ./lengths { Span }
 import ./loops { are_joined, links_of }
@@ -117,9 +118,12 @@ proof fn gap_is_within_stack(
   }
 }
 
-// A draft is refused only for a loop or a clearance that can't be kept, so never if it has any plan
-// at all.
+// A draft is refused only for a loop, or for clearances that can't be kept, so never if it has any
+// plan at all.
 pub proof fn a_draft_with_a_plan_is_not_refused(plan: Plan, effort: Effort) {
   claim every clearance in plan.draft.clearances { can_be_kept(plan.draft, clearance) }
   claim not (allocate(plan.draft, effort) fails _)
+
+  prove plan.draft.allows(plan.limits)
+  prove every position in 0..plan.draft.clearances.size { keeps(plan.draft, position, plan.limits) }
 }

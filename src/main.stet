@@ -99,6 +99,13 @@ fn main() -> u8 {
     }
   }
 
+  // A conflict gets just one.
+  claim after allocation.allocate(draft, _) failed Conflict(e) {
+    any complain(_, messages) returned _ {
+      messages is [message] and message == conflicts.explain(draft, e)
+    }
+  }
+
   claim if allocation.allocate failed _ { result == refused }
 
   options = cli.read<Options>("tolerances") catch e { return cli.report(e) }
