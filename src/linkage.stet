@@ -193,10 +193,17 @@ fn is_nearer(a: Visit, b: Visit) -> Bool { a.distance < b.distance }
 // none if all can be suited.
 pub fn least_conflict(windows: [Window]) -> List<Int> {
   jam = jam_among(windows) else return []
-  var members = Set.of(jam.stops.map(stop => stop.window)).keys().sorted()
-  for member in copy members {
-    others = members.filter(other => other != member)
-    if jam_among(others.map(other => windows[other])) is not none { members = others }
+  suspects = Set.of(jam.stops.map(stop => stop.window)).keys().sorted()
+  own = suspects.map(suspect => windows[suspect])
+
+  // A window is left out by a spread so far below zero that it limits nothing.
+  var linkage = Linkage(own), spreads = own.map(_ => 0), members = List<Int>()
+  for at, suspect in suspects {
+    spreads[at] = -unlimited
+    if linkage.settle(own, spreads) is none {
+      spreads[at] = 0
+      members.push(suspect)
+    }
   }
 
   members
