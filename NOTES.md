@@ -1,10 +1,10 @@
 # Notes
 
 ## Open questions about the spec
-- **Is a size worth moving for a saving that the total doesn't show?** Here "lower the cost" is judged
-  on unrounded costs, as "least" is, so a saving of 0.000001 is enough. But if rounding would then
-  print a higher total than the draft gets without its shifts, nothing shifts, and the report says
-  how far above the least that may be.
+- **Is a size worth moving for a saving that the total doesn't show?** Here "lower the cost" is
+  judged on unrounded costs, as "least" is, so a saving of 0.000001 is enough. But if rounding would
+  then print a higher total than the draft gets without its shifts, nothing shifts, and the report
+  says how far above the least that may be.
 
 ## Rules that must always hold
 1. Parts made to the printed limits keep every clearance, under the stacking that was asked for.
@@ -59,10 +59,11 @@
 - Names are compared exactly. A curve, dimension or clearance can't share a name with another of its
   kind.
 - Each dimension's cost is rounded half up to four places, and the shares and the total add those
-  up. The search and the clearances' costs use unrounded ones, so they may differ in the last places.
+  up. The search and the clearances' costs use unrounded ones, so they may differ in the last
+  places.
 - A saving of less than 0.000001, which the report couldn't show, isn't looked for.
 - A fixed cost that's added to every point of a curve changes no limits, and no clearance's figures.
 - A statistical range is printed rounded outward. The percentages are rounded to add up to 100.
-- A clearance that costs less than 0.00005 by itself is left out of the ranking, unless the draft has
-  a `shift` and dropping the clearance saves that much. If a search is cut short, the ranking goes by
-  the figures that it found.
+- A clearance that costs less than 0.00005 by itself is left out of the ranking, unless the draft
+  has a `shift` and dropping the clearance saves that much. If a search is cut short, the ranking
+  goes by the figures that it found.

@@ -59,22 +59,24 @@ mate plug.shoulder socket.face
 clearance tip-gap from plug.tip to socket.floor min 50um max 0.2mm
 ```
 
-- **A length** has its unit, `mm` or `um` (or `µm`), and is a whole number of micrometers, up to 1 km.
+- **A length** has its unit, `mm` or `um` (or `µm`), and is a whole number of micrometers, up to 1
+  km.
 - **A surface** is written `side.name`. A side is a part that one maker produces.
-- **`stacking`** is `worst-case`, the default, where tolerances add up, or `statistical`, where their
-  squares do. Statistical stacking lets a few unlucky pairs miss a clearance, so its report also
-  shows each gap at worst.
+- **`stacking`** is `worst-case`, the default, where tolerances add up, or `statistical`, where
+  their squares do. Statistical stacking lets a few unlucky pairs miss a clearance, so its report
+  also shows each gap at worst.
 - **`curve`** gives the cost of one dimension at each ± tolerance, from 1 µm to 10 mm. The cost runs
   straight between the points, and can't rise as the tolerance loosens. It has up to four decimal
-  places, and is at most a billion. No tolerance outside the points is used. For a change of process,
-  write a step, as in `10um=5 19um=5 20um=1`.
+  places, and is at most a billion. No tolerance outside the points is used. For a change of
+  process, write a step, as in `10um=5 19um=5 20um=1`.
 - **`dimension`** says how far its `to` surface lies beyond its `from` surface, on the same side.
   Measure all of an axis in one direction, and use a negative length to go back. A `frozen` one has
-  the low and high limits from an earlier edition.
+  the low and high limits from an earlier edition. One with a curve may end with a `shift`, as
+  below.
 - **`mate`** says that surfaces on two sides touch once they're assembled. Writing the same two
   again, in either order, is a mistake.
-- **`clearance`** says how far its `to` surface has to lie beyond its `from` surface. It has a `min`,
-  a `max` or both. A negative one is an interference fit.
+- **`clearance`** says how far its `to` surface has to lie beyond its `from` surface. It has a
+  `min`, a `max` or both. A negative one is an interference fit.
 
 A dimension is *on a loop* if other dimensions or mates, or both, also join its two surfaces. Such
 parts may not go together, so the draft is refused, even if the sizes agree or are frozen. Each
@@ -90,6 +92,55 @@ dimension wall from plug.inside to plug.outside nominal 0.1mm curve molded
 dimension offset from plug.face to plug.rim nominal 0.1mm curve molded
 clearance solid from plug.inside to plug.outside min 40um
 ```
+
+## Shifting a size
+A dimension with a curve may end with `shift LOW HIGH`, two lengths whose range includes zero. Its
+limits are then centered on its nominal plus a shift in that range, in whole micrometers. Shifting
+is free, and shifts and tolerances are chosen together. So a fit can be drafted at one basic size:
+
+```
+curve ground 2um=1.40 5um=0.62 10um=0.35 20um=0.25
+curve turned 5um=0.90 10um=0.52 25um=0.24 50um=0.14
+dimension pin from plug.left to plug.right nominal 4.6mm curve ground shift -100um 0um
+dimension bore from socket.left to socket.right nominal 4.6mm curve turned shift 0um 100um
+mate plug.left socket.left
+clearance slide from plug.right to socket.right min 10um max 80um
+```
+
+The report's first table gains a column:
+
+```
+dimension  side      low   high  tolerance    cost   shift
+pin        plug    4.545  4.565     ±0.010  0.3500  -0.045
+bore       socket  4.575  4.625     ±0.025  0.2400   0.000
+```
+
+A shift's range holds the center of the limits, so this bore may still be made below 4.6 mm. To keep
+its low limit at or above the basic size, put a clearance across just that dimension:
+
+```
+clearance basic from socket.left to socket.right min 4.6mm
+```
+
+Now `bore` gets 4.600 to 4.650, and `pin` gets 4.570 to 4.590, for the same cost.
+
+Moving a size means new drawings, so:
+- If shifting doesn't lower the cost, the limits are those that the draft gets without any `shift`.
+- Of all the shifts that keep the clearances with the printed tolerances, those that add up to the
+  least are printed, ignoring signs. Where that ties, the dimension whose name comes first shifts
+  least, then the next, and so on. That's why `pin` took the whole shift above.
+
+A clearance is refused only if no allowed shifts and tolerances keep it, and the message then says
+how far its chain can shift. But clearances can pull a size in opposite directions. If each can be
+kept, but not all at once, the draft is refused with a set of them that can't be kept together, but
+could be without any one:
+
+    tolerances: these clearances can't be kept together: tip-gap, engagement
+
+*Saved if dropped* and *cost by itself* are each worked out with the shifts chosen afresh. Two
+clearances may cost nothing by themselves and much together, so a clearance is ranked if either
+figure shows. If none does, though together they add to the cost, the report ends with `No one
+clearance accounts for the cost.`
 
 ## Ties
 The order of the lines sets the order of the report's rows, and changes no number. Several sets of
@@ -111,23 +162,29 @@ only one of two like parts, `bore` and `pin`, can have a cheaper process, `pin` 
   dozens of entangled clearances may need more, above all under statistical stacking. The report
   then says how far above the least its cost may be, and marks unsettled figures with `~`. Hundreds
   of clearances take longer at any effort. A connector with one for each of 1,000 pins takes about
-  15 seconds, and it can take a minute or more if their chains are hundreds of dimensions long.
+  15 seconds, and it can take a minute or more if their chains are hundreds of dimensions long. With
+  shifts, 40 dimensions and 20 clearances still take seconds, though under statistical stacking the
+  search is often cut short, typically within 0.1% of the least. Where hundreds of clearances pull
+  the shifts both ways, it can take twice as long as without them, and leave a gap of 20% or so.
 
 | Code | Meaning |
 |-|-|
 | 0 | The report was printed. |
-| 1 | Clearances were refused, each by name: they have no chain, have two, or can't be kept. Or else dimensions are on loops, and each is named. |
+| 1 | Clearances were refused, each by name: they have no chain, have two, or can't be kept. Or else dimensions are on loops, and each is named. Or else some clearances can't be kept together, and they're named. |
 | 2 | The options or the draft can't be read. Each bad line is listed. |
 | 3 | The report couldn't be written. |
 
 ## What's proved, and what isn't
-The searches for chains and for limits aren't proved. Their answers are **checked on every run,** in
-exact integers, by checks that are proved to be right and that no report can bypass. If an answer
-ever failed one, the command would stop with a panic, and print no limits. That this never happens
-is only tested.
+The searches for chains, limits and shifts aren't proved. Their answers are **checked on every
+run,** in exact integers, by checks that are proved to be right and that no report can bypass. If an
+answer ever failed one, the command would stop with a panic, and print no limits. That this never
+happens is only tested.
 - Each clearance has exactly one chain, and the final, whole-micrometer limits keep it.
 - Frozen dimensions keep exactly their limits.
-- Every other dimension is centered on its nominal, with a tolerance that its curve covers.
+- Every other dimension has a tolerance that its curve covers. It's centered on its nominal, or on a
+  whole micrometer that's no further off than its `shift` allows.
+- A clearance that needs a shift is only accepted if some allowed limits keep it.
+- Clearances that are refused together can't all be kept by any limits that the draft allows.
 - A clearance that's refused for its chains doesn't have exactly one dimension chain.
 
 **Proved,** for every run that doesn't panic:
@@ -137,16 +194,18 @@ is only tested.
   starts from each line's words: splitting the text into lines, words and comments is only tested.
 - **A draft is refused only for its clearances or its loops,** once it's been read and isn't empty.
   The clearances that are refused are exactly those that have no dimension chain, have two chains,
-  or can't be kept by any limits that the draft allows. If there are none, the dimensions that are
-  refused are exactly those on loops. Each gets a message with its name, in the draft's order, and
-  then no report is printed. The rest of a message, and writing it out, are only tested.
+  or can't be kept by any limits that the draft allows, shifted or not. If there are none, the
+  dimensions that are refused are exactly those on loops. Each gets a message with its name, in the
+  draft's order, and then no report is printed. The rest of a message, and writing it out, are only
+  tested. The one other ground is clearances that can't be kept together, in a draft with a `shift`.
+  So at any effort, a draft that can be met is never refused.
 - **The parts can be assembled.** Whatever size each dimension is made to, the surfaces can be
   placed so that every mate touches. A distance that no dimensions give is taken to be free.
 - The final check never rejects good limits.
 - **The printed limits are the ones that were checked.** The report is printed once, for that draft.
-  Its first three tables hold those limits and their costs, each clearance's requirement and range,
-  and each side's share. This stops at the tables' cells: a library lines them up, which is only
-  tested, as are the written chains and the percentages.
+  Its first three tables hold those limits, their costs and their shifts, each clearance's
+  requirement and range, and each side's share. This stops at the tables' cells: a library lines
+  them up, which is only tested, as are the written chains and the percentages.
 - Under worst-case stacking, any parts within those limits have every clearance once they're mated.
   For statistical stacking, the proof stops at the root of the sum of squares.
 - A dimension's cost is the one on its curve, rounded half up, and is charged to its own side. A
@@ -158,14 +217,22 @@ is only tested.
   linked dimensions. If the clearances add a hundred billion or more to the cost, the last decimal
   places may be off.
   - Small drafts, including ones with loops and with surfaces that nothing joins, are compared with
-    a model that tries every path and every tolerance.
+    a model that tries every path, every tolerance and every shift.
   - 480 drafts of 10 to 40 dimensions, with sloping or stepped curves to 100 µm or so, are solved
     again exactly, by another method (test/real_size.stet). That checks the cost, the gap of a
     search that's cut short, and the dearest clearance's figures.
-  - So are two drafts of about 600 dimensions, for the cost and the gap (test/large.stet).
+  - So are 24 drafts of 10 to 20 or so dimensions, two of which shift by up to 3 µm
+    (test/real_shifts.stet). With more shifts than that, drafts of a real size are only shown to
+    keep their clearances, and to cost less than without them (test/many_shifts.stet).
+  - Two drafts of about 600 dimensions are solved exactly too, for the cost and the gap
+    (test/large.stet).
   - Where many clearances cross on sloping curves, that method only solves small drafts. For a large
     one, under each stacking, the cost is only shown to be within 1.5% of the least, and the
     smaller gap that's printed isn't confirmed.
+- That a draft never costs more than it would without its shifts, that it keeps those limits unless
+  shifting is cheaper, and that the printed shifts are the least.
+- That clearances which are refused together could be kept without any one of them, and the message
+  that names them.
 - That tolerances are evened out where that costs nothing, that names settle ties, and that the
   order of the lines changes no number.
 - That a well-written draft is accepted, that a name or a mate can't be declared twice, and how

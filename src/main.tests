@@ -690,6 +690,28 @@ test "a shift that would raise the printed total isn't made, and the gap says so
   })
 }
 
+test "a clearance across one dimension keeps its low limit at its basic size" with scenarios {
+  input = """
+    curve ground 2um=1.40 5um=0.62 10um=0.35 20um=0.25
+    curve turned 5um=0.90 10um=0.52 25um=0.24 50um=0.14
+    dimension pin from plug.left to plug.right nominal 4.6mm curve ground shift -100um 0um
+    dimension bore from socket.left to socket.right nominal 4.6mm curve turned shift 0um 100um
+    mate plug.left socket.left
+    clearance slide from plug.right to socket.right min 10um max 80um
+    """
+  guard = "clearance basic from socket.left to socket.right min 4.6mm"
+  with_tool(() => {
+    expect run_command("-", input: input).stdout.contains("""
+      pin        plug    4.545  4.565     ±0.010  0.3500  -0.045
+      bore       socket  4.575  4.625     ±0.025  0.2400   0.000
+      """)
+    expect run_command("-", input: "{input}\n{guard}").stdout.contains("""
+      pin        plug    4.570  4.590     ±0.010  0.3500  -0.020
+      bore       socket  4.600  4.650     ±0.025  0.2400  +0.025
+      """)
+  })
+}
+
 // The numbers that follow `skip` other words, on the section's line that starts with `name`.
 fn printed(report: Str, section: Size, name: Str, skip: Size) -> List<F64> {
   lines = report.split_text("\n\n").list()[section].lines()
