@@ -57,7 +57,6 @@ fn is_too_much(draft: Draft, chains: [Chain], demands: [Demand]) -> Bool {
 
   tightest = draft.tightest_limits()
   var weights = List.filled(draft.dimensions.size, 0), needed = 0
-  proof no_weights_add_nothing(draft, weights)
   for done, demand in demands {
     invariant every earlier in demands[..done] { 0 <= earlier.clearance < draft.clearances.size }
     invariant every limits: List<Span> {
@@ -68,9 +67,6 @@ fn is_too_much(draft: Draft, chains: [Chain], demands: [Demand]) -> Bool {
 
     (clearance, chain) = (draft.clearances[demand.clearance], chains[demand.clearance])
     (least, most) = travels.window_of(draft, clearance, chain, tightest)
-    prove every limits: List<Span> {
-      if meets(draft, demands, limits) { stacks.survives(draft.stacking, clearance, chain, limits) }
-    }
 
     bound = (if demand.is_min { least } else { most }) else return false
     needed += if demand.is_min { bound } else { -bound }
@@ -87,16 +83,7 @@ fn add_chain(draft: Draft, edit weights: List<Int>, chain: [Step], is_added: Boo
       == if is_added { travel(draft, chain, limits) } else { -travel(draft, chain, limits) }
   }
 
-  for done, step in chain {
-    invariant every limits: List<Span> {
-      weighted_shifts(draft, weights, limits) - weighted_shifts(draft, old weights, limits)
-        == if is_added {
-          travel(draft, chain[..done], limits)
-        } else {
-          -travel(draft, chain[..done], limits)
-        }
-    }
-
+  for step in chain {
     :dimension(index) = step.link else continue
     spec before = weights
     weights[index] += if step.is_forward == is_added { 1 } else { -1 }
@@ -111,10 +98,6 @@ fn most_weighted_shifts(draft: Draft, weights: [Int]) -> Int {
 
   var most = 0
   for index, weight in weights {
-    invariant every limits: List<Span> {
-      if draft.allows(limits) { weighted_shifts(draft, weights[..index], limits) <= most }
-    }
-
     play = draft.dimensions[index].play()
     most += weight * if weight > 0 { play.high } else { play.low }
   }

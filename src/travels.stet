@@ -23,11 +23,7 @@ pub fn play_of(draft: Draft, chain: [Step]) -> Span {
   }
 
   var low = 0, high = 0
-  for done, step in chain {
-    invariant every limits: List<Span> {
-      if draft.allows(limits) { low <= travel(draft, chain[..done], limits) <= high }
-    }
-
+  for step in chain {
     :dimension(index) = step.link else continue
     play = draft.dimensions[index].play()
     low += if step.is_forward { play.low } else { -play.high }

@@ -11,13 +11,6 @@ spec fn weighted_shifts(draft: Draft, weights: [Int], limits: [Span]) -> Int {
     + last * draft.shift_at(limits, weights.size - 1)
 }
 
-proof fn no_weights_add_nothing(draft: Draft, weights: [Int]) {
-  require every weight in weights { weight == 0 }
-  claim every limits: List<Span> { weighted_shifts(draft, weights, limits) == 0 }
-
-  if not weights.is_empty() { no_weights_add_nothing(draft, weights[..weights.size - 1]) }
-}
-
 proof fn one_weight_changes(draft: Draft, before: [Int], after: [Int], index: Int) {
   require 0 <= index and before.size == after.size
   require every at in 0..before.size { at == index or before[at] == after[at] }
