@@ -60,7 +60,7 @@ fn with_shifts(edit rng: Rng, lines: [Text], may_conflict: Bool) -> List<Text> {
 
     changed.push(line)
     if line.words().list() is ["clearance", name, "from", from, "to", to, "max", most] {
-      least = if may_conflict and rng.chance(0.5) { most } else { "-{40 + rng.below(30)}um" }
+      least = if may_conflict and rng.chance(0.5) { most } else { "-{45 + rng.below(25)}um" }
       changed.push("clearance {name}' from {from} to {to} min {least}")
     }
   }
