@@ -1,9 +1,15 @@
+import random { Rng }
+import ./allocation { allocate }
+import ./drafts { Clearance }
 import ./lengths { Length }
+import ./parsing { read_draft }
 
-fn rounded(low: Int, high: Int) -> Text {
-  span = rounded_inward(Span { low, high }) else return "none"
+fn shown(inches: Span?) -> Text {
+  span = inches else return "none"
   "{in_inches(span.low)} {in_inches(span.high)}"
 }
+
+fn rounded(low: Int, high: Int) -> Text { shown(rounded_inward(Span { low, high })) }
 
 test "limits that are whole ticks stay as they are" {
   expect rounded(6223, 6477) == "0.2450 0.2550"
@@ -25,4 +31,167 @@ test "close limits may have one tick between them, or none" {
 
 test "limits that are 3 µm apart always have a tick between them" (low: Length) {
   expect rounded(low, low + 3) != "none"
+}
+
+fn plan_for(lines: [Text]) -> Plan { allocate(read_draft(lines.join("\n")), 0).plan }
+
+fn just_rounded(plan: Plan) -> List<Span?> { plan.limits.map(limits => rounded_inward(limits)) }
+
+// Whether every clearance is kept, by the plan's own check, if just these sides are made in inches.
+fn fits(plan: Plan, inches: [Span?], sides: [Str]) -> Bool {
+  made = List.filled_by(inches.size, index => {
+    if sides.has(plan.draft.dimensions[index].from.side) and inches[index] is some(span) {
+      return Span { low: span.low * 127, high: span.high * 127 }
+    }
+
+    Span { low: plan.limits[index].low * 50, high: plan.limits[index].high * 50 }
+  })
+
+  for at, clearance in plan.draft.clearances {
+    (least, most) = (clearance.min.map(um => 50 * um), clearance.max.map(um => 50 * um))
+    scaled = Clearance { ..clearance, min: least, max: most }
+    if not stacks.is_kept(plan.draft.stacking, scaled, plan.chains[at], made) { return false }
+  }
+
+  true
+}
+
+fn fits_in_any_units(plan: Plan, inches: [Span?]) -> Bool {
+  mixes: List<List<Str>> = [
+    ["a"],
+    ["b"],
+    ["c"],
+    ["a", "b"],
+    ["a", "c"],
+    ["b", "c"],
+    ["a", "b", "c"],
+  ]
+  mixes.all(sides => fits(plan, inches, sides))
+}
+
+// Both are 996 to 1,016 µm, whose center rises by 1.11 µm when they're rounded inward.
+const free = "nominal 1006um curve c"
+const frozen = "frozen 996um 1016um"
+
+// The dimensions lie end to end, under one statistical clearance.
+fn in_a_row(sizings: [Str], limit: Str) -> Plan {
+  var lines: List<Text> = ["stacking statistical", "curve c 10um=1"]
+  for at, sizing in sizings {
+    lines.push("dimension d{at} from a.{at} to a.{at + 1} {sizing}")
+  }
+
+  plan_for(lines + ["clearance g from a.0 to a.{sizings.size} {limit}"])
+}
+
+fn highs(plan: Plan) -> List<Int> {
+  limits_in_inches(plan).map(inches => (inches else panic("it has ticks to spare")).high)
+}
+
+test "just enough dimensions are narrowed to keep a statistical clearance" {
+  // The gap reaches 4,044 µm in mm, 4,046.2 once they're rounded, and 4,044.3 with one narrowed.
+  expect highs(in_a_row([free, free, free, free], "max 4044um")) == [399, 399, 400, 400]
+  expect highs(in_a_row([free, free, free, free], "max 4047um")) == [400, 400, 400, 400]
+  expect highs(in_a_row([free, free, free, free], "min 4004um")) == [400, 400, 400, 400]
+}
+
+test "a frozen dimension is narrowed only if the others on its side aren't enough" {
+  expect highs(in_a_row([frozen, free, frozen, free], "max 4044um")) == [400, 399, 400, 399]
+  expect highs(in_a_row([frozen, frozen, frozen, free], "max 4044um")) == [399, 400, 400, 399]
+}
+
+test "a dimension that can't be narrowed enough stays in mm" {
+  // The one tick in each of the first two is 0.76 µm above its center, and there's 0.98 to spare.
+  plan = in_a_row(["frozen 999um 1001um", "frozen 999um 1001um", "frozen 0um 127um"], "max 2128um")
+  expect limits_in_inches(plan).map(each => shown(each))
+    == ["none", "0.0394 0.0394", "0.0000 0.0050"]
+}
+
+test "a long chain's centers may move by more than all its room" {
+  plan = in_a_row(List.filled(400, "frozen 999um 1001um"), "max 400020um")
+  expect not fits(plan, just_rounded(plan), ["a"]) and fits(plan, limits_in_inches(plan), ["a"])
+}
+
+test "a clearance is kept if only one side's maker works in inches" {
+  plan = plan_for([
+    "stacking statistical",
+    "dimension pin from a.0 to a.1 {frozen}",
+    "dimension bore from b.0 to b.1 {frozen}",
+    "dimension seat from b.1 to b.2 frozen 0um 127um",
+    "mate a.0 b.0",
+    "clearance g from a.1 to b.2 min -2um max 129um",
+  ])
+
+  expect fits(plan, just_rounded(plan), ["a", "b"]) and not fits(plan, just_rounded(plan), ["b"])
+  expect fits_in_any_units(plan, limits_in_inches(plan))
+}
+
+// Sides mated end to end, under clearances that overlap and leave little room. Sizes often repeat,
+// so that their rounding adds up.
+fn drawn_lines(edit rng: Rng, sides: [Str]) -> List<Text> {
+  var lines: List<Text> = ["stacking statistical", "curve c 1um=9 6um=3 40um=1"]
+  var ends = List<(Text, Text)>(), sizes = List<Int>(), size = 0
+  for side in sides {
+    if ends.last() is some((_, last)) { lines.push("mate {last} {side}.0") }
+    for at in 0..1 + rng.below(18 / sides.size) {
+      if rng.chance(0.3) { size = rng.below(4000) - 2000 }
+      (near, far) = ("{side}.{at}", "{side}.{at + 1}")
+      (between, nominal) = if rng.chance(0.7) {
+        ("from {near} to {far}", size)
+      } else {
+        ("from {far} to {near}", -size)
+      }
+
+      sizing = match rng.below(5) {
+        0 => "frozen {nominal - rng.below(3)}um {nominal + rng.below(3)}um"
+        1 => "nominal {nominal}um curve c shift -3um 3um"
+        else => "nominal {nominal}um curve c"
+      }
+
+      lines.push("dimension {side}{at} {between} {sizing}")
+      ends.push((near, far))
+      sizes.push(size)
+    }
+  }
+
+  for at in 0..1 + rng.below(4) {
+    first = rng.below(ends.size)
+    count = 1 + rng.below(ends.size - first)
+    (center, room) = (sizes[first..first + count].sum(), 2 * count + rng.below(30))
+    (least, most) = ("min {center - room}um", "max {center + room}um")
+    limits = [least, most, "{least} {most}"][rng.below(3)]
+    lines.push("clearance g{at} from {ends[first].0} to {ends[first + count - 1].1} {limits}")
+  }
+
+  lines
+}
+
+test "every clearance is kept, whichever sides are made in inches" (seed: Int) {
+  var rng = random.new(seed)
+  plan = plan_for(drawn_lines(edit rng, ["a", "b", "c"]))
+  expect fits_in_any_units(plan, limits_in_inches(plan))
+}
+
+test "with one side, limits are narrowed just when rounding loses a clearance" {
+  var lost = 0
+  for seed in 0..300 {
+    var rng = random.new(seed)
+    plan = plan_for(drawn_lines(edit rng, ["a"]))
+    is_enough = fits(plan, just_rounded(plan), ["a"])
+    expect (limits_in_inches(plan) == just_rounded(plan)) == is_enough
+    if not is_enough { lost += 1 }
+  }
+
+  expect lost >= 10
+}
+
+fn by_name(plan: Plan) -> Map<Text, Span?> {
+  inches = limits_in_inches(plan)
+  Map.of_pairs(List.filled_by(inches.size, at => (plan.draft.dimensions[at].name, inches[at])))
+}
+
+test "shuffling the lines changes no limits in inches" (seed: Int) {
+  var rng = random.new(seed), lines = drawn_lines(edit rng, ["a", "b", "c"])
+  before = by_name(plan_for(lines))
+  rng.shuffle(edit lines)
+  expect by_name(plan_for(lines)) == before
 }
