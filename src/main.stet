@@ -15,6 +15,7 @@ data Options {
   draft: cli.FileOrDash,  // the dimensions, cost curves and clearances, or - for standard input
   stacking: Stacking?,  // overrides the draft's own
   effort: allocation.Effort = 1,  // search up to N times as long for the least cost
+  inches: Bool,  // also give the limits in inches, rounded inward to four places
 }
 
 Options is cli.Cli { draft as "DRAFT", stacking as "--stacking" }
@@ -37,10 +38,10 @@ fn read_bytes(path: Path?) -> List<u8> {
   io.reader_or_stdin(path).read_all()
 }
 
-fn print_report(allocated: Allocation) {
-  claim if succeeds { io.printed() == report(allocated) }
+fn print_report(allocated: Allocation, with_inches: Bool) {
+  claim if succeeds { io.printed() == report(allocated, with_inches) }
 
-  io.with_stdout(print => print(report(allocated)))
+  io.with_stdout(print => print(report(allocated, with_inches)))
 }
 
 fn main() -> u8 {
@@ -62,10 +63,14 @@ fn main() -> u8 {
   }
 
   // Only that draft's allocation is printed, so a draft that's refused gets no limits at all.
-  claim before print_report(printed) {
+  claim before print_report(printed, _) {
     any allocation.allocate(draft, _) returned allocated {
       identical(printed, allocated) and identical(printed.plan.draft, draft)
     }
+  }
+
+  claim before print_report(_, with_inches) {
+    any cli.read<Options>(_, _, _, _, _) returned options { with_inches == options.inches }
   }
 
   claim allocation.allocate.calls.size <= 1 and print_report.calls.size <= 1
@@ -132,7 +137,7 @@ fn main() -> u8 {
     return complain(refused, messages)
   }
 
-  print_report(allocated) catch e {
+  print_report(allocated, options.inches) catch e {
     return complain(lost_output, ["the report is incomplete: {e.text()}"])
   }
 

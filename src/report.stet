@@ -3,7 +3,9 @@ import unicode { Align, format_table }
 import ./allocation { Allocation }
 import ./chains { describe }
 import ./curves { Cost }
+import ./drafts { Dimension }
 import ./expenses { Estimate, is_printable }
+import ./inches { in_inches, inch_text, limits_in_inches }
 import ./lengths { Span, half_width, in_mm, mm_text, signed_mm, signed_mm_text }
 import ./name_order { NameOrder }
 import ./plans { Charge, Plan }
@@ -15,22 +17,30 @@ type Row = List<Text>
 const limit_columns: List<Align> = [:left, :left, :right, :right, :right, :right, :right]
 const cost_columns: List<Align> = [:left, :right, :right]
 
-pub fn report(allocation: Allocation) -> Text {
+pub fn report(allocation: Allocation, with_inches: Bool = false) -> Text {
   spec own = allocation.plan
-  claim result.starts_with(
-    "Limits in mm, under "
-      + own.draft.stacking.word
-      + " stacking\n"
-      + format_table(limit_rows(own), limit_columns)
-      + "\nClearances in mm, checked with those limits\n"
-      + format_table(clearance_rows(own), [])
-      + "\nShares of the cost\n"
-      + format_table(share_rows(own.charges()), cost_columns)
-  )
+  spec head = "Limits in mm, under "
+    + own.draft.stacking.word
+    + " stacking\n"
+    + format_table(limit_rows(own), limit_columns)
+  spec inch_table = "\nThe same limits in inches\n" + format_table(inch_rows(own), limit_columns)
+  spec tail = "\nClearances in mm, checked with those limits\n"
+    + format_table(clearance_rows(own), [])
+    + "\nShares of the cost\n"
+    + format_table(share_rows(own.charges()), cost_columns)
+    + verdict(allocation.gap)
+    + "\n"
+    + expenses_section(allocation)
+  claim result == if with_inches { head + inch_table + tail } else { head + tail }
 
   plan = allocation.plan
   var text = "Limits in mm, under {plan.draft.stacking.word} stacking\n"
   text.add(format_table(limit_rows(plan), limit_columns))
+  if with_inches {
+    text.add("\nThe same limits in inches\n")
+    text.add(format_table(inch_rows(plan), limit_columns))
+  }
+
   text.add("\nClearances in mm, checked with those limits\n")
   text.add(format_table(clearance_rows(plan), []))
   text.add("\nShares of the cost\n")
@@ -101,6 +111,39 @@ fn limit_row(plan: Plan, index: Size) -> Row {
 
   row: Row = [dimension.name, dimension.from.side, in_mm(limits.low), in_mm(limits.high)]
   row + sizing
+}
+
+spec fn shows_inches(row: Row, dimension: Dimension, inches: Span?) -> Bool {
+  row is [name, side, low, high]
+    and name == dimension.name
+    and side == dimension.from.side
+    and if inches is some(span) {
+      low == inch_text(span.low) and high == inch_text(span.high)
+    } else {
+      low == "mm only" and high == "mm only"
+    }
+}
+
+fn inch_rows(plan: Plan) -> List<Row> {
+  claim result.size == 1 + plan.draft.dimensions.size
+  claim result[0] is ["dimension", "side", "low", "high"]
+  claim every index, dimension in plan.draft.dimensions {
+    shows_inches(result[1 + index], dimension, limits_in_inches(plan)[index])
+  }
+
+  var rows: List<Row> = [["dimension", "side", "low", "high"]]
+  for index, inches in limits_in_inches(plan) {
+    rows.push(inch_row(plan.draft.dimensions[index], inches))
+  }
+
+  rows
+}
+
+fn inch_row(dimension: Dimension, inches: Span?) -> Row {
+  claim shows_inches(result, dimension, inches)
+
+  span = inches else return [dimension.name, dimension.from.side, "mm only", "mm only"]
+  [dimension.name, dimension.from.side, in_inches(span.low), in_inches(span.high)]
 }
 
 fn clearance_rows(plan: Plan) -> List<Row> {
