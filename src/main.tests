@@ -1,6 +1,6 @@
 // These tests run the real main on a simulated machine.
 import server/scenarios { CommandResult, run_command, start_command }
-import ./model { Connector, Gap }
+import ./model { Connector, Gap, ticks_within }
 
 const small = """
   curve turned 10um=5 100um=2
@@ -1249,4 +1249,45 @@ test "the connectors with shifts meet every outcome" with scenarios {
   for words in ["kept together", "shifts can move", "  +0.003\n", "  -0.003\n", "  0.000\n"] {
     expect text.contains(words)
   }
+}
+
+fn expect_inches(connector: Connector, report: Str) {
+  limits = printed_limits(connector, report)
+  var inches = limits.map(((low, high)) => (100 * low, 100 * high)), names = List<Text>()
+  for at, part in connector.parts {
+    if part.kind is :mate { continue }
+    names.push("d{at} {connector.side(part.from)}")
+    ticks = printed(report, 1, "d{at}", 2).map(size => micrometers(10.0 * size))
+    if not connector.is_statistical { expect ticks == ticks_within(limits[at]) }
+    if ticks is [low, high] {
+      expect inches[at].0 <= 254 * low <= 254 * high <= inches[at].1
+      inches[at] = (254 * low, 254 * high)
+    }
+  }
+
+  rows = report.split_text("\n\n").list()[1].lines()[2..]
+  expect rows.map(row => row.words().list()[..2].join(" ")) == names
+  expect connector.keeps_in_any_units(limits, inches)
+}
+
+test "--inches adds a table that agrees with the model, and changes nothing else" (seed: Int)
+    with scenarios {
+  connector = if each(false, true) {
+    Connector.with_shifts(seed)
+  } else {
+    Connector(seed, :tangled)
+  }
+
+  command = "- --effort {each(0, 1)}"
+  with_tool(() => {
+    result = run_command("{command} --inches", input: connector.draft())
+    var sections = result.stdout.split_text("\n\n").list()
+    if result.exit_code == 0 {
+      expect sections.remove(1).starts_with("The same limits in inches\n")
+      expect_inches(connector, result.stdout)
+    }
+
+    expect run_command(command, input: connector.draft())
+      == CommandResult { ..result, stdout: sections.join("\n\n") }
+  })
 }

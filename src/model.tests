@@ -281,6 +281,31 @@ pub fn Connector.keeps(self, gap: Gap, limits: [(Int, Int)]) -> Bool {
   true
 }
 
+// The least and the greatest count of 0.0001 in that's within the limits, if there are any.
+pub fn ticks_within(limits: (Int, Int)) -> List<Int> {
+  inside = List
+    .filled_by(1001, at => at - 500)
+    .filter(ticks => 100 * limits.0 <= 254 * ticks <= 100 * limits.1)
+  [inside.first(), inside.last()].filter_map(ticks => ticks)
+}
+
+// Whether every gap is kept whichever sides are made to `inches`, which are hundredths of a µm.
+pub fn Connector.keeps_in_any_units(self, limits: [(Int, Int)], inches: [(Int, Int)]) -> Bool {
+  for mix in 0..2.pow(@sides.size) {
+    made = List.filled_by(@parts.size, at => {
+      is_in_inches = mix / 2.pow(@sides[@parts[at].from]) % 2 == 1
+      if is_in_inches { inches[at] } else { (100 * limits[at].0, 100 * limits[at].1) }
+    })
+
+    for gap in @gaps {
+      scaled = Gap { ..gap, min: gap.min.map(um => 100 * um), max: gap.max.map(um => 100 * um) }
+      if not @keeps(scaled, made) { return false }
+    }
+  }
+
+  true
+}
+
 // The least cost of keeping these gaps, or infinity, given the limits of the first few parts.
 pub fn Connector.least_cost(self, gaps: [Gap], chosen: List<(Int, Int)> = []) -> F64 {
   part = @parts.get(chosen.size) else {
