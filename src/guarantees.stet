@@ -3,6 +3,7 @@ import ./allocation { Effort, allocate }
 import ./chains { Step, leads, start_of }
 import ./conflicts { keeps }
 import ./drafts { Draft, Surface }
+import ./inches { lies_within }
 import ./lengths { Span }
 import ./loops { are_joined, links_of }
 import ./plans { Plan }
@@ -100,6 +101,35 @@ pub proof fn conforming_parts_fit(plan: Plan, places: Map<Surface, Int>, index: 
     clearance.from,
     clearance.to,
   )
+}
+
+spec fn passes_either_gauge(size: Int, limits: Span, inches: Span?) -> Bool {
+  limits.low <= size <= limits.high
+    or (inches is some(ticks) and 25_400 * ticks.low <= 10_000 * size <= 25_400 * ticks.high)
+}
+
+// So do parts that were gauged in inches, or some in inches and some in mm. What's required of
+// `inches` is what `limits_in_inches` claims.
+pub proof fn parts_gauged_in_either_unit_fit(
+  plan: Plan,
+  inches: [Span?],
+  places: Map<Surface, Int>,
+  index: Size,
+) {
+  require plan.draft.stacking == :worst_case and index < plan.draft.clearances.size
+  require inches.size == plan.limits.size
+  require every at, limits in plan.limits { lies_within(inches[at], limits) }
+  require every mate in plan.draft.mates { distance(places, mate.from, mate.to) == 0 }
+  require every at, dimension in plan.draft.dimensions {
+    passes_either_gauge(distance(places, dimension.from, dimension.to), plan.limits[at], inches[at])
+  }
+
+  spec clearance = plan.draft.clearances[index]
+  spec gap = distance(places, clearance.from, clearance.to)
+  claim if clearance.min is some(least) { gap >= least }
+  claim if clearance.max is some(most) { gap <= most }
+
+  conforming_parts_fit(plan, places, index)
 }
 
 proof fn gap_is_within_stack(
