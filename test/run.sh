@@ -49,6 +49,21 @@ expect_exit 1 timeout 60 "$PROGRAM" conflict
 expect_text err "can't be kept together: g0, g1, "
 test "$(tr ',' '\n' < err | wc -l)" -eq 2001
 
+# 160,000 dimensions in one statistical chain with no room to spare. Rounding raises every center by
+# 1.11 um, so most of them have to be narrowed, which mustn't take a pass for each.
+awk 'BEGIN {
+  for (i = 0; i < 160000; i++) print "dimension d" i, "from p." i, "to p." i + 1, "frozen 996um 1016um"
+  print "clearance g from p.0 to p.160000 min 160956mm max 160964mm"
+}' > row
+expect_exit 0 "$PROGRAM" row --stacking statistical
+mv out plain
+expect_exit 0 timeout 60 "$PROGRAM" row --stacking statistical --inches
+sed '/^The same limits in inches$/,/^$/d' out | cmp - plain
+sed -n '/^The same limits in inches$/,/^$/p' out | awk '
+  /^d[0-9]/ { rows++; center += ($3 + $4) * 12700; squares += (($4 - $3) * 12700) ^ 2 }
+  END { exit !(rows == 160000 && sqrt((center - 160960000) ^ 2) + sqrt(squares) <= 4000) }
+' || { echo "the limits in inches lose the clearance"; exit 1; }
+
 expect_exit 2 "$PROGRAM" missing
 expect_text err 'no such file or folder'
 
