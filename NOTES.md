@@ -7,8 +7,8 @@
 - **What if no four-place size lies within the limits,** as can happen if they're 2 µm apart or
   less? Any number would break rule 1, so the row says `mm only` in place of both.
 - **May a limit in inches be tighter than rounding makes it?** Rounding inward moves a dimension's
-  center, which can lose a clearance under statistical stacking. Rule 1 comes first, so dimensions in
-  that chain are narrowed further in inches, even a frozen one if need be. It's taken that each
+  center, which can lose a clearance under statistical stacking. Rule 1 comes first, so dimensions
+  in that chain are narrowed further in inches, even a frozen one if need be. It's taken that each
   side's maker works wholly in one unit, and that the sides needn't use the same one.
 
 ## Rules that must always hold

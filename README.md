@@ -142,6 +142,37 @@ clearances may cost nothing by themselves and much together, so a clearance is r
 figure shows. If none does, though together they add to the cost, the report ends with `No one
 clearance accounts for the cost.`
 
+## Limits in inches
+With `--inches`, the report gains one table after the limits in mm, and is otherwise the same.
+Drafts and clearances stay in mm. For examples/coax.draft it's:
+
+```
+The same limits in inches
+dimension   side       low    high
+nose        plug    0.0733  0.0763
+pin-length  plug    0.0975  0.0994
+recess      socket  0.0780  0.0799
+setback     socket  0.0024  0.0055
+depth       socket  0.0975  0.0994
+barrel      plug    0.1796  0.1803
+bore        socket  0.1808  0.1822
+```
+
+An inch is exactly 25.4 mm. Every clearance is kept whichever sides are made to this table, so it
+may differ from a conversion by hand:
+- **Limits round inward,** the low one up and the high one down, frozen and shifted ones too. `nose`
+  starts at 0.07323 in, and a part of 0.0732 in would be outside its limits in mm.
+- **Limits that are 5 µm apart or less** may round to a single size. At 2 µm or less there may be no
+  four-place size between them, and then the row says `mm only`. Make that dimension to its limits
+  in mm.
+- **Under statistical stacking, a limit may give up more.** Rounding moves a dimension's center by
+  up to 1.27 µm, which a tight clearance may not have to spare. Dimensions in its chain are then
+  narrowed by 0.0001 in at a time, and one that runs out says `mm only`. Within a side, the widest
+  go first and the frozen ones last. This takes each side to be made wholly to one table, apart from
+  such rows, and errs on the safe side where several are in one chain.
+
+The costs are those of the limits in mm. Those in inches are slightly tighter, and aren't priced.
+
 ## Ties
 The order of the lines sets the order of the report's rows, and changes no number. Several sets of
 limits often cost the same, and then tolerances are evened out where that's free. Names, compared by
@@ -158,6 +189,7 @@ only one of two like parts, `bore` and `pin`, can have a cheaper process, `pin` 
 ## Options and exit codes
 - `-` in place of the file reads standard input.
 - `--stacking worst-case` or `--stacking statistical` overrides the draft.
+- `--inches` also gives the limits in inches, as above.
 - `--effort N` lets the search run N times as long. The usual is up to a few seconds. A draft with
   dozens of entangled clearances may need more, above all under statistical stacking. The report
   then says how far above the least its cost may be, and marks unsettled figures with `~`. Hundreds
@@ -203,9 +235,13 @@ happens is only tested.
   placed so that every mate touches. A distance that no dimensions give is taken to be free.
 - The final check never rejects good limits.
 - **The printed limits are the ones that were checked.** The report is printed once, for that draft.
-  Its first three tables hold those limits, their costs and their shifts, each clearance's
-  requirement and range, and each side's share. This stops at the tables' cells: a library lines
-  them up, which is only tested, as are the written chains and the percentages.
+  Its tables hold those limits, their costs and their shifts, each clearance's requirement and
+  range, and each side's share. This stops at the tables' cells: a library lines them up, which is
+  only tested, as are the written chains and the percentages.
+- **Limits in inches lie within those in mm.** Under worst-case stacking, they hold every four-place
+  size that does, a row says `mm only` just if there's none, and parts that pass in either unit have
+  every clearance. `--inches` adds that table, with a row for each dimension, and changes no other
+  byte of an allocation's report.
 - Under worst-case stacking, any parts within those limits have every clearance once they're mated.
   For statistical stacking, the proof stops at the root of the sum of squares.
 - A dimension's cost is the one on its curve, rounded half up, and is charged to its own side. A
@@ -235,5 +271,9 @@ happens is only tested.
   that names them.
 - That tolerances are evened out where that costs nothing, that names settle ties, and that the
   order of the lines changes no number.
+- That under statistical stacking, the limits in inches keep every clearance whichever sides are
+  made to them, and that a chain on one side isn't narrowed without need. This isn't checked again
+  on each run. Small drafts are tried with every choice of sides.
+- That `--inches` changes no limit in mm, message or exit code.
 - That a well-written draft is accepted, that a name or a mate can't be declared twice, and how
   mistakes are listed.
