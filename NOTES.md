@@ -3,7 +3,7 @@
 ## Open questions about the spec
 - **Which way do limits in inches round?** The ticket doesn't say. The nearest 0.0001 in can lie
   outside the limits in mm, and lose a clearance, against rule 1. So they're rounded inward, frozen
-  ones too. Rule 2 holds exactly in mm, since four places can seldom give the same limits.
+  ones too. Rules 2 and 3 are about the limits in mm, which four places can seldom give exactly.
 - **What if no four-place size lies within the limits,** as can happen if they're 2 µm apart or
   less? Any number would break rule 1, so the row says `mm only` in place of both.
 - **May a limit in inches be tighter than rounding makes it?** Rounding inward moves a dimension's

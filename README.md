@@ -238,12 +238,12 @@ happens is only tested.
   Its tables hold those limits, their costs and their shifts, each clearance's requirement and
   range, and each side's share. This stops at the tables' cells: a library lines them up, which is
   only tested, as are the written chains and the percentages.
+- Under worst-case stacking, any parts within those limits have every clearance once they're mated.
+  For statistical stacking, the proof stops at the root of the sum of squares.
 - **Limits in inches lie within those in mm.** Under worst-case stacking, they hold every four-place
   size that does, a row says `mm only` just if there's none, and parts that pass in either unit have
   every clearance. `--inches` adds that table, with a row for each dimension, and changes no other
   byte of an allocation's report.
-- Under worst-case stacking, any parts within those limits have every clearance once they're mated.
-  For statistical stacking, the proof stops at the root of the sum of squares.
 - A dimension's cost is the one on its curve, rounded half up, and is charged to its own side. A
   side's share is the sum of its charges, and the shares add up to the total.
 
