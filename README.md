@@ -207,6 +207,8 @@ only one of two like parts, `bore` and `pin`, can have a cheaper process, `pin` 
 | 3 | The report couldn't be written. |
 
 ## What's proved, and what isn't
+"Limits" here are those in mm, unless it says inches.
+
 The searches for chains, limits and shifts aren't proved. Their answers are **checked on every
 run,** in exact integers, by checks that are proved to be right and that no report can bypass. If an
 answer ever failed one, the command would stop with a panic, and print no limits. That this never
@@ -217,20 +219,22 @@ happens is only tested.
   whole micrometer that's no further off than its `shift` allows.
 - A clearance that needs a shift is only accepted if some allowed limits keep it.
 - Clearances that are refused together can't all be kept by any limits that the draft allows.
-- A clearance that's refused for its chains doesn't have exactly one dimension chain.
+- A clearance that's refused for having no dimension chain, or two, doesn't have exactly one.
 
 **Proved,** for every run that doesn't panic:
 - **The draft is the one that you wrote.** It has one dimension, mate or clearance for each such
   line of the input, with that line's names and numbers. Each dimension's curve has the points that
   were written, and no line is passed over. The stacking is the option's, or else the draft's. This
   starts from each line's words: splitting the text into lines, words and comments is only tested.
-- **A draft is refused only for its clearances or its loops,** once it's been read and isn't empty.
-  The clearances that are refused are exactly those that have no dimension chain, have two chains,
-  or can't be kept by any limits that the draft allows, shifted or not. If there are none, the
-  dimensions that are refused are exactly those on loops. Each gets a message with its name, in the
-  draft's order, and then no report is printed. The rest of a message, and writing it out, are only
-  tested. The one other ground is clearances that can't be kept together, in a draft with a `shift`.
-  So at any effort, a draft that can be met is never refused.
+- **A draft that can be met is never refused,** at any effort, once it's been read and isn't empty.
+  There are just three grounds. The first that applies is given, and no report is printed:
+  1. Clearances that have no dimension chain, have two, or can't be kept by any limits that the
+     draft allows, shifted or not.
+  2. Dimensions that are on loops.
+  3. Clearances that can't be kept together, in a draft with a `shift`.
+
+  For the first two, exactly those at fault get a message with their name, in the draft's order. The
+  rest of a message, and writing it out, are only tested.
 - **The parts can be assembled.** Whatever size each dimension is made to, the surfaces can be
   placed so that every mate touches. A distance that no dimensions give is taken to be free.
 - The final check never rejects good limits.
@@ -239,11 +243,13 @@ happens is only tested.
   range, and each side's share. This stops at the tables' cells: a library lines them up, which is
   only tested, as are the written chains and the percentages.
 - Under worst-case stacking, any parts within those limits have every clearance once they're mated.
-  For statistical stacking, the proof stops at the root of the sum of squares.
-- **Limits in inches lie within those in mm.** Under worst-case stacking, they hold every four-place
-  size that does, a row says `mm only` just if there's none, and parts that pass in either unit have
-  every clearance. `--inches` adds that table, with a row for each dimension, and changes no other
-  byte of an allocation's report.
+  Under statistical stacking, only the root of the sum of squares is proved to keep each clearance,
+  and a given pair of parts may miss it.
+- **Limits in inches lie within those in mm,** and their table has a row for each dimension. For the
+  same limits in mm, `--inches` changes nothing else in the report.
+- Under worst-case stacking, parts that pass in either unit have every clearance. The limits in
+  inches then take in every four-place size within those in mm, and a row says `mm only` only if
+  there's no such size.
 - A dimension's cost is the one on its curve, rounded half up, and is charged to its own side. A
   side's share is the sum of its charges, and the shares add up to the total.
 
@@ -272,8 +278,11 @@ happens is only tested.
 - That tolerances are evened out where that costs nothing, that names settle ties, and that the
   order of the lines changes no number.
 - That under statistical stacking, the limits in inches keep every clearance whichever sides are
-  made to them, and that a chain on one side isn't narrowed without need. This isn't checked again
-  on each run. Small drafts are tried with every choice of sides.
+  made to them. This isn't checked again on each run. Small drafts are tried with every choice of
+  sides.
+- That a draft with one side has no limit in inches narrowed, if rounding inward keeps its
+  clearances. Where it doesn't, more may be narrowed than is needed, and a frozen dimension isn't
+  always left until last. REVIEWS.md has examples.
 - That `--inches` changes no limit in mm, message or exit code.
 - That a well-written draft is accepted, that a name or a mate can't be declared twice, and how
   mistakes are listed.
