@@ -64,3 +64,83 @@ README.md or NOTES.md allows each of these, so they aren't counted as bugs.
 - **A maker who mixes the two tables within one side can miss a statistical clearance.** In a fifth
   or so of the tight drafts, making one dimension in mm and the rest in inches did, by 0.01 µm in the
   one that was worked out. The report doesn't say that a side has to keep to one table.
+
+## 2027-01-07, of a695e8b
+A second look, where the first didn't go. One more bug, in the ranking. No run lost a clearance, got
+a total wrong, or panicked. Inches weren't tried again, and the bug in them above is still there.
+
+### What was tried
+- 18,500 drafts of 5 to 11 dimensions, many with most of them shifting by up to 200 µm, against a
+  separate exact solver, at efforts 0 and 1: the cost and its gap, each clearance's figures and their
+  margins, who's left out of the ranking, the least shifts, evening out and ties.
+- 9,800 drafts of 14 to 28 dimensions, against the same draft said another way (renamed, clearances
+  reversed, a min and a max on separate lines), and against a next edition that freezes half of the
+  printed limits. 2,200 conflicts among them were each real, with no clearance to spare.
+- The ranking of up to 1,000 pins on a body that shifts, against really dropping a clearance.
+- 54 large drafts for speed: 500 dimensions on 10 mm curves, pitches that add up, and a clearance
+  between every two of 50 pins. The slowest took 10 seconds, and the largest 560 MB.
+- Odd text: other ways to write a number, invisible characters, names that look alike, `#` inside a
+  name, UTF-16, the same draft twice, and one that's cut short.
+
+### Bug: the report says that no one clearance accounts for the cost, when one does
+It happens in a draft with a `shift` and some hundreds of linked clearances, at the usual effort.
+Take these lines, and repeat the last two for N from 1 to 500:
+
+    curve turned 5um=0.90 10um=0.52 25um=0.24 50um=0.14
+    curve molded 10um=50 20um=20 100um=5
+    dimension body from plug.face to plug.seat nominal 8mm curve molded shift -200um 200um
+    clearance reach from plug.face to plug.seat min 7.98mm
+    clearance fit from plug.face to plug.seat max 8.02mm
+    dimension pinN from plug.seat to plug.tipN nominal 3mm curve turned
+    clearance tipN from plug.face to plug.tipN min 10.8mm max 11.2mm
+
+**The right answer** ranks `reach` and `fit`, each with 12.1875 saved if dropped. Deleting either
+line takes the total from 90.0000 to 77.8125, and `--effort 30` prints just that, in 6 seconds.
+README.md says that a clearance is ranked if either figure shows, and that a search that's cut short
+marks its unsettled figures with `~`.
+
+**The program** prints no ranking, no `~` and no hint that more effort would help. It ends:
+
+    total  90.0000
+    That is the least possible cost.
+
+    No one clearance accounts for the cost.
+
+NOTES.md lets a ranking that's cut short go by the figures that were found. But nothing here says
+that it was cut short, so the group is told, as a fact, that no one clearance is worth relaxing. It's
+the same with 350 pins, though not with 300, and with 500 at `--effort 3`.
+
+At `--effort 0`, four lines are enough. This ends with the same two sentences, though deleting `fit`
+takes the total from 0.5200 to 0.1400:
+
+    curve turned 5um=0.90 10um=0.52 25um=0.24 50um=0.14
+    dimension pin from plug.0 to plug.tip nominal 8mm curve turned shift -100um 100um
+    clearance reach from plug.0 to plug.tip min 7.99mm
+    clearance fit from plug.0 to plug.tip max 8.01mm
+
+### For the owner to decide
+README.md or NOTES.md allows each of these, so they aren't counted as bugs.
+- **A ranking that's cut short can leave out the dearest clearances altogether.** Give the draft
+  above 250 pins, each with `min 10.9mm max 11.1mm`. Just `reach` and `fit` save anything, 2.8125
+  each, but the table lists the 250 tips at `~0.0000`, and not those two. Its last line only warns of
+  the figures marked `~`. Should it list every clearance whose saving is unsettled?
+- **A size can move though the same cost can be had without moving it.** That was so in 27 of 1,882
+  drawn drafts where something shifted. Here `nose` shifts by -0.001 and `barrel` by +0.005, for
+  0.4080. Take the `shift` off `nose`, and `barrel` shifts by +0.004, also for 0.4080. The shifts are
+  only the least for the printed tolerances. Since a move means new drawings, should a tie in cost
+  go to the tolerances that need less shifting?
+
+      curve turned 5um=0.90 10um=0.52 25um=0.24 50um=0.14
+      dimension nose from plug.0 to plug.1 nominal 3.68mm curve turned shift -200um 0um
+      dimension barrel from plug.1 to plug.2 nominal 3.431mm curve turned shift -100um 100um
+      clearance front from plug.0 to plug.1 max 3.713mm
+      clearance whole from plug.0 to plug.2 min 7.047mm max 7.184mm
+
+- **A mistyped surface in a mate can hide a loop.** These parts can't go together, and with
+  `socket.1` in the last line they're refused. With the letter in `socket.l`, they get their report.
+  Should a mate be refused, or warned of, if no other line names one of its surfaces?
+
+      dimension a from plug.0 to plug.1 frozen 8mm 8.1mm
+      dimension b from socket.0 to socket.1 frozen 7mm 7.1mm
+      mate plug.0 socket.0
+      mate plug.1 socket.l
