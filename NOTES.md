@@ -1,15 +1,7 @@
 # Notes
 
 ## Open questions about the spec
-- **Which way do limits in inches round?** The ticket doesn't say. The nearest 0.0001 in can lie
-  outside the limits in mm, and lose a clearance, against rule 1. So they're rounded inward, frozen
-  ones too. Rules 2 and 3 are about the limits in mm, which four places can seldom give exactly.
-- **What if no four-place size lies within the limits,** as can happen if they're 2 µm apart or
-  less? Any number would break rule 1, so the row says `mm only` in place of both.
-- **May a limit in inches be tighter than rounding makes it?** Rounding inward moves a dimension's
-  center, which can lose a clearance under statistical stacking. Rule 1 comes first, so dimensions
-  in that chain are narrowed further in inches, even a frozen one if need be. It's taken that each
-  side's maker works wholly in one unit, and that the sides needn't use the same one.
+None.
 
 ## Rules that must always hold
 1. Parts made to the printed limits keep every clearance, under the stacking that was asked for.
@@ -32,7 +24,8 @@
     ignoring signs. Where that ties, the first name shifts least, then the next, and so on.
 13. Clearances that are named as a set can't be kept together, but could be without any one of them.
 14. A draft with no `shift` gets the answer that it got before there were shifts, just as fast.
-15. Limits in inches lie within those in mm. Rule 1 holds whichever sides are made to them.
+15. Limits in inches lie within those in mm. Rule 1 holds whichever sides are made to them, so long
+    as each side works to one table. Rules 2 and 3 are about the limits in mm.
 16. `--inches` adds its table and changes nothing else, and a run without it does no work for it.
 
 ## Other rules
@@ -71,9 +64,15 @@
 - Whether shifting lowers the cost is judged on unrounded costs, as "least" is, so a saving of
   0.000001 is enough. But if rounding would then print a higher total than the draft gets without
   its shifts, nothing shifts, and the report says how far above the least that may be.
+- A tie in cost needn't go to the tolerances that need less shifting.
 - A saving of less than 0.000001, which the report couldn't show, isn't looked for.
 - A fixed cost that's added to every point of a curve changes no limits, and no clearance's figures.
 - A statistical range is printed rounded outward. The percentages are rounded to add up to 100.
 - A clearance that costs less than 0.00005 by itself is left out of the ranking, unless the draft
   has a `shift` and dropping the clearance saves that much. If a search is cut short, the ranking
   goes by the figures that it found.
+- Limits in inches round inward, frozen ones too, since the nearest 0.0001 in can lose a clearance.
+- If no four-place size lies within a dimension's limits, its row in inches says `mm only`.
+- Where rounding inward would lose a statistical clearance, dimensions in its chain are narrowed
+  further in inches, even a frozen one if need be.
+- Each side's maker works wholly to one table, but the sides needn't use the same one.
