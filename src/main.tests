@@ -672,6 +672,52 @@ test "clearances that stand in for each other may leave none to rank" with scena
   })
 }
 
+const pin_held_both_ways = """
+  curve turned 5um=0.90 10um=0.52 25um=0.24 50um=0.14
+  dimension pin from plug.0 to plug.tip nominal 8mm curve turned shift -100um 100um
+  clearance reach from plug.0 to plug.tip min 7.99mm
+  clearance fit from plug.0 to plug.tip max 8.01mm
+  """
+
+test "a clearance whose saving is unsettled is ranked, and marked" with scenarios {
+  head = """
+    Limits in mm, under worst-case stacking
+    dimension  side    low   high  tolerance    cost  shift
+    pin        plug  7.990  8.010     ±0.010  0.5200  0.000
+
+    Clearances in mm, checked with those limits
+    clearance  required        at worst        chain
+    reach      at least 7.990  7.990 to 8.010  +pin
+    fit        at most 8.010   7.990 to 8.010  +pin
+
+    Shares of the cost
+    side     cost   share
+    plug   0.5200  100.0%
+    total  0.5200
+    That is the least possible cost.
+
+    Clearances that are most expensive to keep
+    clearance  saved if dropped  cost by itself
+
+    """
+  usual = """
+    reach                0.3800          0.0000
+    fit                  0.3800          0.0000
+
+    """
+  hasty = """
+    reach               ~0.0000          0.0000
+    fit                 ~0.0000          0.0000
+    A figure marked ~ may be off by up to 0.3800.
+
+    """
+  with_tool(() => {
+    expect run_command("-", input: pin_held_both_ways) == CommandResult { stdout: head + usual }
+    expect run_command("- --effort 0", input: pin_held_both_ways)
+      == CommandResult { stdout: head + hasty }
+  })
+}
+
 test "a shift that would raise the printed total isn't made, and the gap says so" with scenarios {
   // With a shift, 5 and 10 would cost 0.000067 and 0, which prints as 0.0001. Without, 6 and 8 cost
   // 0.000033 and 0.000044, which both print as nothing.
