@@ -66,7 +66,7 @@ test "with shifts, each figure is within its margin of trying every way" (seed: 
     if_dropped = with_all - least_shifted_cost_keeping(shifting, other => other != row)
     by_itself = least_shifted_cost_keeping(shifting, other => other == row) - with_none
     expense = expenses.first_where(each => each.clearance == row) else {
-      expect by_itself == 0.0 and (if_dropped == 0.0 or max_work < Int.max_value())
+      expect by_itself == 0.0 and if_dropped == 0.0
       continue
     }
 

@@ -1112,6 +1112,22 @@ fn expect_report(connector: Connector, report: Str) {
   }
 }
 
+// A gap is only left out if neither figure would show, and only a figure marked ~ may be off.
+fn expect_honest_ranking(connector: Connector, report: Str) {
+  lines = report.split_text("\n\n").list()[3].lines()
+  margin = printed(report.replace(".\n", "\n"), 3, "A figure", 0).first() else 0.0
+  (with_all, with_none) = (connector.least_cost(connector.gaps), connector.least_cost([]))
+  for at, gap in connector.gaps {
+    saved = with_all - connector.least_cost(connector.gaps[..at] + connector.gaps[at + 1..])
+    line = lines.first_where(each => each.starts_with("g{at} ")) else "g{at} 0 0"
+    for column, exact in [saved, connector.least_cost([gap]) - with_none] {
+      word = line.words().list()[1 + column]
+      figure = word.trim_prefix("~").to_float() else panic("the line has two figures")
+      expect figure.is_near(exact, 0.00005 + if word.starts_with("~") { margin } else { 0.0 })
+    }
+  }
+}
+
 // Just the parts that have a shift print one, and those are the least.
 fn expect_least_shifts(connector: Connector, report: Str) {
   limits = printed_limits(connector, report)
@@ -1276,6 +1292,7 @@ fn expect_agreement_on_shifts(connector: Connector) -> CommandResult {
     expect_worth_shifting(connector, result.stdout, effort)
   }
 
+  expect_honest_ranking(connector, hasty.stdout)
   usual
 }
 
