@@ -27,6 +27,8 @@ None.
 15. Limits in inches lie within those in mm. Rule 1 holds whichever sides are made to them, so long
     as each side works to one table. Rules 2 and 3 are about the limits in mm.
 16. `--inches` adds its table and changes nothing else, and a run without it does no work for it.
+17. At any effort, a clearance that's left out of the ranking really saves and costs less than
+    0.00005, which is too little to show.
 
 ## Other rules
 - A side that's mated at two surfaces, with no dimensions between them, is on no loop and is
@@ -68,9 +70,7 @@ None.
 - A saving of less than 0.000001, which the report couldn't show, isn't looked for.
 - A fixed cost that's added to every point of a curve changes no limits, and no clearance's figures.
 - A statistical range is printed rounded outward. The percentages are rounded to add up to 100.
-- A clearance that costs less than 0.00005 by itself is left out of the ranking, unless the draft
-  has a `shift` and dropping the clearance saves that much. If a search is cut short, the ranking
-  goes by the figures that it found.
+- If a search is cut short, the ranking's order goes by the figures that it found.
 - Limits in inches round inward, frozen ones too, since the nearest 0.0001 in can lose a clearance.
 - If no four-place size lies within a dimension's limits, its row in inches says `mm only`.
 - Where rounding inward would lose a statistical clearance, dimensions in its chain are narrowed

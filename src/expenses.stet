@@ -13,6 +13,8 @@ const relaxations_to_start_afresh = 4
 // The true amount is within `margin` of this one. That's 0 unless a search was cut short.
 pub data Estimate { amount: F64, margin: F64 }
 
+fn Estimate.most(self) -> F64 { @amount + @margin }
+
 pub data Expense {
   clearance: Int,        // its position in the draft
   if_dropped: Estimate,  // what would be saved without this row
@@ -35,6 +37,9 @@ pub fn rank(
     (relaxation, relaxing_work) = first_relaxation(group.problem)
     for at, row in group.rows {
       share = max_work / row_count
+
+      // A search that's cut short can only put this too high. Nor can dropping the row save more:
+      // taking the tighter of each item's picks, without the row and with it alone, fits every row.
       by_itself = cost_by_itself(group.problem, at, share)
       if not is_printable(by_itself.amount) { continue }
       var if_dropped = if share >= relaxations_to_start_afresh * relaxing_work {
@@ -52,7 +57,8 @@ pub fn rank(
 }
 
 // The same, with the shifts chosen afresh for each figure. A row that costs nothing by itself may
-// now save something if it's dropped, since it held a shift back.
+// now save something if it's dropped, since it held a shift back. So it's only left out if even the
+// most that it might save wouldn't show.
 pub fn rank_with_shifts(
   whole: Shifting,
   solution: Solution,
@@ -68,7 +74,7 @@ pub fn rank_with_shifts(
     for at, row in part.rows {
       by_itself = cost_by_itself(widest, at, share)
       if_dropped = Estimate { ..savings[at], margin: max(savings[at].margin, solution.gap) }
-      if is_printable(by_itself.amount) or is_printable(if_dropped.amount) {
+      if is_printable(by_itself.amount) or is_printable(savings[at].most()) {
         expenses.push(Expense { clearance: clearances[row], if_dropped, by_itself })
       }
     }
@@ -94,12 +100,15 @@ fn savings_with_shifts(shifting: Shifting, picks: [Int], max_work: Int) -> List<
   held = shifting.held_for(picks)
   held_relaxation = if has_tug { first_relaxation(held).0 } else { none }
   List.filled_by(shifting.rooms.size, row => {
-    most = quick_saving_without(copy widest, copy widest_relaxation, row, picks, max_work / 2)
-    relaxation = copy held_relaxation else return most
+    best = quick_saving_without(copy widest, copy widest_relaxation, row, picks, max_work / 2)
+    relaxation = copy held_relaxation else return best
     least = quick_saving_without(copy held, relaxation, row, picks, max_work / 2)
-    margin = most.amount + most.margin - least.amount
-    Estimate { amount: least.amount, margin: if margin < unprintable { 0.0 } else { margin } }
+    between(least.amount, best.most())
   })
+}
+
+fn between(least: F64, most: F64) -> Estimate {
+  Estimate { amount: least, margin: if most - least < unprintable { 0.0 } else { most - least } }
 }
 
 // Whether it comes to at least 0.0001 once it's rounded.
