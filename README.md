@@ -142,6 +142,10 @@ clearances may cost nothing by themselves and much together, so a clearance is r
 figure shows. If none does, though together they add to the cost, the report ends with `No one
 clearance accounts for the cost.`
 
+At any effort, a clearance is only left out of the ranking if both figures are known to be too small
+to show. So a search that's cut short may list some at `~0.0000`, which could be the dearest of all.
+Among hundreds of clearances, those that seem to hold the most cost in place get extra work.
+
 ## Limits in inches
 With `--inches`, the report gains one table after the limits in mm, and is otherwise the same.
 Drafts and clearances stay in mm. For examples/coax.draft it's:

@@ -10,6 +10,11 @@ import ./solver { Solution, solve }
 // Solving a group afresh takes up to three relaxations from nothing, and needs work for its search.
 const relaxations_to_start_afresh = 4
 
+// A second look has work for at least this many rows. With fewer than `many_rows`, each would get
+// little more than it had at first.
+const second_looks = 3
+const many_rows = 48
+
 // The true amount is within `margin` of this one. That's 0 unless a search was cut short.
 pub data Estimate { amount: F64, margin: F64 }
 
@@ -70,7 +75,9 @@ pub fn rank_with_shifts(
   var expenses = List<Expense>()
   for part in parts {
     (share, widest) = (max_work / row_count, part.shifting.widest())
-    savings = savings_with_shifts(part.shifting, part.items.map(at => solution.picks[at]), share)
+    picks = part.items.map(at => solution.picks[at])
+    var savings = savings_with_shifts(part.shifting, picks, share)
+    look_again(part.shifting, picks, edit savings, share * part.rows.size / 2)
     for at, row in part.rows {
       by_itself = cost_by_itself(widest, at, share)
       if_dropped = Estimate { ..savings[at], margin: max(savings[at].margin, solution.gap) }
@@ -88,10 +95,10 @@ fn savings_with_shifts(shifting: Shifting, picks: [Int], max_work: Int) -> List<
   widest = shifting.widest()
   (widest_relaxation, relaxing_work) = first_relaxation(widest)
   if max_work >= relaxations_to_start_afresh * relaxing_work {
-    return List.filled_by(shifting.rooms.size, row => {
-      solution = shift_solver.solve(shifting, picks, max_work, dropped: row)
-      Estimate { amount: shifting.saving(picks, solution.picks), margin: solution.gap }
-    })
+    return List.filled_by(
+      shifting.rooms.size,
+      row => saving_afresh(shifting, [row], picks, max_work).0,
+    )
   }
 
   // It's at least what's saved with the shifts as they are, and at most what would be if each row
@@ -105,6 +112,50 @@ fn savings_with_shifts(shifting: Shifting, picks: [Int], max_work: Int) -> List<
     least = quick_saving_without(copy held, relaxation, row, picks, max_work / 2)
     between(least.amount, best.most())
   })
+}
+
+// Where many rows share the work, none gets enough to find what it saves by holding a shift back.
+// So this spends `max_work` more on the unsettled savings, likeliest first.
+fn look_again(shifting: Shifting, picks: [Int], edit savings: [Estimate], max_work: Int) {
+  unsettled = List.filled_by(savings.size, row => row).filter(row => savings[row].margin > 0.0)
+  if savings.size < many_rows or unsettled.is_empty() or not shifting.has_tug() { return }
+  (share, relaxing_work) = (max_work / second_looks, first_relaxation(shifting.widest()).1)
+  least_work = relaxations_to_start_afresh * relaxing_work
+  if share < least_work { return }
+
+  // No row saves more than dropping it with others would, and that's often nothing.
+  blame = shifting.blame(picks, share)
+  blameless = unsettled.filter(row => blame[row] == 0.0)
+  var work = 0
+  if not blameless.is_empty() {
+    (together, spent) = saving_afresh(shifting, blameless, picks, share)
+    for row in blameless { savings[row] = savings[row].within(0.0, together.most()) }
+    work += spent
+  }
+
+  for row in unsettled.sorted_by(row => -blame[row]) {
+    if work >= max_work { return }
+    if savings[row].margin == 0.0 { continue }
+    (saving, spent) = saving_afresh(shifting, [row], picks, share)
+    savings[row] = savings[row].within(saving.amount, saving.most())
+    work += max(spent, least_work)
+  }
+}
+
+// What dropping all of these rows would save, and the work that it took to find.
+fn saving_afresh(
+  shifting: Shifting,
+  dropped: [Int],
+  picks: [Int],
+  max_work: Int,
+) -> (Estimate, Int) {
+  solution = shift_solver.solve(shifting, picks, max_work, Set.of(dropped))
+  (Estimate { amount: shifting.saving(picks, solution.picks), margin: solution.gap }, solution.work)
+}
+
+// Narrows down a saving, whose amount is the least that it can be.
+fn Estimate.within(self, least: F64, most: F64) -> Estimate {
+  between(max(@amount, least), min(@most(), most))
 }
 
 fn between(least: F64, most: F64) -> Estimate {

@@ -78,3 +78,38 @@ test "with shifts, each figure is within its margin of trying every way" (seed: 
     }
   }
 }
+
+// Repeats the last row until there are enough rows for a second look.
+fn with_many_rows(take shifting: Shifting) -> Shifting {
+  last = shifting.rooms.size - 1
+  while 0 < shifting.rooms.size < many_rows {
+    for edit item in shifting.items {
+      if item.rows.has(last) { item.rows.push(shifting.rooms.size) }
+    }
+
+    shifting.rooms.push(shifting.rooms[last])
+    shifting.windows.push(shifting.windows[last])
+  }
+
+  shifting
+}
+
+test "a second look keeps each saving within its margin, and settles it given the work" (
+  seed: Int,
+) {
+  (few, max_work) = (small_shifting(seed), each(100_000, 1_000_000, 1_000_000_000))
+  many = with_many_rows(few)
+  picks = shift_solver.solve(many, many.widest().tightest(), Int.max_value()).picks
+  var savings = savings_with_shifts(many, picks, 0)
+  look_again(many, picks, edit savings, max_work)
+  for row, saving in savings {
+    exact = if row >= few.rooms.size - 1 {
+      0.0
+    } else {
+      least_shifted_cost(few) - least_shifted_cost_keeping(few, other => other != row)
+    }
+
+    expect saving.amount - 1e-9 <= exact <= saving.most() + 1e-9
+    if max_work == 1_000_000_000 and many.has_tug() { expect saving.margin == 0.0 }
+  }
+}

@@ -6,9 +6,14 @@ import ./shift_search
 import ./shifting { Shifting }
 import ./solver { Solution }
 
-// `start` has to fit, and a part keeps those picks unless others are cheaper. The row `dropped` is
-// left out.
-pub fn solve(shifting: Shifting, start: [Int], max_work: Int, dropped: Int? = none) -> Solution {
+// `start` has to fit, and a part keeps those picks unless others are cheaper. The `dropped` rows
+// are left out.
+pub fn solve(
+  shifting: Shifting,
+  start: [Int],
+  max_work: Int,
+  dropped: Set<Int> = Set(),
+) -> Solution {
   var solution = Solution { picks: start, gap: 0.0, work: 0 }
   parts = shifting.split(dropped)
   for done, part in parts {

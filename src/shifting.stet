@@ -82,6 +82,33 @@ pub fn Shifting.held_for(self, picks: [Int]) -> Problem {
   Problem { items: @items, budgets: @budgets_at(linkage) }
 }
 
+// Guesses how much of the picks' cost is down to each row. An item's cost is shared among the rows
+// that keep it from its next cheaper choice, dearest items first, until the work runs out.
+pub fn Shifting.blame(self, picks: [Int], max_work: Int) -> List<F64> {
+  (loads, spreads) = (@loads(picks), @spreads_for(picks))
+  picked = List.filled_by(picks.size, index => @items[index].choices[picks[index]])
+  var linkage = Linkage(@windows), blame = List.filled(@rooms.size, 0.0)
+  for index in List.filled_by(picks.size, index => index).sorted_by(index => -picked[index].cost) {
+    (item, choice) = (@items[index], picked[index])
+    cheaper = item.choices.first_where(each => each.cost < choice.cost) else continue
+    var wanted = copy spreads, culprits = List<Int>()
+    for row in item.rows {
+      wanted[row] = @rooms[row].spread_for(loads[row] + cheaper.load - choice.load)
+    }
+
+    while linkage.work < max_work and linkage.settle(@windows, wanted) is some(jam) {
+      for stop in jam.stops {
+        wanted[stop.window] = spreads[stop.window]
+        culprits.push(stop.window)
+      }
+    }
+
+    for row in culprits { blame[row] += choice.cost / F64(culprits.size) }
+  }
+
+  blame
+}
+
 // Gives up each micrometer that saves nothing, so that no size has to move for it.
 pub fn Shifting.trim(self, edit picks: Picks) {
   for index, item in @items {
@@ -93,12 +120,13 @@ pub fn Shifting.trim(self, edit picks: Picks) {
 // `items` and `rows` say where the part's own stand in the whole.
 pub data Part { shifting: Shifting, items: List<Int>, rows: List<Int> }
 
-// Splits it into parts that can be solved apart, smallest first. It leaves out the row `dropped`,
+// Splits it into parts that can be solved apart, smallest first. It leaves out the `dropped` rows,
 // and rows that the loosest picks fit with any shifts.
-pub fn Shifting.split(self, dropped: Int? = none) -> List<Part> {
+pub fn Shifting.split(self, dropped: Set<Int> = Set()) -> List<Part> {
   needed = @spreads_for(@items.map(item => item.choices.size - 1))
-  is_kept =
-    List.filled_by(needed.size, row => { row != dropped and @rooms[row].spreads.low < needed[row] })
+  is_kept = List.filled_by(needed.size, row => {
+    not dropped.has(row) and @rooms[row].spreads.low < needed[row]
+  })
 
   // Rows are numbered after the items.
   var sets = UnionFind.new()

@@ -2,7 +2,7 @@
 // cost, by holding a shift back. They have to be ranked first, with what deleting them saves.
 import error
 import random
-import ./reports { Report, check, numbers_after }
+import ./reports { check, numbers_after }
 import ./standards { Clearance, Dimension, Point, Standard }
 
 fn main() {
@@ -11,21 +11,18 @@ fn main() {
     report = reports.run(standard, effort: 1, timeout: 60s)
     heading = report.lines.find("Clearances that are most expensive to keep")
       else fail error.other("seed {seed}: nothing is ranked")
-    first_two = report.lines[heading + 2..].first_items(2)
+    first_two = report.lines[heading + 2..].first_items(2).map(line => line.replace("~", ""))
+
+    // The two are mirror images, so deleting either saves the same.
+    others = standard.clearances[..dearest[0]] + standard.clearances[dearest[0] + 1..]
+    without = reports.run(Standard { ..standard, clearances: others }, effort: 1, timeout: 60s)
+    saved = report.cost - without.cost
     for at in dearest {
-      row = first_two.first_where(line => line.starts_with("g{at} "))
+      figure = numbers_after(first_two, "g{at} ").first()
         else fail error.other("seed {seed}: g{at} isn't ranked first")
-      check_saving(standard, report, at, row)
+      check(figure.is_near(saved, 0.01 * saved), "seed {seed}: g{at} saves {saved}, not {figure}")
     }
   }
-}
-
-fn check_saving(standard: Standard, report: Report, at: Int, row: Str) {
-  others = standard.clearances[..at] + standard.clearances[at + 1..]
-  without = reports.run(Standard { ..standard, clearances: others }, effort: 1, timeout: 60s)
-  figure = numbers_after([row.replace("~", "")], "g{at} ")[0]
-  saved = report.cost - without.cost
-  check(figure.is_near(saved, 0.01 * saved), "g{at} is said to save {figure}, and not {saved}")
 }
 
 // Also returns the positions of the two clearances that hold the body. In half of the standards,
