@@ -287,6 +287,43 @@ test "a repeated mate is a bad line, and not two competing chains" with scenario
   })
 }
 
+fn warning(line: Int, surface: Str) -> Text {
+  "tolerances: line {line}: warning: no other line names {surface}\n"
+}
+
+const mistyped_mate = """
+  dimension a from plug.0 to plug.1 frozen 8mm 8.1mm
+  dimension b from socket.0 to socket.1 frozen 7mm 7.1mm
+  mate plug.0 socket.0
+  mate plug.1 socket.l
+  """
+
+test "a mistyped surface in a mate gets a warning, and the same report" with scenarios {
+  stdout = """
+    Limits in mm, under worst-case stacking
+    dimension  side      low   high  tolerance  cost
+    a          plug    8.000  8.100     frozen
+    b          socket  7.000  7.100     frozen
+
+    Clearances in mm, checked with those limits
+    clearance  required  at worst  chain
+
+    Shares of the cost
+    side      cost  share
+    plug    0.0000      -
+    socket  0.0000      -
+    total   0.0000
+    That is the least possible cost.
+
+    No clearance adds to the cost.
+
+    """
+  with_tool(() => {
+    expect run_command("-", input: mistyped_mate)
+      == CommandResult { stdout, stderr: warning(4, "socket.l") }
+  })
+}
+
 test "a low limit may be negative, and a clearance across a wall guards it" with scenarios {
   input = """
     curve molded 10um=2 510um=1
