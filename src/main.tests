@@ -324,6 +324,35 @@ test "a mistyped surface in a mate gets a warning, and the same report" with sce
   })
 }
 
+test "warnings come in the order written, and only a surface's own place in a line counts"
+    with scenarios {
+  input = """
+    # cap.b is only named here, and as a curve, a dimension and a clearance.
+    mate seal.z cap.b
+
+    curve cap.b 10um=1
+    dimension cap.b from plug.0 to plug.1 nominal 1mm curve cap.b
+    mate socket.0 plug.1
+    mate ring.0 plug.0
+    mate ring.0 cap.a  # seal.z
+    clearance cap.b from plug.0 to socket.0 min 0mm
+    """
+  with_tool(() => {
+    expect run_command("-", input: input.replace("\n", each("\n", "\r\n", "\u{2028}"))).stderr
+      == warning(2, "seal.z") + warning(2, "cap.b") + warning(8, "cap.a")
+  })
+}
+
+test "a draft that gets no report gets no warning" with scenarios {
+  with_tool(() => {
+    expect run_command("-", input: "{mistyped_mate}\nmate plug.1 socket.1")
+      == failure(1, [on_loop("a", "plug.0", "plug.1"), on_loop("b", "socket.0", "socket.1")])
+    expect run_command("-", input: "{mistyped_mate}\nmate")
+      == failure(2, ["line 5: expected: mate SURFACE SURFACE"])
+    expect run_command("-", input: "mate a.0 b.0") == failure(2, ["the draft has no dimensions"])
+  })
+}
+
 test "a low limit may be negative, and a clearance across a wall guards it" with scenarios {
   input = """
     curve molded 10um=2 510um=1
@@ -1241,6 +1270,10 @@ fn repeated_mates(connector: Connector) -> List<Text> {
   messages
 }
 
+fn warnings_for(connector: Connector) -> Text {
+  connector.lone_surfaces().map(((line, surface)) => warning(line, surface)).join("")
+}
+
 fn expect_agreement(connector: Connector) {
   var refusals = List<(Int, Text)>()
   for at, gap in connector.gaps {
@@ -1264,11 +1297,11 @@ fn expect_agreement(connector: Connector) {
     return
   }
 
-  expect_refusals(connector, refusals, result.stderr.lines())
   if refusals.is_empty() {
-    expect result.exit_code == 0
+    expect result.exit_code == 0 and result.stderr == warnings_for(connector)
     expect_report(connector, result.stdout)
   } else {
+    expect_refusals(connector, refusals, result.stderr.lines())
     expect result.exit_code == 1 and result.stdout == ""
   }
 }
@@ -1292,7 +1325,7 @@ test "with no clearances, just repeated mates and then loops are refused" (seed:
 
     result = run_command("-", input: connector.draft())
     if connector.on_loops().is_empty() {
-      expect result.exit_code == 0
+      expect result.exit_code == 0 and result.stderr == warnings_for(connector)
     } else {
       expect result == refusal_for_loops(connector)
     }
@@ -1310,6 +1343,7 @@ test "the tangled connectors meet every outcome" with scenarios {
   )
 
   expect errors.contains("is on a loop") and errors.contains("is declared twice")
+  expect errors.contains("no other line names")
   for words in ["two competing chains", "nothing joins", "mate names", "touch", "can't be kept"] {
     expect errors.contains(words)
   }

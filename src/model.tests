@@ -249,6 +249,21 @@ pub fn Connector.line_of(self, at: Int) -> Int {
   (if @is_statistical { 2 } else { 1 }) + at + @parts[..at].count(part => part.kind is :free(_))
 }
 
+// Each surface that just one mate names, and no dimension or gap, with that mate's line.
+pub fn Connector.lone_surfaces(self) -> List<(Int, Text)> {
+  var found = List<(Int, Text)>()
+  for at, part in @parts {
+    if part.kind is not :mate { continue }
+    for end in [part.from, part.to] {
+      uses = @parts.count(each => each.from == end or each.to == end)
+        + @gaps.count(gap => gap.from == end or gap.to == end)
+      if uses == 1 { found.push((@line_of(at), @surface(end))) }
+    }
+  }
+
+  found
+}
+
 // The dimensions whose surfaces have some other route between them.
 pub fn Connector.on_loops(self) -> List<Int> {
   List
