@@ -57,6 +57,7 @@ None.
 - A chain is any path of dimensions and mates that visits no surface twice. A second one competes
   even if the sizes agree or are frozen.
 - A clearance between surfaces that only mates join is refused as having no dimension chain.
+- Warnings follow the report, so there are none if it couldn't be written.
 - A line of a draft ends at any of Unicode's line breaks: LF, CR LF, CR, VT, FF, NEL, LS or PS.
 - Names are compared exactly. A curve, dimension or clearance can't share a name with another of its
   kind.

@@ -83,6 +83,12 @@ parts may not go together, so the draft is refused, even if the sizes agree or a
 dimension on a loop is listed, once there's no bad line or refused clearance to report. A loop of
 mates alone is accepted where no clearance crosses it.
 
+A mistyped surface in a mate can hide a loop. So after a report, standard error has a warning for
+each surface that one mate names and no other statement does, in the order written. The report and
+the exit code are the same as without it.
+
+    tolerances: line 4: warning: no other line names socket.l
+
 A low limit may be zero or less, since a draft can't tell a wall from an offset. To guard a wall,
 put a clearance across it. Here `wall` gets 0.040 to 0.160, while `offset` gets -0.410 to 0.610:
 
@@ -288,5 +294,6 @@ happens is only tested.
   clearances. Where it doesn't, more may be narrowed than is needed, and a frozen dimension isn't
   always left until last. REVIEWS.md has examples.
 - That `--inches` changes no limit in mm, message or exit code.
+- That just the surfaces which only one mate names get a warning, with that mate's line.
 - That a well-written draft is accepted, that a name or a mate can't be declared twice, and how
   mistakes are listed.

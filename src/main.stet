@@ -9,6 +9,7 @@ import ./parsing { Mistakes }
 import ./refusals { Refusals }
 import ./report { report }
 import ./statements { is_stated, is_written }
+import ./warnings { warnings }
 
 // Shares tolerance among a connector's dimensions at least cost, so that every clearance is kept.
 data Options {
@@ -24,8 +25,13 @@ const refused: u8 = 1
 const bad_input: u8 = 2
 const lost_output: u8 = 3
 
-fn complain(exit_code: u8, messages: [Text]) -> u8 {
+fn tell(messages: [Text]) {
+  if messages.is_empty() { return }
   io.print_error(messages.map(message => "tolerances: {message}").join("\n"))
+}
+
+fn complain(exit_code: u8, messages: [Text]) -> u8 {
+  tell(messages)
   exit_code
 }
 
@@ -86,6 +92,9 @@ fn main() -> u8 {
   claim cli.report called or (result == 0) == (print_report returned _)
   claim if print_report failed _ { result == lost_output }
 
+  // Warnings come with a report, and never with a refusal.
+  claim (warnings called) == (print_report returned _)
+
   // A refused draft gets a message for each refusal, which begins with the clearance's name.
   claim after allocation.allocate(_, _) failed Refusals(e) {
     any complain(_, messages) returned _ {
@@ -141,5 +150,6 @@ fn main() -> u8 {
     return complain(lost_output, ["the report is incomplete: {e.text()}"])
   }
 
+  tell(warnings(text, draft))
   0
 }

@@ -86,6 +86,17 @@ sed -n '/^The same limits in inches$/,/^$/p' out | awk '
   END { exit !(rows == 160000 && sqrt((center - 160960000) ^ 2) + sqrt(squares) <= 4000) }
 ' || { echo "the limits in inches lose the clearance"; exit 1; }
 
+# 100,000 mates whose surfaces nothing else names. Warnings that can't be written change nothing.
+awk 'BEGIN {
+  print "dimension d from p.a to p.b frozen 1mm 1mm"
+  for (i = 0; i < 100000; i++) print "mate p." i, "s." i
+}' > mates
+expect_exit 0 timeout 60 "$PROGRAM" mates
+expect_text err 'line 100001: warning: no other line names s.99999'
+test "$(wc -l < err)" -eq 200000
+"$PROGRAM" mates > unwarned 2> /dev/full
+cmp out unwarned
+
 expect_exit 2 "$PROGRAM" missing
 expect_text err 'no such file or folder'
 
