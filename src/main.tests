@@ -1095,6 +1095,87 @@ test "limits in inches round inward, and a row with no room for any says so" wit
   })
 }
 
+test "notes say where limits in inches are off the curve, or far dearer" with scenarios {
+  input = """
+    curve fine 2um=1.4
+    curve step 10um=5 19um=5 20um=1
+    dimension pitch from plug.0 to plug.1 nominal 1.27mm curve fine
+    dimension pin from plug.1 to plug.2 nominal 8mm curve step
+    """
+  stdout = """
+    Limits in mm, under worst-case stacking
+    dimension  side    low   high  tolerance    cost
+    pitch      plug  1.268  1.272     ±0.002  1.4000
+    pin        plug  7.980  8.020     ±0.020  1.0000
+
+    The same limits in inches
+    dimension  side     low    high
+    pitch      plug  0.0500  0.0500
+    pin        plug  0.3142  0.3157
+    pitch is tighter in inches than its curve covers.
+    pin costs 4.8000 in inches, and 1.0000 in mm.
+
+    Clearances in mm, checked with those limits
+    clearance  required  at worst  chain
+
+    Shares of the cost
+    side     cost   share
+    plug   2.4000  100.0%
+    total  2.4000
+    That is the least possible cost.
+
+    No clearance adds to the cost.
+
+    """
+  with_tool(() => {
+    expect run_command("- --inches", input: input) == CommandResult { stdout }
+  })
+}
+
+test "just twice the cost gets no note, and nor does just the first point" with scenarios {
+  input = """
+    curve twice 10um=2 19um=2 20um=1
+    curve over 10um=2.0001 19um=2.0001 20um=1
+    curve one 127um=1
+    dimension lip from plug.0 to plug.1 nominal 1.27mm curve twice
+    dimension rim from plug.1 to plug.2 nominal 1.27mm curve over
+    dimension row from plug.2 to plug.3 nominal 2.54mm curve one
+    dimension key from plug.3 to plug.4 nominal 2.541mm curve one
+    """
+  stdout = """
+    Limits in mm, under worst-case stacking
+    dimension  side    low   high  tolerance    cost
+    lip        plug  1.250  1.290     ±0.020  1.0000
+    rim        plug  1.250  1.290     ±0.020  1.0000
+    row        plug  2.413  2.667     ±0.127  1.0000
+    key        plug  2.414  2.668     ±0.127  1.0000
+
+    The same limits in inches
+    dimension  side     low    high
+    lip        plug  0.0493  0.0507
+    rim        plug  0.0493  0.0507
+    row        plug  0.0950  0.1050
+    key        plug  0.0951  0.1050
+    rim costs 2.0001 in inches, and 1.0000 in mm.
+    key is tighter in inches than its curve covers.
+
+    Clearances in mm, checked with those limits
+    clearance  required  at worst  chain
+
+    Shares of the cost
+    side     cost   share
+    plug   4.0000  100.0%
+    total  4.0000
+    That is the least possible cost.
+
+    No clearance adds to the cost.
+
+    """
+  with_tool(() => {
+    expect run_command("- --inches", input: input) == CommandResult { stdout }
+  })
+}
+
 test "--help describes --inches" with scenarios {
   with_tool(() => {
     expect run_command("--help").stdout.contains("--inches         also give the limits in inches")
