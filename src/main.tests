@@ -1089,6 +1089,7 @@ test "limits in inches round inward, and a row with no room for any says so" wit
     dimension  side      low     high
     pin        plug   0.3141   0.3159
     gauge      plug  mm only  mm only
+    pin is tighter in inches than its curve covers.
     """
   with_tool(() => {
     expect run_command("- --inches", input: input).stdout.contains("inches\n{rows}\n\n")
@@ -1469,6 +1470,7 @@ test "the connectors with shifts meet every outcome" with scenarios {
 fn expect_inches(connector: Connector, report: Str) {
   limits = printed_limits(connector, report)
   var inches = limits.map(((low, high)) => (100 * low, 100 * high)), names = List<Text>()
+  var notes = List<Text>()
   for at, part in connector.parts {
     if part.kind is :mate { continue }
     names.push("d{at} {connector.side(part.from)}")
@@ -1478,10 +1480,13 @@ fn expect_inches(connector: Connector, report: Str) {
       expect inches[at].0 <= 254 * low <= 254 * high <= inches[at].1
       inches[at] = (254 * low, 254 * high)
     }
+
+    notes += part.notes(limits[at], ticks).map(note => "d{at} {note}")
   }
 
   rows = report.split_text("\n\n").list()[1].lines()[2..]
-  expect rows.map(row => row.words().list()[..2].join(" ")) == names
+  expect rows[..names.size].map(row => row.words().list()[..2].join(" ")) == names
+  expect rows[names.size..].join("\n") == notes.join("\n")
   expect connector.keeps_in_any_units(limits, inches)
 }
 
@@ -1505,4 +1510,18 @@ test "--inches adds a table that agrees with the model, and changes nothing else
     expect run_command(command, input: connector.draft())
       == CommandResult { ..result, stdout: sections.join("\n\n") }
   })
+}
+
+test "the drawn connectors meet every note on inches" with scenarios {
+  var text = ""
+  with_tool(
+    () => for seed in 0..600 {
+      connector = Connector(seed, :tree, max_parts: 8)
+      result = run_command("- --inches --effort 0", input: connector.draft())
+      if result.exit_code == 0 { expect_inches(connector, result.stdout) }
+      text.add(result.stdout)
+    }
+  )
+
+  for words in ["is tighter in inches", "in inches, and"] { expect text.contains(words) }
 }

@@ -304,6 +304,33 @@ pub fn ticks_within(limits: (Int, Int)) -> List<Int> {
   [inside.first(), inside.last()].filter_map(ticks => ticks)
 }
 
+// What's to be said of a part whose limits are these ticks in inches, or `mm only` if there are
+// none.
+pub fn Part.notes(self, limits: (Int, Int), ticks: [Int]) -> List<Text> {
+  var notes = List<Text>()
+  if @kind is :free(points) and ticks is [low, high] {
+    (in_inches, in_mm) = (F64(high - low) * 2.54 / 2.0, F64(limits.1 - limits.0) / 2.0)
+    if in_inches < F64(points[0].0) {
+      notes.push("is tighter in inches than its curve covers.")
+    } else {
+      (dear, cheap) = (cost_at(points, in_inches), cost_at(points, in_mm))
+      if dear > 2.0 * cheap {
+        notes.push("costs {dear.to_fixed(4)} in inches, and {cheap.to_fixed(4)} in mm.")
+      }
+    }
+  }
+
+  notes
+}
+
+// It's rounded to four places.
+fn cost_at(points: [(Int, Int)], tolerance: F64) -> F64 {
+  [(start, start_cost), (end, end_cost), ..] = points else return F64(points[0].1)
+  if tolerance > F64(end) { return cost_at(points[1..], tolerance) }
+  part = (tolerance - F64(start)) / F64(end - start)
+  ((F64(start_cost) + F64(end_cost - start_cost) * part) * 10_000.0).round() / 10_000.0
+}
+
 // Whether every gap is kept whichever sides are made to `inches`, which are hundredths of a µm.
 pub fn Connector.keeps_in_any_units(self, limits: [(Int, Int)], inches: [(Int, Int)]) -> Bool {
   for mix in 0..2.pow(@sides.size) {
