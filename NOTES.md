@@ -26,7 +26,8 @@ None.
 14. A draft with no `shift` gets the answer that it got before there were shifts, just as fast.
 15. Limits in inches lie within those in mm. Rule 1 holds whichever sides are made to them, so long
     as each side works to one table. Rules 2 and 3 are about the limits in mm.
-16. `--inches` adds its table and changes nothing else, and a run without it does no work for it.
+16. `--inches` adds its table and that table's notes, and changes nothing else. A run without it
+    does no work for it.
 17. At any effort, a clearance that's left out of the ranking really saves and costs less than
     0.00005, which is too little to show.
 

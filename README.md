@@ -153,8 +153,8 @@ to show. So a search that's cut short may list some at `~0.0000`, which could be
 Among hundreds of clearances, those that seem to hold the most cost in place get extra work.
 
 ## Limits in inches
-With `--inches`, the report gains one table after the limits in mm, and is otherwise the same.
-Drafts and clearances stay in mm. For examples/coax.draft it's:
+With `--inches`, the report gains one table and its notes after the limits in mm, and is otherwise
+the same. Drafts and clearances stay in mm. For examples/coax.draft it's:
 
 ```
 The same limits in inches
@@ -181,7 +181,15 @@ may differ from a conversion by hand:
   go first and the frozen ones last. This takes each side to be made wholly to one table, apart from
   such rows, and errs on the safe side where several are in one chain.
 
-The costs are those of the limits in mm. Those in inches are slightly tighter, and aren't priced.
+The costs and shares are those of the limits in mm. Those in inches are tighter, so notes under the
+table say where that matters, in the draft's order:
+
+    pitch is tighter in inches than its curve covers.
+    pin costs 4.8000 in inches, and 1.0000 in mm.
+
+A tolerance in inches is exactly half the printed width. The first note is for one below its curve's
+first point. The second is for one that costs more than twice what it does in mm, with both costs
+rounded to four places. Frozen and `mm only` rows get neither.
 
 ## Ties
 The order of the lines sets the order of the report's rows, and changes no number. Several sets of

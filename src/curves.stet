@@ -1,5 +1,5 @@
 // Cost curves, which say what it costs to machine a dimension to each tolerance.
-import ./lengths
+import ./lengths { micrometer }
 
 const max_tolerance = 10_000                // The search weighs every micrometer of a curve.
 const max_price_units = 10_000_000_000_000  // A billion, which keeps interpolation exact.
@@ -144,6 +144,37 @@ fn rounded(numerator: Int, denominator: Int) -> Cost {
   }
 
   Cost.units(numerator).div(denominator, :half_up)
+}
+
+// Like `gives`, for a tolerance in hundredths of a micrometer.
+pub spec fn Curve.gives_finely(self, hundredths: Int, cost: Cost) -> Bool {
+  (if hundredths == 100 * @points[0].tolerance { cost == @points[0].price })
+    and every at in 1..@points.size {
+      if 100 * @points[at - 1].tolerance < hundredths <= 100 * @points[at].tolerance {
+        is_finely_on_line(@points[at - 1], @points[at], hundredths, cost)
+      }
+    }
+}
+
+spec fn is_finely_on_line(tighter: Point, looser: Point, hundredths: Int, cost: Cost) -> Bool {
+  run = 100 * (looser.tolerance - tighter.tolerance)
+  exact = tighter.price.units * run
+    - (tighter.price.units - looser.price.units) * (hundredths - 100 * tighter.tolerance)
+  -run < 2 * (cost.units * run - exact) <= run
+}
+
+// Like `cost`, for a tolerance in hundredths of a micrometer. That takes wider numbers.
+pub fn Curve.fine_cost(self, hundredths: Int) -> Cost {
+  require micrometer * @tightest() <= hundredths <= micrometer * @loosest()
+  claim @gives_finely(hundredths, result)
+
+  next = @points.partition_point(point => micrometer * point.tolerance < hundredths)
+  if next == 0 { return @points[0].price }
+  (tighter, looser) = (@points[next - 1], @points[next])
+  (start, end) = (micrometer * tighter.tolerance, micrometer * looser.tolerance)
+  numerator =
+    i128(tighter.price.units) * (end - hundredths) + i128(looser.price.units) * (hundredths - start)
+  Cost.units(Int((2 * numerator + end - start) / (2 * (end - start))))
 }
 
 // How much more this tolerance costs than the loosest. The search uses this: it isn't rounded,

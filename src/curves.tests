@@ -23,6 +23,13 @@ test "the widest and dearest curve doesn't overflow" {
   expect curve("1um=1000000000 10mm=1000000000").cost(5000) == 1_000_000_000
 }
 
+test "a cost between whole micrometers is on the same line, and rounds half up" {
+  expect curve("10um=5 19um=5 20um=1").fine_cost(1905) == 4.8
+  expect [100, 150, 151, 200].map(at => curve("1um=0.0001 2um=0").fine_cost(at).units)
+    == [1, 1, 0, 0]
+  expect curve("1um=1000000000 10mm=1000000000").fine_cost(500_050) == 1_000_000_000
+}
+
 test "a bad curve is refused" {
   expect reason("") == "a curve needs a point, such as 10um=2.50"
   expect reason("10um") == "expected a point such as 10um=2.50, but found '10um'"

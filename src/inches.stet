@@ -1,12 +1,8 @@
 // Gives a plan's limits in inches. Each Span of inches counts ticks, which are 0.0001 in.
 import ./chains { Step }
-import ./lengths { Span }
+import ./lengths { Span, micrometer, tick }
 import ./plans { Plan }
 import ./stacks
-
-// Both units are whole numbers of hundredths of a micrometer, so comparing them is exact.
-const micrometer = 100
-const tick = 254
 
 type Inches = Decimal(4)
 

@@ -1,9 +1,14 @@
-// Lengths, which are whole micrometers everywhere in the program.
+// Lengths, which are whole micrometers except where they're in inches.
 
 const max_length = 1_000_000_000  // A kilometer. It keeps sums and squares exact.
 
 // A distance along the connector's axis. It's negative if it runs backward.
 pub type Length = Int where -max_length <= it <= max_length
+
+// A tick is 0.0001 in. Both units are whole numbers of hundredths of a micrometer, so comparing
+// them that way is exact.
+pub const micrometer = 100
+pub const tick = 254
 
 // The sizes from `low` to `high`, both included.
 pub data Span { low: Int, high: Int }

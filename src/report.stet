@@ -5,6 +5,7 @@ import ./chains { describe }
 import ./curves { Cost }
 import ./drafts { Dimension }
 import ./expenses { Estimate, is_printable }
+import ./inch_notes { inch_notes }
 import ./inches { in_inches, inch_text, limits_in_inches }
 import ./lengths { Span, half_width, in_mm, mm_text, signed_mm, signed_mm_text }
 import ./name_order { NameOrder }
@@ -23,7 +24,10 @@ pub fn report(allocation: Allocation, with_inches: Bool = false) -> Text {
     + own.draft.stacking.word
     + " stacking\n"
     + format_table(limit_rows(own), limit_columns)
-  spec inch_table = "\nThe same limits in inches\n" + format_table(inch_rows(own), limit_columns)
+  spec own_inches = limits_in_inches(own)
+  spec inch_table = "\nThe same limits in inches\n"
+    + format_table(inch_rows(own, own_inches), limit_columns)
+    + inch_notes(own, own_inches)
   spec tail = "\nClearances in mm, checked with those limits\n"
     + format_table(clearance_rows(own), [])
     + "\nShares of the cost\n"
@@ -37,8 +41,10 @@ pub fn report(allocation: Allocation, with_inches: Bool = false) -> Text {
   var text = "Limits in mm, under {plan.draft.stacking.word} stacking\n"
   text.add(format_table(limit_rows(plan), limit_columns))
   if with_inches {
+    inches = limits_in_inches(plan)
     text.add("\nThe same limits in inches\n")
-    text.add(format_table(inch_rows(plan), limit_columns))
+    text.add(format_table(inch_rows(plan, inches), limit_columns))
+    text.add(inch_notes(plan, inches))
   }
 
   text.add("\nClearances in mm, checked with those limits\n")
@@ -124,17 +130,16 @@ spec fn shows_inches(row: Row, dimension: Dimension, inches: Span?) -> Bool {
     }
 }
 
-fn inch_rows(plan: Plan) -> List<Row> {
+fn inch_rows(plan: Plan, inches: [Span?]) -> List<Row> {
+  require inches.size == plan.draft.dimensions.size
   claim result.size == 1 + plan.draft.dimensions.size
   claim result[0] is ["dimension", "side", "low", "high"]
   claim every index, dimension in plan.draft.dimensions {
-    shows_inches(result[1 + index], dimension, limits_in_inches(plan)[index])
+    shows_inches(result[1 + index], dimension, inches[index])
   }
 
   var rows: List<Row> = [["dimension", "side", "low", "high"]]
-  for index, inches in limits_in_inches(plan) {
-    rows.push(inch_row(plan.draft.dimensions[index], inches))
-  }
+  for index, dimension in plan.draft.dimensions { rows.push(inch_row(dimension, inches[index])) }
 
   rows
 }
