@@ -1177,6 +1177,51 @@ test "just twice the cost gets no note, and nor does just the first point" with 
   })
 }
 
+test "a note says why a dimension with room for inches is mm only" with scenarios {
+  input = """
+    stacking statistical
+    curve turned 5um=0.90 10um=0.52 25um=0.24 50um=0.14
+    dimension depth from socket.0 to socket.1 nominal 8.7mm curve turned
+    dimension a from plug.0 to plug.1 frozen 0.34mm 0.64mm
+    dimension b from plug.1 to plug.2 frozen 0.62mm 1.12mm
+    mate plug.0 socket.0
+    clearance gap from plug.2 to socket.1 min 7.048mm max 7.632mm
+    """
+  stdout = """
+    Limits in mm, under statistical stacking
+    dimension  side      low   high  tolerance    cost
+    depth      socket  8.684  8.716     ±0.016  0.4080
+    a          plug    0.340  0.640     frozen
+    b          plug    0.620  1.120     frozen
+
+    The same limits in inches
+    dimension  side        low     high
+    depth      socket  mm only  mm only
+    a          plug     0.0134   0.0251
+    b          plug     0.0245   0.0440
+    depth is narrowed in inches to keep a clearance.
+
+    Clearances in mm, checked with those limits
+    clearance  required        statistically   at worst        chain
+    gap        7.048 to 7.632  7.048 to 7.632  6.924 to 7.756  -b -a (plug.0 = socket.0) +depth
+
+    Shares of the cost
+    side      cost   share
+    socket  0.4080  100.0%
+    plug    0.0000    0.0%
+    total   0.4080
+    That is the least possible cost.
+
+    Clearances that are most expensive to keep
+    clearance  saved if dropped  cost by itself
+    gap                  0.2680          0.2680
+
+    """
+  with_tool(() => {
+    expect run_command("- --inches", input: input) == CommandResult { stdout }
+  })
+}
+
 test "--help describes --inches" with scenarios {
   with_tool(() => {
     expect run_command("--help").stdout.contains("--inches         also give the limits in inches")
