@@ -1568,5 +1568,7 @@ test "the drawn connectors meet every note on inches" with scenarios {
     }
   )
 
-  for words in ["is tighter in inches", "in inches, and"] { expect text.contains(words) }
+  for words in ["is narrowed", "is tighter in inches", "in inches, and"] {
+    expect text.contains(words)
+  }
 }

@@ -308,6 +308,7 @@ pub fn ticks_within(limits: (Int, Int)) -> List<Int> {
 // none.
 pub fn Part.notes(self, limits: (Int, Int), ticks: [Int]) -> List<Text> {
   var notes = List<Text>()
+  if ticks != ticks_within(limits) { notes.push("is narrowed in inches to keep a clearance.") }
   if @kind is :free(points) and ticks is [low, high] {
     (in_inches, in_mm) = (F64(high - low) * 2.54 / 2.0, F64(limits.1 - limits.0) / 2.0)
     if in_inches < F64(points[0].0) {
