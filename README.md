@@ -184,12 +184,15 @@ may differ from a conversion by hand:
 The costs and shares are those of the limits in mm. Those in inches are tighter, so notes under the
 table say where that matters, in the draft's order:
 
+    depth is narrowed in inches to keep a clearance.
     pitch is tighter in inches than its curve covers.
     pin costs 4.8000 in inches, and 1.0000 in mm.
 
-A tolerance in inches is exactly half the printed width. The first note is for one below its curve's
-first point. The second is for one that costs more than twice what it does in mm, with both costs
-rounded to four places. Frozen and `mm only` rows get neither.
+The first is for each row that differs from plain inward rounding, and comes ahead of any other for
+that dimension. For the others, the tolerance is exactly half the printed width in inches. The
+second is for one below its curve's first point. The third is for one that costs more than twice
+what it does in mm, with both costs rounded to four places. Frozen and `mm only` rows get neither of
+those two.
 
 ## Ties
 The order of the lines sets the order of the report's rows, and changes no number. Several sets of

@@ -1,6 +1,7 @@
 // The notes under the table of inches, which tell a maker what's worse than it is in mm.
 import ./curves { Cost }
 import ./drafts { Dimension }
+import ./inches { is_narrowed }
 import ./lengths { Span, half_width, micrometer, tick }
 import ./plans { Plan }
 
@@ -11,6 +12,10 @@ pub fn inch_notes(plan: Plan, inches: [Span?]) -> Text {
   var text = ""
   for index, dimension in plan.draft.dimensions {
     name = dimension.name
+    if is_narrowed(inches[index], plan.limits[index]) {
+      text.add("{name} is narrowed in inches to keep a clearance.\n")
+    }
+
     match penalty(dimension, plan.limits[index], inches[index]) {
       none => {}
       some(:off_curve) => text.add("{name} is tighter in inches than its curve covers.\n")

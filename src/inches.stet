@@ -56,6 +56,13 @@ fn rounded_inward(limits: Span) -> Span? {
   between((limits.low * micrometer).ceil_div(tick), (limits.high * micrometer).floor_div(tick))
 }
 
+// Whether `inches` leaves out some four-place size that's within the limits.
+pub fn is_narrowed(inches: Span?, limits: Span) -> Bool {
+  claim if lies_within(inches, limits) { result == not holds_same_sizes(inches, limits) }
+
+  inches != rounded_inward(limits)
+}
+
 // Takes a tick off the end that it leans toward, so that it no longer does.
 fn narrowed(inches: Span, limits: Span) -> Span? {
   claim if lies_within(inches, limits) { lies_within(result, limits) }
