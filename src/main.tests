@@ -1222,6 +1222,128 @@ test "a note says why a dimension with room for inches is mm only" with scenario
   })
 }
 
+test "a frozen dimension keeps its inches if another can give up a step" with scenarios {
+  input = """
+    stacking statistical
+    curve turned 5um=0.90 10um=0.52 25um=0.24 50um=0.14
+    dimension recess from socket.face to socket.step frozen 1.29mm 1.31mm
+    dimension depth from socket.step to socket.floor nominal 5.4mm curve turned
+    clearance reach from socket.face to socket.floor min 6.67mm max 6.73mm
+    """
+  stdout = """
+    Limits in mm, under statistical stacking
+    dimension  side      low   high  tolerance    cost
+    recess     socket  1.290  1.310     frozen
+    depth      socket  5.372  5.428     ±0.028  0.2280
+
+    The same limits in inches
+    dimension  side       low    high
+    recess     socket  0.0508  0.0515
+    depth      socket  0.2116  0.2137
+    depth is narrowed in inches to keep a clearance.
+
+    Clearances in mm, checked with those limits
+    clearance  required        statistically   at worst        chain
+    reach      6.670 to 6.730  6.670 to 6.730  6.662 to 6.738  +recess +depth
+
+    Shares of the cost
+    side      cost   share
+    socket  0.2280  100.0%
+    total   0.2280
+    That is the least possible cost.
+
+    Clearances that are most expensive to keep
+    clearance  saved if dropped  cost by itself
+    reach                0.0880          0.0880
+
+    """
+  with_tool(() => {
+    expect run_command("- --inches", input: input) == CommandResult { stdout }
+  })
+}
+
+test "a frozen dimension keeps its inches if another has given up enough" with scenarios {
+  input = """
+    stacking statistical
+    curve turned 5um=0.90 10um=0.52 25um=0.24 50um=0.14
+    dimension a from plug.0 to plug.1 frozen 4.2mm 4.6mm
+    dimension b from plug.1 to plug.2 nominal 4.9mm curve turned
+    dimension c from plug.2 to plug.3 frozen 8.39mm 8.41mm
+    clearance g from plug.0 to plug.3 min 17.495mm max 17.905mm
+    """
+  stdout = """
+    Limits in mm, under statistical stacking
+    dimension  side    low   high  tolerance    cost
+    a          plug  4.200  4.600     frozen
+    b          plug  4.857  4.943     ±0.043  0.1680
+    c          plug  8.390  8.410     frozen
+
+    The same limits in inches
+    dimension  side     low    high
+    a          plug  0.1654  0.1811
+    b          plug  0.1913  0.1945
+    c          plug  0.3304  0.3311
+    b is narrowed in inches to keep a clearance.
+
+    Clearances in mm, checked with those limits
+    clearance  required          statistically     at worst          chain
+    g          17.495 to 17.905  17.495 to 17.905  17.447 to 17.953  +a +b +c
+
+    Shares of the cost
+    side     cost   share
+    plug   0.1680  100.0%
+    total  0.1680
+    That is the least possible cost.
+
+    Clearances that are most expensive to keep
+    clearance  saved if dropped  cost by itself
+    g                    0.0280          0.0280
+
+    """
+  with_tool(() => {
+    expect run_command("- --inches", input: input) == CommandResult { stdout }
+  })
+}
+
+test "the note on narrowing comes before the one on cost" with scenarios {
+  input = """
+    stacking statistical
+    curve turned 10um=5 27um=5 28um=1
+    dimension recess from socket.face to socket.step frozen 1.29mm 1.31mm
+    dimension depth from socket.step to socket.floor nominal 5.4mm curve turned
+    clearance reach from socket.face to socket.floor min 6.67mm max 6.73mm
+    """
+  stdout = """
+    Limits in mm, under statistical stacking
+    dimension  side      low   high  tolerance    cost
+    recess     socket  1.290  1.310     frozen
+    depth      socket  5.372  5.428     ±0.028  1.0000
+
+    The same limits in inches
+    dimension  side       low    high
+    recess     socket  0.0508  0.0515
+    depth      socket  0.2116  0.2137
+    depth is narrowed in inches to keep a clearance.
+    depth costs 5.0000 in inches, and 1.0000 in mm.
+
+    Clearances in mm, checked with those limits
+    clearance  required        statistically   at worst        chain
+    reach      6.670 to 6.730  6.670 to 6.730  6.662 to 6.738  +recess +depth
+
+    Shares of the cost
+    side      cost   share
+    socket  1.0000  100.0%
+    total   1.0000
+    That is the least possible cost.
+
+    No clearance adds to the cost.
+
+    """
+  with_tool(() => {
+    expect run_command("- --inches", input: input) == CommandResult { stdout }
+  })
+}
+
 test "--help describes --inches" with scenarios {
   with_tool(() => {
     expect run_command("--help").stdout.contains("--inches         also give the limits in inches")
