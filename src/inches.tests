@@ -96,7 +96,7 @@ test "just enough dimensions are narrowed to keep a statistical clearance" {
 
 test "a frozen dimension is narrowed only if the others on its side aren't enough" {
   expect highs(in_a_row([frozen, free, frozen, free], "max 4044um")) == [400, 399, 400, 399]
-  expect highs(in_a_row([frozen, frozen, frozen, free], "max 4044um")) == [399, 400, 400, 399]
+  expect highs(in_a_row([frozen, frozen, frozen, free], "max 4044um")) == [400, 400, 400, 398]
 }
 
 test "a dimension that can't be narrowed enough stays in mm" {
@@ -182,6 +182,125 @@ test "with one side, limits are narrowed just when rounding loses a clearance" {
   }
 
   expect lost >= 10
+}
+
+// One side's chain, with up to two dimensions that aren't frozen, under a clearance that has next
+// to nothing to spare.
+fn lone_chain(seed: Int) -> Plan {
+  var rng = random.new(seed), lines: List<Text> = ["stacking statistical"]
+  (size, free_count) = (2 + rng.below(5), 1 + rng.below(2))
+  for at in 0..size {
+    nominal = rng.below(4000)
+    ends = if rng.chance(0.7) { "a.{at} to a.{at + 1}" } else { "a.{at + 1} to a.{at}" }
+    sizing = if at < free_count {
+      "nominal {nominal}um curve c{at}\ncurve c{at} {1 + rng.below(10)}um=1"
+    } else {
+      "frozen {nominal}um {nominal + rng.below([8, 30, 300][rng.below(3)])}um"
+    }
+
+    lines.push("dimension d{at} from {ends} {sizing}")
+  }
+
+  clearance = "clearance g from a.0 to a.{size}"
+  loose = plan_for(lines + ["{clearance} max 1000mm"])
+  gap = stacks.stack_up(:statistical, loose.chains[0], loose.limits)
+  (least, most) = ("min {gap.low - rng.below(2)}um", "max {gap.high}um")
+  plan_for(
+    lines + ["{clearance} {[least, most, "{least} {most}", "{least} {most}"][rng.below(4)]}"]
+  )
+}
+
+// Tries every way to narrow the dimensions from `first` on that aren't frozen, short of `mm only`.
+fn others_can_keep(plan: Plan, inches: [Span?], first: Int = 0) -> Bool {
+  dimension = plan.draft.dimensions.get(first) else return fits(plan, inches, ["a"])
+  if dimension.sizing is :free(_, _, _) and inches[first] is some(span) {
+    var tried = copy inches
+    for low in span.low..=span.high {
+      for high in low..=span.high {
+        tried[first] = Span { low, high }
+        if others_can_keep(plan, tried, first + 1) { return true }
+      }
+    }
+
+    return false
+  }
+
+  others_can_keep(plan, inches, first + 1)
+}
+
+fn narrowed_frozen(plan: Plan, inches: [Span?]) -> List<Int> {
+  List
+    .filled_by(inches.size, index => index)
+    .filter(
+      index => plan.draft.dimensions[index].sizing is :frozen(_)
+        and inches[index] != rounded_inward(plan.limits[index])
+    )
+}
+
+fn giving_back(plan: Plan, take inches: List<Span?>, index: Int) -> List<Span?> {
+  inches[index] = rounded_inward(plan.limits[index])
+  inches
+}
+
+test "in a lone chain, a frozen dimension is narrowed only if no narrowing of the others will do" {
+  var spared = 0, needed = 0
+  for seed in 0..4000 {
+    plan = lone_chain(seed)
+    inches = limits_in_inches(plan)
+    expect fits(plan, inches, ["a"])
+    for index in narrowed_frozen(plan, inches) {
+      expect not others_can_keep(plan, just_rounded(plan))
+      expect not others_can_keep(plan, giving_back(plan, inches, index))
+      needed += 1
+    }
+
+    if narrowed_frozen(plan, inches).is_empty() and inches != just_rounded(plan) { spared += 1 }
+  }
+
+  expect spared >= 100 and needed >= 20
+}
+
+test "where chains overlap, no frozen dimension could just be given its inches back" {
+  for seed in 0..1000 {
+    var rng = random.new(seed)
+    plan = plan_for(drawn_lines(edit rng, ["a"]))
+    inches = limits_in_inches(plan)
+    for index in narrowed_frozen(plan, inches) {
+      expect not fits(plan, giving_back(plan, inches, index), ["a"])
+    }
+  }
+}
+
+test "a side's other dimensions go first in chains that are shared, or cross to another side" {
+  more: List<Text> = each(
+    [
+      "dimension second from a.step to a.second nominal 5.4mm curve turned",
+      "clearance reach from a.face to a.floor min 6.67mm max 6.73mm",
+      "clearance second from a.face to a.second min 6.67mm max 6.73mm",
+    ],
+    [
+      "clearance long from a.face to a.floor min 6.67mm",
+      "clearance short from a.face to a.floor max 6.73mm",
+    ],
+    [
+      "dimension shim from b.0 to b.1 frozen 127um 127um",
+      "mate a.floor b.0",
+      "clearance reach from a.face to b.1 min 6.797mm max 6.857mm",
+    ],
+  )
+
+  plan = plan_for(
+    more + [
+      "stacking statistical",
+      "curve turned 5um=0.90 10um=0.52 25um=0.24 50um=0.14",
+      "dimension recess from a.face to a.step frozen 1.29mm 1.31mm",
+      "dimension depth from a.step to a.floor nominal 5.4mm curve turned",
+    ]
+  )
+
+  expect shown(by_name(plan)["recess"]) == "0.0508 0.0515"
+  expect shown(by_name(plan)["depth"]) == "0.2116 0.2137"
+  expect fits_in_any_units(plan, limits_in_inches(plan))
 }
 
 fn by_name(plan: Plan) -> Map<Text, Span?> {
