@@ -3,6 +3,7 @@ import ./allocation { allocate }
 import ./drafts { Clearance }
 import ./lengths { Length }
 import ./parsing { read_draft }
+import ./stacks
 
 fn shown(inches: Span?) -> Text {
   span = inches else return "none"

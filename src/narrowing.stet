@@ -1,0 +1,63 @@
+// Narrows limits in inches, where rounding them inward would lose a statistical clearance.
+//
+// Rounding moves each center. Those moves add up, while the narrower widths only count by their
+// squares.
+import ./ledger { Account, Bound, Ledger, Trim }
+import ./lengths { Span, tick }
+import ./plans { Plan }
+
+// What each dimension gives up of `rounded`, so that every clearance is kept whichever sides are
+// made in inches.
+pub fn trims(plan: Plan, rounded: [Span?]) -> List<Trim> {
+  var books = Ledger(plan, rounded)
+  straighten(plan, edit books)
+  books.trims
+}
+
+// Takes ticks off the ends that dimensions lean toward. Narrowing for one clearance may upset
+// another, so this goes on until none needs it.
+fn straighten(plan: Plan, edit books: Ledger) {
+  loop {
+    // They're all judged by the same limits, so the order of the lines doesn't matter.
+    var culprits = Set<Size>()
+    for account in books.accounts {
+      for bound in account.bounds { culprits.extend(to_narrow(plan, books, account, bound)) }
+    }
+
+    if culprits.is_empty() { return }
+    for index in culprits {
+      books.set(index, one_more(books.trims[index], books.drift(index).lean))
+    }
+  }
+}
+
+// Gives up a tick at the high end if `lean` is upward, and otherwise at the low end.
+fn one_more(trim: Trim, lean: Int) -> Trim {
+  if lean > 0 { Trim { ..trim, high: trim.high + 1 } } else { Trim { ..trim, low: trim.low + 1 } }
+}
+
+// Picks about enough dimensions to keep the gap within the bound, and none if it's already there.
+fn to_narrow(plan: Plan, books: Ledger, account: Account, bound: Bound) -> List<Size> {
+  // The sides with the most strain give it up first, each by its widest dimensions that lean.
+  var picked = List<Size>(), excess = bound.excess()
+  for at in account.legs.sorted_by(at => -bound.strain(books.legs[at].drift)) {
+    if excess <= 0 { break }
+    strain = bound.strain(books.legs[at].drift)
+    var owed = min(strain, excess)
+    excess -= strain
+    for member in books.legs[at].members.sorted_by(member => reluctance(plan, member.index)) {
+      if owed > 0 and books.drift(member.index).lean * member.sign * bound.direction > 0 {
+        picked.push(member.index)
+        owed -= 2 * bound.room * tick
+      }
+    }
+  }
+
+  picked
+}
+
+// A frozen dimension is narrowed last. Of the others, the widest misses a tick least.
+fn reluctance(plan: Plan, index: Size) -> (Bool, Int) {
+  limits = plan.limits[index]
+  (plan.draft.dimensions[index].sizing is :frozen(_), limits.low - limits.high)
+}
