@@ -76,5 +76,6 @@ None.
 - Limits in inches round inward, frozen ones too, since the nearest 0.0001 in can lose a clearance.
 - If no four-place size lies within a dimension's limits, its row in inches says `mm only`.
 - Where rounding inward would lose a statistical clearance, dimensions in its chain are narrowed
-  further in inches, even a frozen one if need be.
+  further in inches. A frozen one is spared even if that leaves another on its side tighter than its
+  curve covers, and even if some other frozen one still has to be narrowed.
 - Each side's maker works wholly to one table, but the sides needn't use the same one.

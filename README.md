@@ -177,9 +177,14 @@ may differ from a conversion by hand:
   in mm.
 - **Under statistical stacking, a limit may give up more.** Rounding moves a dimension's center by
   up to 1.27 µm, which a tight clearance may not have to spare. Dimensions in its chain are then
-  narrowed by 0.0001 in at a time, and one that runs out says `mm only`. Within a side, the widest
-  go first and the frozen ones last. This takes each side to be made wholly to one table, apart from
-  such rows, and errs on the safe side where several are in one chain.
+  narrowed by 0.0001 in at a time, and one that runs out says `mm only`. This takes each side to be
+  made wholly to one table, apart from such rows, and errs on the safe side where several are in one
+  chain.
+- **Frozen dimensions are narrowed last.** If a clearance's chain lies on one side, and shares no
+  dimension with another clearance, a frozen one is only narrowed if no narrowing of the others,
+  short of `mm only`, can keep the clearance. That may leave another a single size. **For any other
+  chain,** the side's other dimensions are still tried first, but not in every way, so a frozen one
+  may be narrowed though that could have been avoided.
 
 The costs and shares are those of the limits in mm. Those in inches are tighter, so notes under the
 table say where that matters, in the draft's order:
@@ -302,8 +307,10 @@ happens is only tested.
   made to them. This isn't checked again on each run. Small drafts are tried with every choice of
   sides.
 - That a draft with one side has no limit in inches narrowed, if rounding inward keeps its
-  clearances. Where it doesn't, more may be narrowed than is needed, and a frozen dimension isn't
-  always left until last. REVIEWS.md has examples.
+  clearances. Where it doesn't, more may be narrowed than is needed.
+- That frozen dimensions are narrowed last. Small chains on one side are compared with every way to
+  narrow the others.
+- That the notes on inches are worded and ordered as above, with none left out.
 - That `--inches` changes no limit in mm, message or exit code.
 - That just the surfaces which only one mate names get a warning, with that mate's line.
 - That a well-written draft is accepted, that a name or a mate can't be declared twice, and how

@@ -185,30 +185,39 @@ test "with one side, limits are narrowed just when rounding loses a clearance" {
   expect lost >= 10
 }
 
-// One side's chain, with up to two dimensions that aren't frozen, under a clearance that has next
-// to nothing to spare.
-fn lone_chain(seed: Int) -> Plan {
-  var rng = random.new(seed), lines: List<Text> = ["stacking statistical"]
-  (size, free_count) = (2 + rng.below(5), 1 + rng.below(2))
+// One side's chain, with up to two dimensions that aren't frozen, under clearances that have next
+// to nothing to spare. The first spans it all. Sizes often repeat, so that their rounding adds up.
+fn tight_chain(seed: Int, clearance_count: Int) -> Plan {
+  var rng = random.new(seed), lines: List<Text> = ["stacking statistical"], limits = ""
+  size = 2 + rng.below(9)
+  free_ones = [rng.below(size), rng.below(size)]
   for at in 0..size {
     nominal = rng.below(4000)
-    ends = if rng.chance(0.7) { "a.{at} to a.{at + 1}" } else { "a.{at + 1} to a.{at}" }
-    sizing = if at < free_count {
-      "nominal {nominal}um curve c{at}\ncurve c{at} {1 + rng.below(10)}um=1"
-    } else {
-      "frozen {nominal}um {nominal + rng.below([8, 30, 300][rng.below(3)])}um"
+    if at == 0 or rng.chance(0.3) {
+      limits = "{nominal}um {nominal + rng.below([8, 30, 300][rng.below(3)])}um"
     }
 
+    ends = if rng.chance(0.85) { "a.{at} to a.{at + 1}" } else { "a.{at + 1} to a.{at}" }
+    lines.push("curve c{at} {1 + rng.below(1 + rng.below(10))}um=1")
+    sizing = if free_ones.has(at) { "nominal {nominal}um curve c{at}" } else { "frozen {limits}" }
     lines.push("dimension d{at} from {ends} {sizing}")
   }
 
-  clearance = "clearance g from a.0 to a.{size}"
-  loose = plan_for(lines + ["{clearance} max 1000mm"])
-  gap = stacks.stack_up(:statistical, loose.chains[0], loose.limits)
-  (least, most) = ("min {gap.low - rng.below(2)}um", "max {gap.high}um")
-  plan_for(
-    lines + ["{clearance} {[least, most, "{least} {most}", "{least} {most}"][rng.below(4)]}"]
-  )
+  clearances = List.filled_by(clearance_count, at => {
+    first = if at == 0 { 0 } else { rng.below(size) }
+    last = if at == 0 { size } else { first + 1 + rng.below(size - first) }
+    "clearance g{at} from a.{first} to a.{last}"
+  })
+
+  loose = plan_for(lines + clearances.map(clearance => "{clearance} max 1000mm"))
+  for at, clearance in clearances {
+    gap = stacks.stack_up(:statistical, loose.chains[at], loose.limits)
+    (least, most) = ("min {gap.low - rng.below(2)}um", "max {gap.high}um")
+    bounds = if rng.chance(0.5) { "{least} {most}" } else if rng.chance(0.5) { least } else { most }
+    lines.push("{clearance} {bounds}")
+  }
+
+  plan_for(lines)
 }
 
 // Tries every way to narrow the dimensions from `first` on that aren't frozen, short of `mm only`.
@@ -246,7 +255,7 @@ fn giving_back(plan: Plan, take inches: List<Span?>, index: Int) -> List<Span?> 
 test "in a lone chain, a frozen dimension is narrowed only if no narrowing of the others will do" {
   var spared = 0, needed = 0
   for seed in 0..4000 {
-    plan = lone_chain(seed)
+    plan = tight_chain(seed, clearance_count: 1)
     inches = limits_in_inches(plan)
     expect fits(plan, inches, ["a"])
     for index in narrowed_frozen(plan, inches) {
@@ -262,14 +271,20 @@ test "in a lone chain, a frozen dimension is narrowed only if no narrowing of th
 }
 
 test "where chains overlap, no frozen dimension could just be given its inches back" {
-  for seed in 0..1000 {
+  var needed = 0
+  for seed in 0..2000 {
     var rng = random.new(seed)
-    plan = plan_for(drawn_lines(edit rng, ["a"]))
-    inches = limits_in_inches(plan)
-    for index in narrowed_frozen(plan, inches) {
-      expect not fits(plan, giving_back(plan, inches, index), ["a"])
+    for plan in [plan_for(drawn_lines(edit rng, ["a"])), tight_chain(seed, clearance_count: 4)] {
+      inches = limits_in_inches(plan)
+      expect fits(plan, inches, ["a"])
+      for index in narrowed_frozen(plan, inches) {
+        expect not fits(plan, giving_back(plan, inches, index), ["a"])
+        needed += 1
+      }
     }
   }
+
+  expect needed >= 20
 }
 
 test "a side's other dimensions go first in chains that are shared, or cross to another side" {

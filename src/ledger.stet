@@ -9,6 +9,11 @@ import ./stacks
 // How many ticks a dimension gives up at each end, once it's rounded inward.
 pub data Trim { low: Size = 0, high: Size = 0 }
 
+// Gives up a tick at the high end if `lean` is upward, and otherwise at the low end.
+pub fn Trim.one_more(self, lean: Int) -> Trim {
+  if lean > 0 { Trim { ..self, high: @high + 1 } } else { Trim { ..self, low: @low + 1 } }
+}
+
 // It's none if no tick is left.
 pub fn trimmed(rounded: Span?, trim: Trim) -> Span? {
   span = try rounded
@@ -100,6 +105,16 @@ pub fn Ledger.drift(self, index: Size) -> Drift {
     lean: (span.low + span.high) * tick - (limits.low + limits.high) * micrometer,
     relief: before * before - after * after,
   }
+}
+
+// How many more ticks the dimension could give up, short of `mm only`.
+pub fn Ledger.width(self, index: Size) -> Int {
+  trimmed(@rounded[index], @trims[index]).map(span => span.high - span.low) else 0
+}
+
+// Whether the clearance that this leg is part of is sure to be kept.
+pub fn Ledger.is_kept(self, leg: Int) -> Bool {
+  @accounts[@legs[leg].account].bounds.all(bound => bound.excess() <= 0)
 }
 
 pub fn Ledger.set(edit self, index: Size, trim: Trim) {

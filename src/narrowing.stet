@@ -5,13 +5,14 @@
 import ./ledger { Account, Bound, Ledger, Trim }
 import ./lengths { Span, tick }
 import ./plans { Plan }
+import ./sparing { spare_frozen }
 
 // What each dimension gives up of `rounded`, so that every clearance is kept whichever sides are
 // made in inches.
 pub fn trims(plan: Plan, rounded: [Span?]) -> List<Trim> {
   var books = Ledger(plan, rounded)
   straighten(plan, edit books)
-  books.trims
+  spare_frozen(plan, books)
 }
 
 // Takes ticks off the ends that dimensions lean toward. Narrowing for one clearance may upset
@@ -26,14 +27,9 @@ fn straighten(plan: Plan, edit books: Ledger) {
 
     if culprits.is_empty() { return }
     for index in culprits {
-      books.set(index, one_more(books.trims[index], books.drift(index).lean))
+      books.set(index, books.trims[index].one_more(books.drift(index).lean))
     }
   }
-}
-
-// Gives up a tick at the high end if `lean` is upward, and otherwise at the low end.
-fn one_more(trim: Trim, lean: Int) -> Trim {
-  if lean > 0 { Trim { ..trim, high: trim.high + 1 } } else { Trim { ..trim, low: trim.low + 1 } }
 }
 
 // Picks about enough dimensions to keep the gap within the bound, and none if it's already there.
@@ -56,7 +52,8 @@ fn to_narrow(plan: Plan, books: Ledger, account: Account, bound: Bound) -> List<
   picked
 }
 
-// A frozen dimension is narrowed last. Of the others, the widest misses a tick least.
+// Of those that lean, a frozen dimension is narrowed last. Of the others, the widest misses a tick
+// least.
 fn reluctance(plan: Plan, index: Size) -> (Bool, Int) {
   limits = plan.limits[index]
   (plan.draft.dimensions[index].sizing is :frozen(_), limits.low - limits.high)
