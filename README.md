@@ -150,7 +150,7 @@ clearance accounts for the cost.`
 
 At any effort, a clearance is only left out of the ranking if both figures are known to be too small
 to show. So a search that's cut short may list some at `~0.0000`, which could be the dearest of all.
-Among hundreds of clearances, those that seem to hold the most cost in place get extra work.
+Where dozens or hundreds of clearances are linked, those that seem dearest get extra work.
 
 ## Limits in inches
 With `--inches`, the report gains one table and its notes after the limits in mm, and is otherwise
@@ -272,7 +272,11 @@ happens is only tested.
   Under statistical stacking, only the root of the sum of squares is proved to keep each clearance,
   and a given pair of parts may miss it.
 - **Limits in inches lie within those in mm,** and their table has a row for each dimension. For the
-  same limits in mm, `--inches` changes nothing else in the report.
+  same limits in mm, `--inches` adds that table and its notes to the report, and changes nothing
+  else.
+- A dimension is judged to be narrowed in inches, tighter than its curve covers, or more than twice
+  as dear just when it is, and both of its costs are those on its curve. Turning those judgments
+  into the notes is only tested.
 - Under worst-case stacking, parts that pass in either unit have every clearance. The limits in
   inches then take in every four-place size within those in mm, and a row says `mm only` only if
   there's no such size.
@@ -297,6 +301,9 @@ happens is only tested.
   - Where many clearances cross on sloping curves, that method only solves small drafts. For a large
     one, under each stacking, the cost is only shown to be within 1.5% of the least, and the
     smaller gap that's printed isn't confirmed.
+- That a clearance which is left out of the ranking saves and costs too little to show, at any
+  effort. Small drafts are compared with the model. Large ones are only shown to rank first the two
+  clearances that hold a shared dimension tight (test/many_pins.stet).
 - That a draft never costs more than it would without its shifts, that it keeps those limits unless
   shifting is cheaper, and that the printed shifts are the least.
 - That clearances which are refused together could be kept without any one of them, and the message
@@ -310,7 +317,6 @@ happens is only tested.
   clearances. Where it doesn't, more may be narrowed than is needed.
 - That frozen dimensions are narrowed last. Small chains on one side are compared with every way to
   narrow the others.
-- That the notes on inches are worded and ordered as above, with none left out.
 - That `--inches` changes no limit in mm, message or exit code.
 - That just the surfaces which only one mate names get a warning, with that mate's line.
 - That a well-written draft is accepted, that a name or a mate can't be declared twice, and how

@@ -1,6 +1,6 @@
 // Gives a plan's limits in inches. Each Span of inches counts ticks, which are 0.0001 in.
 import ./ledger { trimmed }
-import ./lengths { Span, micrometer, tick }
+import ./lengths { Span, between, micrometer, tick }
 import ./narrowing
 import ./plans { Plan }
 
@@ -45,9 +45,7 @@ fn rounded_inward(limits: Span) -> Span? {
   claim holds_same_sizes(result, limits)
   claim if result is some(span) { span.low <= span.high }
 
-  low = (limits.low * micrometer).ceil_div(tick)
-  high = (limits.high * micrometer).floor_div(tick)
-  if low <= high { Span { low, high } } else { none }
+  between((limits.low * micrometer).ceil_div(tick), (limits.high * micrometer).floor_div(tick))
 }
 
 // Whether `inches` leaves out some four-place size that's within the limits.

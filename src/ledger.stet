@@ -1,7 +1,7 @@
 // Keeps account of whether each statistical clearance holds, whichever sides are made in inches, as
 // dimensions are narrowed. As in `stacks`, centers and tolerances are doubled to stay whole.
 import ./chains { Step }
-import ./lengths { Span, micrometer, tick }
+import ./lengths { Span, between, micrometer, tick }
 import ./name_order { NameOrder }
 import ./plans { Plan }
 import ./stacks
@@ -17,8 +17,7 @@ pub fn Trim.one_more(self, lean: Int) -> Trim {
 // It's none if no tick is left.
 pub fn trimmed(rounded: Span?, trim: Trim) -> Span? {
   span = try rounded
-  (low, high) = (span.low + trim.low, span.high - trim.high)
-  if low <= high { Span { low, high } } else { none }
+  between(span.low + trim.low, span.high - trim.high)
 }
 
 // `sign` is 1 if the dimension at `index` adds to the gap, and -1 if it takes from it.

@@ -13,6 +13,11 @@ pub const tick = 254
 // The sizes from `low` to `high`, both included.
 pub data Span { low: Int, high: Int }
 
+// It's none if there are no such sizes.
+pub fn between(low: Int, high: Int) -> Span? {
+  if low <= high { Span { low, high } } else { none }
+}
+
 // The tolerance of limits that are centered on a whole micrometer.
 pub spec fn half_width(span: Span) -> Int { (span.high - span.low) / 2 }
 
