@@ -1,6 +1,7 @@
 // Keeps account of whether each statistical clearance holds, whichever sides are made in inches, as
 // dimensions are narrowed. As in `stacks`, centers and tolerances are doubled to stay whole.
 import ./chains { Step }
+import ./inches { lies_within }
 import ./lengths { Span, between, micrometer, tick }
 import ./name_order { NameOrder }
 import ./plans { Plan }
@@ -16,6 +17,10 @@ pub fn Trim.one_more(self, lean: Int) -> Trim {
 
 // It's none if no tick is left.
 pub fn trimmed(rounded: Span?, trim: Trim) -> Span? {
+  claim every limits: Span {
+    if lies_within(rounded, limits) { lies_within(result, limits) }
+  }
+
   span = try rounded
   between(span.low + trim.low, span.high - trim.high)
 }

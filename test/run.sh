@@ -49,8 +49,8 @@ expect_exit 1 timeout 60 "$PROGRAM" conflict
 expect_text err "can't be kept together: g0, g1, "
 test "$(tr ',' '\n' < err | wc -l)" -eq 2001
 
-# Two clearances hold a body tight, and each of many pins has a clearance by way of it. The arguments
-# are the number of pins, their limits, and what dropping either of the two saves.
+# Two clearances hold a body tight, and each of many pins has a clearance by way of it. The
+# arguments are the number of pins, their limits, and what dropping either of the two saves.
 expect_body_first() {
   awk -v count="$1" -v limits="$2" 'BEGIN {
     print "curve turned 5um=0.90 10um=0.52 25um=0.24 50um=0.14"
