@@ -1,6 +1,7 @@
 // Names settle ties, and the order of a draft's lines only sets the order of the report's rows.
 import random { Rng }
 import ./allocation { allocate }
+import ./command/printed
 import ./conflicts { Conflict }
 import ./parsing { read_draft }
 import ./report { report }
@@ -72,11 +73,6 @@ fn report_for(lines: [Text], effort: allocation.Effort = 1) -> Text {
   report(allocate(read_draft(lines.join("\n")), effort))
 }
 
-// The rows of one of the report's tables, without its headings.
-fn rows(text: Str, section: Size) -> List<Text> {
-  text.split_text("\n\n").list()[section].lines()[2..].map(line => line.words().list().join(" "))
-}
-
 test "shuffling the lines changes nothing but the order of the rows" (seed: Int) {
   var rng = random.new(seed), lines = lines_with_ties(edit rng, each("worst-case", "statistical"))
   effort = each(0, 1)
@@ -138,13 +134,13 @@ test "the spare tenths of a percent go to the sides that lose most, and then by 
   }
 
   rng.shuffle(edit lines)
-  printed = rows(report_for(lines), 2)
+  shares = printed.rows(report_for(lines), :shares)
   total = costs.sum()
   losses = costs.map(cost => 1000 * cost % total)
   for at, cost in costs {
     ahead = losses.count(loss => loss > losses[at]) + losses[..at].count(loss => loss == losses[at])
     tenths = 1000 * cost / total + if ahead < losses.sum() / total { 1 } else { 0 }
-    expect printed.has("{names[at]} {cost}.0000 {tenths / 10}.{tenths % 10}%")
+    expect shares.has("{names[at]} {cost}.0000 {tenths / 10}.{tenths % 10}%")
   }
 }
 
@@ -157,5 +153,6 @@ test "clearances that cost the same are ranked in the draft's order" {
     "clearance a from p.a to p.b max 30um",
   ]
 
-  expect rows(report_for(lines), 3) == ["b 0.0000 0.5000", "c 0.0000 0.5000", "a 0.0000 0.5000"]
+  expect printed.rows(report_for(lines), :ranking)
+    == ["b 0.0000 0.5000", "c 0.0000 0.5000", "a 0.0000 0.5000"]
 }

@@ -1,5 +1,6 @@
 // These tests run the real main on a simulated machine.
 import server/scenarios { CommandResult, run_command, start_command }
+import ./command/printed
 import ./model { Connector, Gap, ticks_within }
 
 const small = """
@@ -1350,17 +1351,6 @@ test "--help describes --inches" with scenarios {
   })
 }
 
-// The numbers that follow `skip` other words, on the section's line that starts with `name`.
-fn printed(report: Str, section: Size, name: Str, skip: Size) -> List<F64> {
-  lines = report.split_text("\n\n").list()[section].lines()
-  line = lines[1..].first_where(each => each.starts_with("{name} ")) else return []
-  line.words().list()[skip..].filter_map(word => word.to_float())
-}
-
-fn micrometers(mm: F64) -> Int {
-  (mm * 1000.0).round().to_int() else panic("it's a small number")
-}
-
 // The line has what's required, the ranges that the limits give, rounded outward, and the chain.
 fn expect_clearance(connector: Connector, gap: Gap, limits: [(Int, Int)], line: Str) {
   var expected = [gap.min, gap.max].filter_map(bound => bound).map(bound => F64(bound))
@@ -1370,8 +1360,7 @@ fn expect_clearance(connector: Connector, gap: Gap, limits: [(Int, Int)], line: 
     expected.extend([low.floor(), high.ceil()])
   }
 
-  expect line.words().filter_map(word => word.to_float()).map(mm => F64(micrometers(mm)))
-    == expected
+  expect printed.lengths_on(line).map(length => F64(length)) == expected
   expect line.ends_with("  {connector.spell(gap.routes[0])}")
 }
 
@@ -1379,7 +1368,7 @@ fn expect_clearance(connector: Connector, gap: Gap, limits: [(Int, Int)], line: 
 fn expect_percentages(shares: Map<Text, F64>, total: F64, report: Str) {
   var sum = 0.0
   for side, share in shares {
-    percent = printed(report.replace("%", ""), 2, side, 1)[1]
+    percent = printed.percent(report, side)
     expect percent.is_near(100.0 * share / total, 0.1)
     sum += percent
   }
@@ -1389,12 +1378,14 @@ fn expect_percentages(shares: Map<Text, F64>, total: F64, report: Str) {
 
 fn printed_limits(connector: Connector, report: Str) -> List<(Int, Int)> {
   List.filled_by(connector.parts.size, at => {
-    numbers = printed(report, 0, "d{at}", 2).map(micrometers)
-    if connector.parts[at].kind is :mate { (0, 0) } else { (numbers[0], numbers[1]) }
+    if connector.parts[at].kind is :mate { (0, 0) } else { printed.limits(report, "d{at}") }
   })
 }
 
 fn expect_report(connector: Connector, report: Str) {
+  expect printed.sections(report) is [:limits, :clearances, :shares]
+    | [:limits, :clearances, :shares, :ranking]
+
   limits = printed_limits(connector, report)
   var shares = Map<Text, F64>(), total = 0.0
   for at, part in connector.parts {
@@ -1409,37 +1400,28 @@ fn expect_report(connector: Connector, report: Str) {
   expect total.is_near(least, 1e-9) and report.contains("That is the least possible cost.")
 
   // Each of up to five printed costs is rounded to four places.
-  expect printed(report, 2, "total", 1)[0].is_near(total, 0.00025)
-  for side, share in shares {
-    expect printed(report, 2, side, 1)[0].is_near(share, 0.00025)
-  }
+  expect printed.total(report).is_near(total, 0.00025)
+  for side, share in shares { expect printed.share(report, side).is_near(share, 0.00025) }
 
   if total > 0.0 { expect_percentages(shares, total, report) }
 
   for at, gap in connector.gaps {
-    expect_clearance(connector, gap, limits, report.split_text("\n\n").list()[1].lines()[at + 2])
-
-    others = connector.gaps[..at] + connector.gaps[at + 1..]
-    figures = printed(report, 3, "g{at}", 1)
-    (saved, by_itself) = if figures is [first, second] { (first, second) } else { (0.0, 0.0) }
-    expect saved.is_near(least - connector.least_cost(others), 0.00005)
-    expect by_itself.is_near(connector.least_cost([gap]) - connector.least_cost([]), 0.00005)
+    expect_clearance(connector, gap, limits, printed.lines(report, :clearances)[at])
   }
+
+  expect not report.contains("~")
+  expect_honest_ranking(connector, report)
 }
 
 // A gap is only left out if neither figure would show, and only a figure marked ~ may be off.
 fn expect_honest_ranking(connector: Connector, report: Str) {
-  lines = report.split_text("\n\n").list()[3].lines()
-  margin = printed(report.replace(".\n", "\n"), 3, "A figure", 0).first() else 0.0
   (with_all, with_none) = (connector.least_cost(connector.gaps), connector.least_cost([]))
   for at, gap in connector.gaps {
-    saved = with_all - connector.least_cost(connector.gaps[..at] + connector.gaps[at + 1..])
-    line = lines.first_where(each => each.starts_with("g{at} ")) else "g{at} 0 0"
-    for column, exact in [saved, connector.least_cost([gap]) - with_none] {
-      word = line.words().list()[1 + column]
-      figure = word.trim_prefix("~").to_float() else panic("the line has two figures")
-      expect figure.is_near(exact, 0.00005 + if word.starts_with("~") { margin } else { 0.0 })
-    }
+    without_it = connector.least_cost(connector.gaps[..at] + connector.gaps[at + 1..])
+    with_just_it = connector.least_cost([gap])
+    (if_dropped, by_itself) = printed.figures(report, "g{at}")
+    expect if_dropped.amount.is_near(with_all - without_it, 0.00005 + if_dropped.margin)
+    expect by_itself.amount.is_near(with_just_it - with_none, 0.00005 + by_itself.margin)
   }
 }
 
@@ -1449,7 +1431,7 @@ fn expect_least_shifts(connector: Connector, report: Str) {
   for at, shift in connector.least_shifts(limits) {
     part = connector.parts[at]
     expect part.shift_in(limits[at]) == shift
-    expect printed(report, 0, "d{at}", 5).map(micrometers).get(1) == part.shift.map(_ => shift)
+    expect printed.shift(report, "d{at}") == part.shift.map(_ => shift)
   }
 }
 
@@ -1458,12 +1440,10 @@ fn expect_least_shifts(connector: Connector, report: Str) {
 fn expect_worth_shifting(connector: Connector, report: Str, effort: Int) {
   plain = run_command("- --effort {effort}", input: connector.without_shifts().draft())
   if plain.exit_code != 0 { return }
-  (total, plain_total) =
-    (printed(report, 2, "total", 1)[0], printed(plain.stdout, 2, "total", 1)[0])
   limits = printed_limits(connector, report)
   has_shifted = connector.least_shifts(limits).any(shift => shift != 0)
   expect if has_shifted {
-    total < plain_total
+    printed.total(report) < printed.total(plain.stdout)
   } else {
     limits == printed_limits(connector, plain.stdout)
   }
@@ -1635,13 +1615,15 @@ test "the connectors with shifts meet every outcome" with scenarios {
 }
 
 fn expect_inches(connector: Connector, report: Str) {
+  expect printed.sections(report) is [:limits, :inches, :clearances, ..]
+
   limits = printed_limits(connector, report)
   var inches = limits.map(((low, high)) => (100 * low, 100 * high)), names = List<Text>()
   var notes = List<Text>()
   for at, part in connector.parts {
     if part.kind is :mate { continue }
     names.push("d{at} {connector.side(part.from)}")
-    ticks = printed(report, 1, "d{at}", 2).map(size => micrometers(10.0 * size))
+    ticks = printed.limits_in_ticks(report, "d{at}")
     if not connector.is_statistical { expect ticks == ticks_within(limits[at]) }
     if ticks is [low, high] {
       expect inches[at].0 <= 254 * low <= 254 * high <= inches[at].1
@@ -1651,7 +1633,7 @@ fn expect_inches(connector: Connector, report: Str) {
     notes += part.notes(limits[at], ticks).map(note => "d{at} {note}")
   }
 
-  rows = report.split_text("\n\n").list()[1].lines()[2..]
+  rows = printed.lines(report, :inches)
   expect rows[..names.size].map(row => row.words().list()[..2].join(" ")) == names
   expect rows[names.size..].join("\n") == notes.join("\n")
   expect connector.keeps_in_any_units(limits, inches)
@@ -1668,14 +1650,10 @@ test "--inches adds a table that agrees with the model, and changes nothing else
   command = "- --effort {each(0, 1)}"
   with_tool(() => {
     result = run_command("{command} --inches", input: connector.draft())
-    var sections = result.stdout.split_text("\n\n").list()
-    if result.exit_code == 0 {
-      expect sections.remove(1).starts_with("The same limits in inches\n")
-      expect_inches(connector, result.stdout)
-    }
-
+    if result.exit_code == 0 { expect_inches(connector, result.stdout) }
+    expect result.exit_code == 0 or result.stdout == ""
     expect run_command(command, input: connector.draft())
-      == CommandResult { ..result, stdout: sections.join("\n\n") }
+      == CommandResult { ..result, stdout: printed.without(result.stdout, :inches) }
   })
 }
 
