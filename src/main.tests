@@ -1,6 +1,8 @@
 // These tests run the real main on a simulated machine.
-import server/scenarios { CommandResult, run_command, start_command }
-import ./command/tool { failure, on_loop, warning }
+import server/scenarios { CommandResult, start_command }
+import ./command/tool { failure, on_loop, run, run_with, warning }
+
+with scenarios
 
 const small = """
   curve turned 10um=5 100um=2
@@ -12,11 +14,11 @@ const small = """
   clearance fit from plug.b to socket.b min 50um
   """
 
-fn with_tool(scene: fn()) {
-  scenarios.run(main, autostart: false, files: [("small", small)], scene)
+fn run_beside_small(arguments: Str) -> CommandResult {
+  run_with(arguments, files: [("small", small)])
 }
 
-test "prints the whole report" with scenarios {
+test "prints the whole report" {
   stdout = """
     Limits in mm, under worst-case stacking
     dimension  side      low   high  tolerance    cost
@@ -41,39 +43,30 @@ test "prints the whole report" with scenarios {
     fit                  2.6667          2.6667
 
     """
-  with_tool(() => {
-    expect run_command("small") == CommandResult { stdout }
-    expect run_command("-", input: small) == CommandResult { stdout }
-  })
+  expect run_beside_small("small") == CommandResult { stdout }
+  expect run(small) == CommandResult { stdout }
 }
 
-test "the option overrides the draft's stacking" with scenarios {
-  with_tool(() => {
-    stdout = run_command("small --stacking statistical").stdout
-    expect stdout.contains("pin        plug    7.960  8.040")
-    expect stdout.contains("at least 0.050  0.050 to 0.150  0.030 to 0.170")
-    expect run_command("- --stacking worst-case", input: "{small}\nstacking statistical")
-      == run_command("small")
-  })
+test "the option overrides the draft's stacking" {
+  stdout = run_beside_small("small --stacking statistical").stdout
+  expect stdout.contains("pin        plug    7.960  8.040")
+  expect stdout.contains("at least 0.050  0.050 to 0.150  0.030 to 0.170")
+  expect run("{small}\nstacking statistical", "--stacking worst-case") == run_beside_small("small")
 }
 
-test "a draft with only frozen dimensions is checked, and costs nothing" with scenarios {
+test "a draft with only frozen dimensions is checked, and costs nothing" {
   input = "dimension d from p.a to p.b frozen 1mm 2mm\nclearance c from p.a to p.b min 1mm"
-  with_tool(() => {
-    expect run_command("-", input: input).stdout.contains("p      0.0000      -\ntotal  0.0000\n")
-    expect run_command("-", input: "{input} max 1.999mm").exit_code == 1
-  })
+  expect run(input).stdout.contains("p      0.0000      -\ntotal  0.0000\n")
+  expect run("{input} max 1.999mm").exit_code == 1
 }
 
-test "a refusal names each clearance, and prints no limits" with scenarios {
+test "a refusal names each clearance, and prints no limits" {
   input = "{small}\nmate plug.c socket.c\nclearance lost from plug.a to cap.a min 0mm"
-  with_tool(() => {
-    expect run_command("-", input: input) == failure(1, [
-      "clearance fit has two competing chains: -pin (plug.a = socket.a) +bore, "
-        + "and -pin -grip (plug.c = socket.c) -wall",
-      "clearance lost has no dimension chain: no dimension or mate names cap.a",
-    ])
-  })
+  expect run(input) == failure(1, [
+    "clearance fit has two competing chains: -pin (plug.a = socket.a) +bore, "
+      + "and -pin -grip (plug.c = socket.c) -wall",
+    "clearance lost has no dimension chain: no dimension or mate names cap.a",
+  ])
 }
 
 const step_in_pocket = """
@@ -88,40 +81,31 @@ const step_in_pocket = """
   clearance slide from plug.right to socket.right min 20um
   """
 
-test "a plug that can't seat gets no limits, though no clearance crosses it" with scenarios {
-  with_tool(() => {
-    expect run_command("-", input: step_in_pocket) == failure(1, [
-      "dimension step is on a loop: something else also joins plug.front and plug.back",
-      "dimension pocket is on a loop: something else also joins socket.front and socket.back",
-    ])
-  })
+test "a plug that can't seat gets no limits, though no clearance crosses it" {
+  expect run(step_in_pocket) == failure(1, [
+    "dimension step is on a loop: something else also joins plug.front and plug.back",
+    "dimension pocket is on a loop: something else also joins socket.front and socket.back",
+  ])
 }
 
-test "a loop is refused even if its sizes agree or are frozen" with scenarios {
+test "a loop is refused even if its sizes agree or are frozen" {
   input = """
     curve turned 10um=2 50um=1
     dimension collar from plug.back to plug.shoulder frozen 2.95mm 3.05mm
     dimension nose from plug.shoulder to plug.tip nominal 2mm curve turned
     dimension overall from plug.back to plug.tip frozen 4.9mm 5.1mm
     """
-  with_tool(() => {
-    expect run_command("-", input: input) == failure(1, [
-      on_loop("collar", "plug.back", "plug.shoulder"),
-      on_loop("nose", "plug.shoulder", "plug.tip"),
-      on_loop("overall", "plug.back", "plug.tip"),
-    ])
-  })
+  expect run(input) == failure(1, [
+    on_loop("collar", "plug.back", "plug.shoulder"),
+    on_loop("nose", "plug.shoulder", "plug.tip"),
+    on_loop("overall", "plug.back", "plug.tip"),
+  ])
 }
 
-test "a draft with a bad line or a refused clearance hears nothing of its loops" with scenarios {
-  with_tool(() => {
-    expect run_command("-", input: "{step_in_pocket}\nmate")
-      == failure(2, ["line 10: expected: mate SURFACE SURFACE"])
-    expect run_command(
-      "-",
-      input: "{step_in_pocket}\nclearance lost from plug.back to cap.a min 0mm",
-    ) == failure(1, ["clearance lost has no dimension chain: no dimension or mate names cap.a"])
-  })
+test "a draft with a bad line or a refused clearance hears nothing of its loops" {
+  expect run("{step_in_pocket}\nmate") == failure(2, ["line 10: expected: mate SURFACE SURFACE"])
+  expect run("{step_in_pocket}\nclearance lost from plug.back to cap.a min 0mm")
+    == failure(1, ["clearance lost has no dimension chain: no dimension or mate names cap.a"])
 }
 
 const three_at_one_face = """
@@ -134,16 +118,13 @@ const three_at_one_face = """
   mate plug.face socket.face
   """
 
-test "a loop of mates alone is accepted, unless a clearance crosses it" with scenarios {
+test "a loop of mates alone is accepted, unless a clearance crosses it" {
   input = "{three_at_one_face}\nclearance gap from plug.tip to socket.floor min 0mm"
-  with_tool(() => {
-    expect run_command("-", input: three_at_one_face).exit_code == 0
-    expect run_command("-", input: input).stderr.contains("clearance gap has two competing chains")
-  })
+  expect run(three_at_one_face).exit_code == 0
+  expect run(input).stderr.contains("clearance gap has two competing chains")
 }
 
-test "of two like parts, the later name gets the cheap process, whichever is written first"
-    with scenarios {
+test "of two like parts, the later name gets the cheap process, whichever is written first" {
   input = """
     curve c 10um=5 19um=5 20um=1
     dimension pin from plug.left to plug.right nominal 4.5mm curve c
@@ -195,14 +176,11 @@ test "of two like parts, the later name gets the cheap process, whichever is wri
     slide                4.0000          4.0000
 
     """
-  with_tool(() => {
-    expect run_command("-", input: input) == CommandResult { stdout }
-    expect run_command("-", input: input.lines().reversed().join("\n"))
-      == CommandResult { stdout: reversed_stdout }
-  })
+  expect run(input) == CommandResult { stdout }
+  expect run(input.lines().reversed().join("\n")) == CommandResult { stdout: reversed_stdout }
 }
 
-test "of two like parts, the later name gets a spare micrometer" with scenarios {
+test "of two like parts, the later name gets a spare micrometer" {
   input = """
     curve c 10um=2 50um=1
     dimension pin from plug.face to plug.tip nominal 4.5mm curve c
@@ -232,12 +210,10 @@ test "of two like parts, the later name gets a spare micrometer" with scenarios 
     gap                  0.9750          0.9750
 
     """
-  with_tool(() => {
-    expect run_command("-", input: input) == CommandResult { stdout }
-  })
+  expect run(input) == CommandResult { stdout }
 }
 
-test "of sides that tie, the first name gets the spare tenth of a percent" with scenarios {
+test "of sides that tie, the first name gets the spare tenth of a percent" {
   stdout = """
     Limits in mm, under worst-case stacking
     dimension  side      low   high  tolerance    cost
@@ -259,12 +235,10 @@ test "of sides that tie, the first name gets the spare tenth of a percent" with 
     No clearance adds to the cost.
 
     """
-  with_tool(() => {
-    expect run_command("-", input: three_at_one_face) == CommandResult { stdout }
-  })
+  expect run(three_at_one_face) == CommandResult { stdout }
 }
 
-test "a repeated mate is a bad line, and not two competing chains" with scenarios {
+test "a repeated mate is a bad line, and not two competing chains" {
   input = """
     curve c 10um=2 50um=1
     dimension pin from plug.face to plug.tip nominal 4.5mm curve c
@@ -273,10 +247,8 @@ test "a repeated mate is a bad line, and not two competing chains" with scenario
     mate socket.face plug.face
     clearance gap from plug.tip to socket.floor min 20um
     """
-  with_tool(() => {
-    expect run_command("-", input: input)
-      == failure(2, ["line 5: the mate of socket.face and plug.face is declared twice"])
-  })
+  expect run(input)
+    == failure(2, ["line 5: the mate of socket.face and plug.face is declared twice"])
 }
 
 const mistyped_mate = """
@@ -286,7 +258,7 @@ const mistyped_mate = """
   mate plug.1 socket.l
   """
 
-test "a mistyped surface in a mate gets a warning, and the same report" with scenarios {
+test "a mistyped surface in a mate gets a warning, and the same report" {
   stdout = """
     Limits in mm, under worst-case stacking
     dimension  side      low   high  tolerance  cost
@@ -306,14 +278,10 @@ test "a mistyped surface in a mate gets a warning, and the same report" with sce
     No clearance adds to the cost.
 
     """
-  with_tool(() => {
-    expect run_command("-", input: mistyped_mate)
-      == CommandResult { stdout, stderr: warning(4, "socket.l") }
-  })
+  expect run(mistyped_mate) == CommandResult { stdout, stderr: warning(4, "socket.l") }
 }
 
-test "warnings come in the order written, and only a surface's own place in a line counts"
-    with scenarios {
+test "warnings come in the order written, and only a surface's own place in a line counts" {
   input = """
     # cap.b is only named here, and as a curve, a dimension and a clearance.
     mate seal.z cap.b
@@ -325,23 +293,18 @@ test "warnings come in the order written, and only a surface's own place in a li
     mate ring.0 cap.a  # seal.z
     clearance cap.b from plug.0 to socket.0 min 0mm
     """
-  with_tool(() => {
-    expect run_command("-", input: input.replace("\n", each("\n", "\r\n", "\u{2028}"))).stderr
-      == warning(2, "seal.z") + warning(2, "cap.b") + warning(8, "cap.a")
-  })
+  expect run(input.replace("\n", each("\n", "\r\n", "\u{2028}"))).stderr
+    == warning(2, "seal.z") + warning(2, "cap.b") + warning(8, "cap.a")
 }
 
-test "a draft that gets no report gets no warning" with scenarios {
-  with_tool(() => {
-    expect run_command("-", input: "{mistyped_mate}\nmate plug.1 socket.1")
-      == failure(1, [on_loop("a", "plug.0", "plug.1"), on_loop("b", "socket.0", "socket.1")])
-    expect run_command("-", input: "{mistyped_mate}\nmate")
-      == failure(2, ["line 5: expected: mate SURFACE SURFACE"])
-    expect run_command("-", input: "mate a.0 b.0") == failure(2, ["the draft has no dimensions"])
-  })
+test "a draft that gets no report gets no warning" {
+  expect run("{mistyped_mate}\nmate plug.1 socket.1")
+    == failure(1, [on_loop("a", "plug.0", "plug.1"), on_loop("b", "socket.0", "socket.1")])
+  expect run("{mistyped_mate}\nmate") == failure(2, ["line 5: expected: mate SURFACE SURFACE"])
+  expect run("mate a.0 b.0") == failure(2, ["the draft has no dimensions"])
 }
 
-test "a low limit may be negative, and a clearance across a wall guards it" with scenarios {
+test "a low limit may be negative, and a clearance across a wall guards it" {
   input = """
     curve molded 10um=2 510um=1
     dimension wall from plug.inside to plug.outside nominal 0.1mm curve molded
@@ -369,32 +332,27 @@ test "a low limit may be negative, and a clearance across a wall guards it" with
     solid                0.9000          0.9000
 
     """
-  with_tool(() => {
-    expect run_command("-", input: input) == CommandResult { stdout }
-  })
+  expect run(input) == CommandResult { stdout }
 }
 
-test "input that can't be read ends with 2" with scenarios {
-  with_tool(() => {
-    expect run_command("x") == failure(2, ["x: no such file or folder"])
-    expect run_command("-", input: "# Nothing yet") == failure(2, ["the draft has no dimensions"])
-    expect run_command("-", input: "\nmate")
-      == failure(2, ["line 2: expected: mate SURFACE SURFACE"])
-    scenarios.write_file("latin", [u8(0xb5)])
-    expect run_command("latin") == failure(2, ["the draft isn't UTF-8 text"])
-    expect run_command("small --stacking rss").exit_code == 2
-  })
+test "input that can't be read ends with 2" {
+  expect run_with("x") == failure(2, ["x: no such file or folder"])
+  expect run("# Nothing yet") == failure(2, ["the draft has no dimensions"])
+  expect run("\nmate") == failure(2, ["line 2: expected: mate SURFACE SURFACE"])
+  expect run_with("latin", files: [("latin", [u8(0xb5)])])
+    == failure(2, ["the draft isn't UTF-8 text"])
+  expect run_beside_small("small --stacking rss").exit_code == 2
 }
 
-test "a reader that goes away ends the tool with 141" with scenarios {
-  with_tool(() => {
+test "a reader that goes away ends the tool with 141" {
+  scenarios.run(main, autostart: false, files: [("small", small)], () => {
     process = start_command("small")
     process.close_output()
     expect process.wait_for_exit(1m) == 141
   })
 }
 
-test "a search that's cut short says how far from the least cost it may be" with scenarios {
+test "a search that's cut short says how far from the least cost it may be" {
   // Only one of the two can afford the cheaper process, though a blend of them would seem to.
   input = """
     curve step 10um=5 19um=5 20um=1
@@ -402,35 +360,30 @@ test "a search that's cut short says how far from the least cost it may be" with
     dimension b from p.b to p.c nominal 1mm curve step
     clearance c from p.a to p.c max 2.035mm
     """
-  with_tool(() => {
-    expect run_command("- --effort 0", input: input).stdout
-      .contains("total  6.0000\nThat is at most 2.0000 above the least possible cost.")
-    expect run_command("- --effort 0", input: input).stdout
-      .ends_with("~4.0000         ~4.0000\nA figure marked ~ may be off by up to 2.0000.\n")
-    expect run_command("-", input: input).stdout
-      .contains("total  6.0000\nThat is the least possible cost.")
-  })
+  expect run(input, "--effort 0").stdout
+    .contains("total  6.0000\nThat is at most 2.0000 above the least possible cost.")
+  expect run(input, "--effort 0").stdout
+    .ends_with("~4.0000         ~4.0000\nA figure marked ~ may be off by up to 2.0000.\n")
+  expect run(input).stdout.contains("total  6.0000\nThat is the least possible cost.")
 }
 
-test "a clearance that hides behind another still shows what it costs by itself" with scenarios {
+test "a clearance that hides behind another still shows what it costs by itself" {
   input = """
     {small}
     clearance easy from plug.b to socket.b max 9mm
     clearance hidden from plug.b to socket.b min 47um
     clearance thick from socket.b to socket.c min 0.93mm
     """
-  with_tool(() => {
-    expect run_command("-", input: input).stdout.ends_with("""
-      clearance  saved if dropped  cost by itself
-      thick                1.0000          1.0000
-      fit                  0.1000          2.6667
-      hidden               0.0000          2.5667
+  expect run(input).stdout.ends_with("""
+    clearance  saved if dropped  cost by itself
+    thick                1.0000          1.0000
+    fit                  0.1000          2.6667
+    hidden               0.0000          2.5667
 
-      """)
-  })
+    """)
 }
 
-test "a frozen dimension with a shift is a bad line" with scenarios {
+test "a frozen dimension with a shift is a bad line" {
   input = """
     curve c 10um=2 50um=1
     dimension pin from plug.face to plug.tip nominal 4.5mm curve c shift -20um 20um
@@ -438,12 +391,10 @@ test "a frozen dimension with a shift is a bad line" with scenarios {
     mate plug.face socket.face
     clearance tip-gap from plug.tip to socket.floor min 50um
     """
-  with_tool(() => {
-    expect run_command("-", input: input) == failure(2, ["line 3: a frozen dimension can't shift"])
-  })
+  expect run(input) == failure(2, ["line 3: a frozen dimension can't shift"])
 }
 
-test "a shift that saves nothing is printed as 0, and the limits stay as they were" with scenarios {
+test "a shift that saves nothing is printed as 0, and the limits stay as they were" {
   input = """
     curve c 10um=2 20um=1 50um=1
     dimension pin from plug.face to plug.tip nominal 4.5mm curve c shift -100um 100um
@@ -471,12 +422,10 @@ test "a shift that saves nothing is printed as 0, and the limits stay as they we
     No clearance adds to the cost.
 
     """
-  with_tool(() => {
-    expect run_command("-", input: input) == CommandResult { stdout }
-  })
+  expect run(input) == CommandResult { stdout }
 }
 
-test "clearances that pull a size both ways are refused together" with scenarios {
+test "clearances that pull a size both ways are refused together" {
   input = """
     curve c 10um=2 25um=1 50um=0.6
     dimension pin from plug.face to plug.tip nominal 4.5mm curve c shift -100um 100um
@@ -487,10 +436,7 @@ test "clearances that pull a size both ways are refused together" with scenarios
     clearance reach from plug.face to plug.tip max 4.7mm
     clearance engagement from socket.spring to plug.tip min 2mm
     """
-  with_tool(() => {
-    expect run_command("-", input: input)
-      == failure(1, ["these clearances can't be kept together: tip-gap, engagement"])
-  })
+  expect run(input) == failure(1, ["these clearances can't be kept together: tip-gap, engagement"])
 }
 
 const tug_of_war = """
@@ -500,29 +446,23 @@ const tug_of_war = """
   clearance long from plug.a to plug.b min 1mm
   """
 
-test "bad lines, refused clearances and loops are reported instead of a conflict" with scenarios {
-  with_tool(() => {
-    expect run_command("-", input: tug_of_war)
-      == failure(1, ["these clearances can't be kept together: short, long"])
-    expect run_command("-", input: "{tug_of_war}\nmate")
-      == failure(2, ["line 5: expected: mate SURFACE SURFACE"])
-    expect run_command("-", input: "{tug_of_war}\nclearance lost from plug.a to cap.a min 0mm")
-      == failure(1, ["clearance lost has no dimension chain: no dimension or mate names cap.a"])
-    loop_lines =
-      "dimension x from q.a to q.b frozen 1mm 1mm\ndimension y from q.a to q.b frozen 1mm 1mm"
-    expect run_command("-", input: "{tug_of_war}\n{loop_lines}")
-      == failure(1, [on_loop("x", "q.a", "q.b"), on_loop("y", "q.a", "q.b")])
-  })
+test "bad lines, refused clearances and loops are reported instead of a conflict" {
+  expect run(tug_of_war) == failure(1, ["these clearances can't be kept together: short, long"])
+  expect run("{tug_of_war}\nmate") == failure(2, ["line 5: expected: mate SURFACE SURFACE"])
+  expect run("{tug_of_war}\nclearance lost from plug.a to cap.a min 0mm")
+    == failure(1, ["clearance lost has no dimension chain: no dimension or mate names cap.a"])
+  loop_lines =
+    "dimension x from q.a to q.b frozen 1mm 1mm\ndimension y from q.a to q.b frozen 1mm 1mm"
+  expect run("{tug_of_war}\n{loop_lines}")
+    == failure(1, [on_loop("x", "q.a", "q.b"), on_loop("y", "q.a", "q.b")])
 }
 
-test "a size moves as little as it must to keep a clearance" with scenarios {
-  with_tool(() => {
-    expect run_command("-", input: tug_of_war.replace("max 1mm", "max 2mm")).stdout
-      .contains("pin        plug  1.000  1.020     ±0.010  1.0000  +0.010\n")
-  })
+test "a size moves as little as it must to keep a clearance" {
+  expect run(tug_of_war.replace("max 1mm", "max 2mm")).stdout
+    .contains("pin        plug  1.000  1.020     ±0.010  1.0000  +0.010\n")
 }
 
-test "a fit that's drafted at one basic size gets its clearance by shifting" with scenarios {
+test "a fit that's drafted at one basic size gets its clearance by shifting" {
   input = """
     curve ground 2um=1.40 5um=0.62 10um=0.35 20um=0.25
     curve turned 5um=0.90 10um=0.52 25um=0.24 50um=0.14
@@ -553,12 +493,10 @@ test "a fit that's drafted at one basic size gets its clearance by shifting" wit
     slide                0.2000          0.2000
 
     """
-  with_tool(() => {
-    expect run_command("-", input: input) == CommandResult { stdout }
-  })
+  expect run(input) == CommandResult { stdout }
 }
 
-test "where shifts tie, the first name shifts least" with scenarios {
+test "where shifts tie, the first name shifts least" {
   input = """
     curve ground 2um=1.40 5um=0.62 10um=0.35 20um=0.25
     curve turned 5um=0.90 10um=0.52 25um=0.24 50um=0.14
@@ -589,12 +527,10 @@ test "where shifts tie, the first name shifts least" with scenarios {
     slide                0.2000          0.2000
 
     """
-  with_tool(() => {
-    expect run_command("-", input: input) == CommandResult { stdout }
-  })
+  expect run(input) == CommandResult { stdout }
 }
 
-test "shifts and tolerances are chosen together under statistical stacking" with scenarios {
+test "shifts and tolerances are chosen together under statistical stacking" {
   input = """
     curve turned 5um=0.90 10um=0.52 25um=0.24 50um=0.14
     dimension pin from plug.face to plug.tip nominal 4.5mm curve turned shift -15um 15um
@@ -624,12 +560,10 @@ test "shifts and tolerances are chosen together under statistical stacking" with
     tip-gap              0.0520          0.0520
 
     """
-  with_tool(() => {
-    expect run_command("- --stacking statistical", input: input) == CommandResult { stdout }
-  })
+  expect run(input, "--stacking statistical") == CommandResult { stdout }
 }
 
-test "two clearances may cost nothing by themselves, and much together" with scenarios {
+test "two clearances may cost nothing by themselves, and much together" {
   input = """
     curve c 10um=2 25um=1 50um=0.6
     dimension pin from plug.face to plug.tip nominal 4.5mm curve c shift -100um 100um
@@ -664,12 +598,10 @@ test "two clearances may cost nothing by themselves, and much together" with sce
     engagement            0.9840          0.0000
 
     """
-  with_tool(() => {
-    expect run_command("-", input: input) == CommandResult { stdout }
-  })
+  expect run(input) == CommandResult { stdout }
 }
 
-test "the shifts add up to the least, where one can serve two clearances" with scenarios {
+test "the shifts add up to the least, where one can serve two clearances" {
   input = """
     curve c 10um=2 20um=1
     dimension base from plug.face to plug.root nominal 1mm curve c shift -15um 0um
@@ -705,12 +637,10 @@ test "the shifts add up to the least, where one can serve two clearances" with s
     No clearance adds to the cost.
 
     """
-  with_tool(() => {
-    expect run_command("-", input: input) == CommandResult { stdout }
-  })
+  expect run(input) == CommandResult { stdout }
 }
 
-test "clearances that stand in for each other may leave none to rank" with scenarios {
+test "clearances that stand in for each other may leave none to rank" {
   input = """
     curve c 10um=2 50um=1
     dimension pin from plug.a to plug.b nominal 1mm curve c shift -50um 50um
@@ -719,11 +649,9 @@ test "clearances that stand in for each other may leave none to rank" with scena
     clearance long from plug.a to plug.b min 0.97mm
     clearance long-too from plug.a to plug.b min 0.97mm
     """
-  with_tool(() => {
-    expect run_command("-", input: input).stdout.ends_with(
-      "total  1.5000\nThat is the least possible cost.\n\nNo one clearance accounts for the cost.\n"
-    )
-  })
+  expect run(input).stdout.ends_with(
+    "total  1.5000\nThat is the least possible cost.\n\nNo one clearance accounts for the cost.\n"
+  )
 }
 
 const pin_held_both_ways = """
@@ -733,7 +661,7 @@ const pin_held_both_ways = """
   clearance fit from plug.0 to plug.tip max 8.01mm
   """
 
-test "a clearance whose saving is unsettled is ranked, and marked" with scenarios {
+test "a clearance whose saving is unsettled is ranked, and marked" {
   head = """
     Limits in mm, under worst-case stacking
     dimension  side    low   high  tolerance    cost  shift
@@ -765,14 +693,11 @@ test "a clearance whose saving is unsettled is ranked, and marked" with scenario
     A figure marked ~ may be off by up to 0.3800.
 
     """
-  with_tool(() => {
-    expect run_command("-", input: pin_held_both_ways) == CommandResult { stdout: head + usual }
-    expect run_command("- --effort 0", input: pin_held_both_ways)
-      == CommandResult { stdout: head + hasty }
-  })
+  expect run(pin_held_both_ways) == CommandResult { stdout: head + usual }
+  expect run(pin_held_both_ways, "--effort 0") == CommandResult { stdout: head + hasty }
 }
 
-test "a shift that would raise the printed total isn't made, and the gap says so" with scenarios {
+test "a shift that would raise the printed total isn't made, and the gap says so" {
   // With a shift, 5 and 10 would cost 0.000067 and 0, which prints as 0.0001. Without, 6 and 8 cost
   // 0.000033 and 0.000044, which both print as nothing.
   input = """
@@ -783,14 +708,12 @@ test "a shift that would raise the printed total isn't made, and the gap says so
     clearance all from p.0 to p.2 max 14um
     clearance a from p.0 to p.1 min -6um
     """
-  with_tool(() => {
-    stdout = run_command("-", input: input).stdout
-    expect stdout.contains("±0.006  0.0000  0.000\n") and stdout.contains("±0.008  0.0000\n")
-    expect stdout.contains("total  0.0000\nThat is at most 0.0001 above the least possible cost.")
-  })
+  stdout = run(input).stdout
+  expect stdout.contains("±0.006  0.0000  0.000\n") and stdout.contains("±0.008  0.0000\n")
+  expect stdout.contains("total  0.0000\nThat is at most 0.0001 above the least possible cost.")
 }
 
-test "a clearance across one dimension keeps its low limit at its basic size" with scenarios {
+test "a clearance across one dimension keeps its low limit at its basic size" {
   input = """
     curve ground 2um=1.40 5um=0.62 10um=0.35 20um=0.25
     curve turned 5um=0.90 10um=0.52 25um=0.24 50um=0.14
@@ -800,19 +723,17 @@ test "a clearance across one dimension keeps its low limit at its basic size" wi
     clearance slide from plug.right to socket.right min 10um max 80um
     """
   guard = "clearance basic from socket.left to socket.right min 4.6mm"
-  with_tool(() => {
-    expect run_command("-", input: input).stdout.contains("""
-      pin        plug    4.545  4.565     ±0.010  0.3500  -0.045
-      bore       socket  4.575  4.625     ±0.025  0.2400   0.000
-      """)
-    expect run_command("-", input: "{input}\n{guard}").stdout.contains("""
-      pin        plug    4.570  4.590     ±0.010  0.3500  -0.020
-      bore       socket  4.600  4.650     ±0.025  0.2400  +0.025
-      """)
-  })
+  expect run(input).stdout.contains("""
+    pin        plug    4.545  4.565     ±0.010  0.3500  -0.045
+    bore       socket  4.575  4.625     ±0.025  0.2400   0.000
+    """)
+  expect run("{input}\n{guard}").stdout.contains("""
+    pin        plug    4.570  4.590     ±0.010  0.3500  -0.020
+    bore       socket  4.600  4.650     ±0.025  0.2400  +0.025
+    """)
 }
 
-test "--inches adds a table after the limits in mm" with scenarios {
+test "--inches adds a table after the limits in mm" {
   input = """
     curve turned 10um=0.52 25um=0.24 50um=0.14
     dimension pin from plug.shoulder to plug.tip nominal 8mm curve turned
@@ -845,12 +766,10 @@ test "--inches adds a table after the limits in mm" with scenarios {
     No clearance adds to the cost.
 
     """
-  with_tool(() => {
-    expect run_command("- --inches", input: input) == CommandResult { stdout }
-  })
+  expect run(input, "--inches") == CommandResult { stdout }
 }
 
-test "a frozen dimension has a row in inches too" with scenarios {
+test "a frozen dimension has a row in inches too" {
   input = """
     curve molded 30um=0.60 300um=0.06
     dimension recess from socket.face to socket.insulator frozen 6.223mm 6.477mm
@@ -885,12 +804,10 @@ test "a frozen dimension has a row in inches too" with scenarios {
     air-gap              0.3460          0.3460
 
     """
-  with_tool(() => {
-    expect run_command("- --inches", input: input) == CommandResult { stdout }
-  })
+  expect run(input, "--inches") == CommandResult { stdout }
 }
 
-test "negative inches have a minus sign, and zero has none" with scenarios {
+test "negative inches have a minus sign, and zero has none" {
   input = """
     curve turned 10um=0.52 50um=0.14
     curve coarse 127um=0.05
@@ -924,12 +841,10 @@ test "negative inches have a minus sign, and zero has none" with scenarios {
     No clearance adds to the cost.
 
     """
-  with_tool(() => {
-    expect run_command("- --inches", input: input) == CommandResult { stdout }
-  })
+  expect run(input, "--inches") == CommandResult { stdout }
 }
 
-test "a dimension that has shifted shows its shifted limits in inches" with scenarios {
+test "a dimension that has shifted shows its shifted limits in inches" {
   input = """
     curve molded 30um=0.60 254um=0.04
     dimension pin from plug.left to plug.right frozen 12.573mm 12.7mm
@@ -964,12 +879,10 @@ test "a dimension that has shifted shows its shifted limits in inches" with scen
     slide                0.3175          0.3175
 
     """
-  with_tool(() => {
-    expect run_command("- --inches", input: input) == CommandResult { stdout }
-  })
+  expect run(input, "--inches") == CommandResult { stdout }
 }
 
-test "inches are given under statistical stacking" with scenarios {
+test "inches are given under statistical stacking" {
   input = """
     curve turned 10um=0.52 25um=0.24 50um=0.14
     dimension nose from plug.shoulder to plug.insulator nominal 1.98mm curve turned
@@ -1005,13 +918,10 @@ test "inches are given under statistical stacking" with scenarios {
     No clearance adds to the cost.
 
     """
-  with_tool(() => {
-    expect run_command("- --inches --stacking statistical", input: input)
-      == CommandResult { stdout }
-  })
+  expect run(input, "--inches --stacking statistical") == CommandResult { stdout }
 }
 
-test "long lengths line up in inches" with scenarios {
+test "long lengths line up in inches" {
   input = """
     curve turned 10um=0.52 50um=0.14
     dimension rail from rack.left to rack.right frozen 2540mm 2540.254mm
@@ -1041,12 +951,10 @@ test "long lengths line up in inches" with scenarios {
     No clearance adds to the cost.
 
     """
-  with_tool(() => {
-    expect run_command("--inches -", input: input) == CommandResult { stdout }
-  })
+  expect run_with("--inches -", input: input) == CommandResult { stdout }
 }
 
-test "a draft that's refused or can't be read gets the same answer with --inches" with scenarios {
+test "a draft that's refused or can't be read gets the same answer with --inches" {
   input = """
     curve turned 10um=0.52 50um=0.14
     dimension pin from plug.shoulder to plug.tip nominal 8mm curve turned
@@ -1054,18 +962,14 @@ test "a draft that's refused or can't be read gets the same answer with --inches
     mate plug.shoulder socket.face
     clearance tip-gap from plug.tip to socket.floor min 50um
     """
-  with_tool(() => {
-    result = run_command("- --inches", input: input)
-    expect result.exit_code == 1 and result.stdout == "" and result.stderr.contains("tip-gap")
-    for draft in [input, "", "curve c 1in=1"] {
-      expect run_command("- --inches", input: draft) == run_command("-", input: draft)
-    }
+  result = run(input, "--inches")
+  expect result.exit_code == 1 and result.stdout == "" and result.stderr.contains("tip-gap")
+  for draft in [input, "", "curve c 1in=1"] { expect run(draft, "--inches") == run(draft) }
 
-    expect run_command("missing --inches") == run_command("missing")
-  })
+  expect run_with("missing --inches") == run_with("missing")
 }
 
-test "limits in inches round inward, and a row with no room for any says so" with scenarios {
+test "limits in inches round inward, and a row with no room for any says so" {
   input = """
     curve c 24um=1
     dimension pin from plug.a to plug.b nominal 8mm curve c
@@ -1079,12 +983,10 @@ test "limits in inches round inward, and a row with no room for any says so" wit
     gauge      plug  mm only  mm only
     pin is tighter in inches than its curve covers.
     """
-  with_tool(() => {
-    expect run_command("- --inches", input: input).stdout.contains("inches\n{rows}\n\n")
-  })
+  expect run(input, "--inches").stdout.contains("inches\n{rows}\n\n")
 }
 
-test "notes say where limits in inches are off the curve, or far dearer" with scenarios {
+test "notes say where limits in inches are off the curve, or far dearer" {
   input = """
     curve fine 2um=1.4
     curve step 10um=5 19um=5 20um=1
@@ -1116,12 +1018,10 @@ test "notes say where limits in inches are off the curve, or far dearer" with sc
     No clearance adds to the cost.
 
     """
-  with_tool(() => {
-    expect run_command("- --inches", input: input) == CommandResult { stdout }
-  })
+  expect run(input, "--inches") == CommandResult { stdout }
 }
 
-test "just twice the cost gets no note, and nor does just the first point" with scenarios {
+test "just twice the cost gets no note, and nor does just the first point" {
   input = """
     curve twice 10um=2 19um=2 20um=1
     curve over 10um=2.0001 19um=2.0001 20um=1
@@ -1160,12 +1060,10 @@ test "just twice the cost gets no note, and nor does just the first point" with 
     No clearance adds to the cost.
 
     """
-  with_tool(() => {
-    expect run_command("- --inches", input: input) == CommandResult { stdout }
-  })
+  expect run(input, "--inches") == CommandResult { stdout }
 }
 
-test "a note says why a dimension with room for inches is mm only" with scenarios {
+test "a note says why a dimension with room for inches is mm only" {
   input = """
     stacking statistical
     curve turned 5um=0.90 10um=0.52 25um=0.24 50um=0.14
@@ -1205,12 +1103,10 @@ test "a note says why a dimension with room for inches is mm only" with scenario
     gap                  0.2680          0.2680
 
     """
-  with_tool(() => {
-    expect run_command("- --inches", input: input) == CommandResult { stdout }
-  })
+  expect run(input, "--inches") == CommandResult { stdout }
 }
 
-test "a frozen dimension keeps its inches if another can give up a step" with scenarios {
+test "a frozen dimension keeps its inches if another can give up a step" {
   input = """
     stacking statistical
     curve turned 5um=0.90 10um=0.52 25um=0.24 50um=0.14
@@ -1245,12 +1141,10 @@ test "a frozen dimension keeps its inches if another can give up a step" with sc
     reach                0.0880          0.0880
 
     """
-  with_tool(() => {
-    expect run_command("- --inches", input: input) == CommandResult { stdout }
-  })
+  expect run(input, "--inches") == CommandResult { stdout }
 }
 
-test "a frozen dimension keeps its inches if another has given up enough" with scenarios {
+test "a frozen dimension keeps its inches if another has given up enough" {
   input = """
     stacking statistical
     curve turned 5um=0.90 10um=0.52 25um=0.24 50um=0.14
@@ -1288,12 +1182,10 @@ test "a frozen dimension keeps its inches if another has given up enough" with s
     g                    0.0280          0.0280
 
     """
-  with_tool(() => {
-    expect run_command("- --inches", input: input) == CommandResult { stdout }
-  })
+  expect run(input, "--inches") == CommandResult { stdout }
 }
 
-test "the note on narrowing comes before the one on cost" with scenarios {
+test "the note on narrowing comes before the one on cost" {
   input = """
     stacking statistical
     curve turned 10um=5 27um=5 28um=1
@@ -1327,13 +1219,9 @@ test "the note on narrowing comes before the one on cost" with scenarios {
     No clearance adds to the cost.
 
     """
-  with_tool(() => {
-    expect run_command("- --inches", input: input) == CommandResult { stdout }
-  })
+  expect run(input, "--inches") == CommandResult { stdout }
 }
 
-test "--help describes --inches" with scenarios {
-  with_tool(() => {
-    expect run_command("--help").stdout.contains("--inches         also give the limits in inches")
-  })
+test "--help describes --inches" {
+  expect run_with("--help").stdout.contains("--inches         also give the limits in inches")
 }
