@@ -1,18 +1,9 @@
 // These tests run the real main on a simulated machine.
 import server/scenarios { CommandResult, start_command }
-import ./command/tool { failure, on_loop, run, run_with, warning }
+import ./command/sample_drafts { small, tug_of_war }
+import ./command/tool { failure, run, run_with }
 
 with scenarios
-
-const small = """
-  curve turned 10um=5 100um=2
-  dimension pin from plug.a to plug.b nominal 8mm curve turned
-  dimension grip from plug.c to plug.a nominal 5mm curve turned
-  dimension bore from socket.a to socket.b frozen 8.07mm 8.13mm
-  dimension wall from socket.b to socket.c nominal 1mm curve turned
-  mate plug.a socket.a
-  clearance fit from plug.b to socket.b min 50um
-  """
 
 fn run_beside_small(arguments: Str) -> CommandResult {
   run_with(arguments, files: [("small", small)])
@@ -58,250 +49,6 @@ test "a draft with only frozen dimensions is checked, and costs nothing" {
   input = "dimension d from p.a to p.b frozen 1mm 2mm\nclearance c from p.a to p.b min 1mm"
   expect run(input).stdout.contains("p      0.0000      -\ntotal  0.0000\n")
   expect run("{input} max 1.999mm").exit_code == 1
-}
-
-test "a refusal names each clearance, and prints no limits" {
-  input = "{small}\nmate plug.c socket.c\nclearance lost from plug.a to cap.a min 0mm"
-  expect run(input) == failure(1, [
-    "clearance fit has two competing chains: -pin (plug.a = socket.a) +bore, "
-      + "and -pin -grip (plug.c = socket.c) -wall",
-    "clearance lost has no dimension chain: no dimension or mate names cap.a",
-  ])
-}
-
-const step_in_pocket = """
-  curve c 10um=2 50um=1
-  dimension step from plug.front to plug.back nominal 1mm curve c
-  dimension pocket from socket.front to socket.back nominal 5mm curve c
-  mate plug.front socket.front
-  mate plug.back socket.back
-  dimension barrel from plug.left to plug.right nominal 4.5mm curve c
-  dimension bore from socket.left to socket.right nominal 4.6mm curve c
-  mate plug.left socket.left
-  clearance slide from plug.right to socket.right min 20um
-  """
-
-test "a plug that can't seat gets no limits, though no clearance crosses it" {
-  expect run(step_in_pocket) == failure(1, [
-    "dimension step is on a loop: something else also joins plug.front and plug.back",
-    "dimension pocket is on a loop: something else also joins socket.front and socket.back",
-  ])
-}
-
-test "a loop is refused even if its sizes agree or are frozen" {
-  input = """
-    curve turned 10um=2 50um=1
-    dimension collar from plug.back to plug.shoulder frozen 2.95mm 3.05mm
-    dimension nose from plug.shoulder to plug.tip nominal 2mm curve turned
-    dimension overall from plug.back to plug.tip frozen 4.9mm 5.1mm
-    """
-  expect run(input) == failure(1, [
-    on_loop("collar", "plug.back", "plug.shoulder"),
-    on_loop("nose", "plug.shoulder", "plug.tip"),
-    on_loop("overall", "plug.back", "plug.tip"),
-  ])
-}
-
-test "a draft with a bad line or a refused clearance hears nothing of its loops" {
-  expect run("{step_in_pocket}\nmate") == failure(2, ["line 10: expected: mate SURFACE SURFACE"])
-  expect run("{step_in_pocket}\nclearance lost from plug.back to cap.a min 0mm")
-    == failure(1, ["clearance lost has no dimension chain: no dimension or mate names cap.a"])
-}
-
-const three_at_one_face = """
-  curve c 10um=2 50um=1
-  dimension depth from socket.face to socket.floor nominal 3mm curve c
-  dimension thickness from seal.face to seal.back nominal 1mm curve c
-  dimension nose from plug.face to plug.tip nominal 2mm curve c
-  mate socket.face seal.face
-  mate seal.face plug.face
-  mate plug.face socket.face
-  """
-
-test "a loop of mates alone is accepted, unless a clearance crosses it" {
-  input = "{three_at_one_face}\nclearance gap from plug.tip to socket.floor min 0mm"
-  expect run(three_at_one_face).exit_code == 0
-  expect run(input).stderr.contains("clearance gap has two competing chains")
-}
-
-test "of two like parts, the later name gets the cheap process, whichever is written first" {
-  input = """
-    curve c 10um=5 19um=5 20um=1
-    dimension pin from plug.left to plug.right nominal 4.5mm curve c
-    dimension bore from socket.left to socket.right nominal 4.55mm curve c
-    mate plug.left socket.left
-    clearance slide from plug.right to socket.right min 20um
-    """
-  stdout = """
-    Limits in mm, under worst-case stacking
-    dimension  side      low   high  tolerance    cost
-    pin        plug    4.480  4.520     ±0.020  1.0000
-    bore       socket  4.540  4.560     ±0.010  5.0000
-
-    Clearances in mm, checked with those limits
-    clearance  required        at worst        chain
-    slide      at least 0.020  0.020 to 0.080  -pin (plug.left = socket.left) +bore
-
-    Shares of the cost
-    side      cost  share
-    plug    1.0000  16.7%
-    socket  5.0000  83.3%
-    total   6.0000
-    That is the least possible cost.
-
-    Clearances that are most expensive to keep
-    clearance  saved if dropped  cost by itself
-    slide                4.0000          4.0000
-
-    """
-  reversed_stdout = """
-    Limits in mm, under worst-case stacking
-    dimension  side      low   high  tolerance    cost
-    bore       socket  4.540  4.560     ±0.010  5.0000
-    pin        plug    4.480  4.520     ±0.020  1.0000
-
-    Clearances in mm, checked with those limits
-    clearance  required        at worst        chain
-    slide      at least 0.020  0.020 to 0.080  -pin (plug.left = socket.left) +bore
-
-    Shares of the cost
-    side      cost  share
-    socket  5.0000  83.3%
-    plug    1.0000  16.7%
-    total   6.0000
-    That is the least possible cost.
-
-    Clearances that are most expensive to keep
-    clearance  saved if dropped  cost by itself
-    slide                4.0000          4.0000
-
-    """
-  expect run(input) == CommandResult { stdout }
-  expect run(input.lines().reversed().join("\n")) == CommandResult { stdout: reversed_stdout }
-}
-
-test "of two like parts, the later name gets a spare micrometer" {
-  input = """
-    curve c 10um=2 50um=1
-    dimension pin from plug.face to plug.tip nominal 4.5mm curve c
-    dimension bore from socket.face to socket.floor nominal 4.6mm curve c
-    mate plug.face socket.face
-    clearance gap from plug.tip to socket.floor min 39um
-    """
-  stdout = """
-    Limits in mm, under worst-case stacking
-    dimension  side      low   high  tolerance    cost
-    pin        plug    4.469  4.531     ±0.031  1.4750
-    bore       socket  4.570  4.630     ±0.030  1.5000
-
-    Clearances in mm, checked with those limits
-    clearance  required        at worst        chain
-    gap        at least 0.039  0.039 to 0.161  -pin (plug.face = socket.face) +bore
-
-    Shares of the cost
-    side      cost  share
-    plug    1.4750  49.6%
-    socket  1.5000  50.4%
-    total   2.9750
-    That is the least possible cost.
-
-    Clearances that are most expensive to keep
-    clearance  saved if dropped  cost by itself
-    gap                  0.9750          0.9750
-
-    """
-  expect run(input) == CommandResult { stdout }
-}
-
-test "of sides that tie, the first name gets the spare tenth of a percent" {
-  stdout = """
-    Limits in mm, under worst-case stacking
-    dimension  side      low   high  tolerance    cost
-    depth      socket  2.950  3.050     ±0.050  1.0000
-    thickness  seal    0.950  1.050     ±0.050  1.0000
-    nose       plug    1.950  2.050     ±0.050  1.0000
-
-    Clearances in mm, checked with those limits
-    clearance  required  at worst  chain
-
-    Shares of the cost
-    side      cost  share
-    socket  1.0000  33.3%
-    seal    1.0000  33.3%
-    plug    1.0000  33.4%
-    total   3.0000
-    That is the least possible cost.
-
-    No clearance adds to the cost.
-
-    """
-  expect run(three_at_one_face) == CommandResult { stdout }
-}
-
-test "a repeated mate is a bad line, and not two competing chains" {
-  input = """
-    curve c 10um=2 50um=1
-    dimension pin from plug.face to plug.tip nominal 4.5mm curve c
-    dimension bore from socket.face to socket.floor nominal 4.6mm curve c
-    mate plug.face socket.face
-    mate socket.face plug.face
-    clearance gap from plug.tip to socket.floor min 20um
-    """
-  expect run(input)
-    == failure(2, ["line 5: the mate of socket.face and plug.face is declared twice"])
-}
-
-const mistyped_mate = """
-  dimension a from plug.0 to plug.1 frozen 8mm 8.1mm
-  dimension b from socket.0 to socket.1 frozen 7mm 7.1mm
-  mate plug.0 socket.0
-  mate plug.1 socket.l
-  """
-
-test "a mistyped surface in a mate gets a warning, and the same report" {
-  stdout = """
-    Limits in mm, under worst-case stacking
-    dimension  side      low   high  tolerance  cost
-    a          plug    8.000  8.100     frozen
-    b          socket  7.000  7.100     frozen
-
-    Clearances in mm, checked with those limits
-    clearance  required  at worst  chain
-
-    Shares of the cost
-    side      cost  share
-    plug    0.0000      -
-    socket  0.0000      -
-    total   0.0000
-    That is the least possible cost.
-
-    No clearance adds to the cost.
-
-    """
-  expect run(mistyped_mate) == CommandResult { stdout, stderr: warning(4, "socket.l") }
-}
-
-test "warnings come in the order written, and only a surface's own place in a line counts" {
-  input = """
-    # cap.b is only named here, and as a curve, a dimension and a clearance.
-    mate seal.z cap.b
-
-    curve cap.b 10um=1
-    dimension cap.b from plug.0 to plug.1 nominal 1mm curve cap.b
-    mate socket.0 plug.1
-    mate ring.0 plug.0
-    mate ring.0 cap.a  # seal.z
-    clearance cap.b from plug.0 to socket.0 min 0mm
-    """
-  expect run(input.replace("\n", each("\n", "\r\n", "\u{2028}"))).stderr
-    == warning(2, "seal.z") + warning(2, "cap.b") + warning(8, "cap.a")
-}
-
-test "a draft that gets no report gets no warning" {
-  expect run("{mistyped_mate}\nmate plug.1 socket.1")
-    == failure(1, [on_loop("a", "plug.0", "plug.1"), on_loop("b", "socket.0", "socket.1")])
-  expect run("{mistyped_mate}\nmate") == failure(2, ["line 5: expected: mate SURFACE SURFACE"])
-  expect run("mate a.0 b.0") == failure(2, ["the draft has no dimensions"])
 }
 
 test "a low limit may be negative, and a clearance across a wall guards it" {
@@ -383,17 +130,6 @@ test "a clearance that hides behind another still shows what it costs by itself"
     """)
 }
 
-test "a frozen dimension with a shift is a bad line" {
-  input = """
-    curve c 10um=2 50um=1
-    dimension pin from plug.face to plug.tip nominal 4.5mm curve c shift -20um 20um
-    dimension depth from socket.face to socket.floor frozen 4.58mm 4.62mm shift 0um 50um
-    mate plug.face socket.face
-    clearance tip-gap from plug.tip to socket.floor min 50um
-    """
-  expect run(input) == failure(2, ["line 3: a frozen dimension can't shift"])
-}
-
 test "a shift that saves nothing is printed as 0, and the limits stay as they were" {
   input = """
     curve c 10um=2 20um=1 50um=1
@@ -423,38 +159,6 @@ test "a shift that saves nothing is printed as 0, and the limits stay as they we
 
     """
   expect run(input) == CommandResult { stdout }
-}
-
-test "clearances that pull a size both ways are refused together" {
-  input = """
-    curve c 10um=2 25um=1 50um=0.6
-    dimension pin from plug.face to plug.tip nominal 4.5mm curve c shift -100um 100um
-    dimension depth from socket.face to socket.floor nominal 4.55mm curve c
-    dimension contact from socket.face to socket.spring frozen 2.44mm 2.48mm
-    mate plug.face socket.face
-    clearance tip-gap from plug.tip to socket.floor min 50um
-    clearance reach from plug.face to plug.tip max 4.7mm
-    clearance engagement from socket.spring to plug.tip min 2mm
-    """
-  expect run(input) == failure(1, ["these clearances can't be kept together: tip-gap, engagement"])
-}
-
-const tug_of_war = """
-  curve c 10um=1
-  dimension pin from plug.a to plug.b nominal 1mm curve c shift -50um 50um
-  clearance short from plug.a to plug.b max 1mm
-  clearance long from plug.a to plug.b min 1mm
-  """
-
-test "bad lines, refused clearances and loops are reported instead of a conflict" {
-  expect run(tug_of_war) == failure(1, ["these clearances can't be kept together: short, long"])
-  expect run("{tug_of_war}\nmate") == failure(2, ["line 5: expected: mate SURFACE SURFACE"])
-  expect run("{tug_of_war}\nclearance lost from plug.a to cap.a min 0mm")
-    == failure(1, ["clearance lost has no dimension chain: no dimension or mate names cap.a"])
-  loop_lines =
-    "dimension x from q.a to q.b frozen 1mm 1mm\ndimension y from q.a to q.b frozen 1mm 1mm"
-  expect run("{tug_of_war}\n{loop_lines}")
-    == failure(1, [on_loop("x", "q.a", "q.b"), on_loop("y", "q.a", "q.b")])
 }
 
 test "a size moves as little as it must to keep a clearance" {
