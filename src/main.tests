@@ -45,6 +45,45 @@ test "the option overrides the draft's stacking" {
   expect run("{small}\nstacking statistical", "--stacking worst-case") == run_beside_small("small")
 }
 
+test "a file from Windows may have comments, micro signs, and its lines in any order" {
+  draft = """
+    # Edition 2, saved on Windows
+    stacking statistical
+
+    clearance tip-gap from plug.tip to socket.floor min 50µm  # The pin mustn't bottom out.
+    dimension pin from plug.face to plug.tip nominal 4.5mm curve turned
+    dimension depth from socket.face to socket.floor frozen 4.58mm 4.62mm
+    mate plug.face socket.face
+    curve turned 50um=0.14 10um=0.52 25um=0.24
+
+    """
+  stdout = """
+    Limits in mm, under worst-case stacking
+    dimension  side      low   high  tolerance    cost
+    pin        plug    4.470  4.530     ±0.030  0.2200
+    depth      socket  4.580  4.620     frozen
+
+    Clearances in mm, checked with those limits
+    clearance  required        at worst        chain
+    tip-gap    at least 0.050  0.050 to 0.150  -pin (plug.face = socket.face) +depth
+
+    Shares of the cost
+    side      cost   share
+    plug    0.2200  100.0%
+    socket  0.0000    0.0%
+    total   0.2200
+    That is the least possible cost.
+
+    Clearances that are most expensive to keep
+    clearance  saved if dropped  cost by itself
+    tip-gap              0.0800          0.0800
+
+    """
+  saved = draft.replace("\n", "\r\n")
+  expect run_with("plug.draft --stacking worst-case", files: [("plug.draft", saved)])
+    == CommandResult { stdout }
+}
+
 test "a draft with only frozen dimensions is checked, and costs nothing" {
   input = "dimension d from p.a to p.b frozen 1mm 2mm\nclearance c from p.a to p.b min 1mm"
   expect run(input).stdout.contains("p      0.0000      -\ntotal  0.0000\n")

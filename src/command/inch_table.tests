@@ -95,6 +95,41 @@ test "limits in inches round inward, and a row with no room for any says so" {
   expect run(input, "--inches").stdout.contains("inches\n{rows}\n\n")
 }
 
+test "frozen limits that are 2 µm apart have one size in inches, or none" {
+  input = """
+    curve turned 10um=0.52 24um=0.25
+    dimension pin from plug.face to plug.tip nominal 8mm curve turned
+    dimension gauge from plug.face to plug.mark frozen 1.001mm 1.003mm
+    dimension key from plug.face to plug.key frozen 0.999mm 1.001mm
+    """
+  stdout = """
+    Limits in mm, under worst-case stacking
+    dimension  side    low   high  tolerance    cost
+    pin        plug  7.976  8.024     ±0.024  0.2500
+    gauge      plug  1.001  1.003     frozen
+    key        plug  0.999  1.001     frozen
+
+    The same limits in inches
+    dimension  side      low     high
+    pin        plug   0.3141   0.3159
+    gauge      plug  mm only  mm only
+    key        plug   0.0394   0.0394
+
+    Clearances in mm, checked with those limits
+    clearance  required  at worst  chain
+
+    Shares of the cost
+    side     cost   share
+    plug   0.2500  100.0%
+    total  0.2500
+    That is the least possible cost.
+
+    No clearance adds to the cost.
+
+    """
+  expect run(input, "--inches") == CommandResult { stdout }
+}
+
 test "negative inches have a minus sign, and zero has none" {
   input = """
     curve turned 10um=0.52 50um=0.14

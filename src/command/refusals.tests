@@ -38,6 +38,50 @@ test "a refusal names each clearance, and prints no limits" {
   ])
 }
 
+test "a second pair of mated faces makes a competing chain, though the sizes agree" {
+  input = """
+    curve c 10um=2 50um=1
+    dimension pin from plug.face to plug.tip nominal 4.5mm curve c
+    dimension flange from plug.rim to plug.face frozen 0.99mm 1.01mm
+    dimension depth from socket.face to socket.floor nominal 4.6mm curve c
+    dimension lip from socket.rim to socket.face frozen 0.99mm 1.01mm
+    mate plug.face socket.face
+    mate plug.rim socket.rim
+    clearance tip-gap from plug.tip to socket.floor min 20um
+    """
+  expect run(input) == failure(1, [
+    "clearance tip-gap has two competing chains: -pin (plug.face = socket.face) +depth, and "
+      + "-pin -flange (plug.rim = socket.rim) +lip +depth",
+  ])
+}
+
+test "sides that aren't mated leave a clearance with no chain" {
+  input = """
+    curve c 10um=2 50um=1
+    dimension pin from plug.face to plug.tip nominal 4.5mm curve c
+    dimension depth from socket.face to socket.floor nominal 4.6mm curve c
+    clearance tip-gap from plug.tip to socket.floor min 20um
+    """
+  expect run(input) == failure(1, [
+    "clearance tip-gap has no dimension chain: nothing joins plug.tip and socket.floor",
+  ])
+}
+
+test "a clearance that no shift can keep says how far its chain can move" {
+  input = """
+    curve c 10um=2 50um=1
+    dimension pin from plug.face to plug.tip nominal 4.5mm curve c shift -20um 5um
+    dimension depth from socket.face to socket.floor frozen 4.539mm 4.56mm
+    mate plug.face socket.face
+    clearance tip-gap from plug.tip to socket.floor min 50um
+    """
+  expect run(input) == failure(1, [
+    "clearance tip-gap can't be kept: it must be at least 0.050 mm, but at their tightest, "
+      + "-pin (plug.face = socket.face) +depth give 0.029 to 0.070 mm, which shifts can move by "
+      + "-0.005 to +0.020 mm",
+  ])
+}
+
 const step_in_pocket = """
   curve c 10um=2 50um=1
   dimension step from plug.front to plug.back nominal 1mm curve c
