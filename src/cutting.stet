@@ -3,12 +3,18 @@
 //
 // It's like the relaxation, but a cut may weigh each variable differently. Its sizes only guide the
 // search, and its floor is worked out afresh from the cuts' prices, so it's true whatever they are.
-import ./relaxation { add_multiple, eliminate }
+import ./simplex {
+  Plotted, add_multiple, cheapest_corner, eliminate, gain_between, lower_hull, negligible,
+}
 
-const negligible = 1e-9
 const size_tolerance = 1e-6
 
 pub data Corner { size: F64, cost: F64 }
+
+Corner is Plotted {
+  fn height(self) -> F64 { @cost }
+  fn distance_to(self, larger: Corner) -> F64 { larger.size - @size }
+}
 
 // The sizes of these variables, times their weights, add up to no more than the limit.
 pub data Cut { terms: List<(Int, F64)>, limit: F64 }
@@ -301,37 +307,13 @@ fn Cutting.exchange(edit self, position: Int, rates: [F64], take held: Held) {
 fn Variable.seat_size(self) -> F64 { @corners[@seat].size }
 
 fn Variable.reseat(edit self) {
-  @seat = (@corners.size - 1).partition_point(at => @gain_after(at) > @price)
+  @seat = cheapest_corner(@corners, @price)
   @is_blending = false
-}
-
-// What each unit of size saves, from this corner to the next.
-fn Variable.gain_after(self, corner: Int) -> F64 {
-  gain_between(@corners[corner], @corners[corner + 1])
 }
 
 fn Variable.next_turn(self, rate: F64, position: Int?) -> Turn? {
   corner = if rate > 0.0 { @seat - 1 } else { @seat }
   if not 0 <= corner < @corners.size - 1 { return none }
-  Turn { distance: max((@gain_after(corner) - @price) / rate, 0.0), rate, position }
-}
-
-fn gain_between(smaller: Corner, larger: Corner) -> F64 {
-  (smaller.cost - larger.cost) / (larger.size - smaller.size)
-}
-
-// An option that's only below the line by a rounding error isn't a corner.
-fn lower_hull(options: [Corner]) -> List<Corner> {
-  var hull = List<Corner>()
-  for option in options {
-    while hull.last_items(2) is [before, middle] {
-      on_line = before.cost - gain_between(before, option) * (middle.size - before.size)
-      if middle.cost < on_line - 1e-14 * before.cost { break }
-      hull.truncate(hull.size - 1)
-    }
-
-    hull.push(option)
-  }
-
-  hull
+  gain = gain_between(@corners[corner], @corners[corner + 1])
+  Turn { distance: max((gain - @price) / rate, 0.0), rate, position }
 }

@@ -1,7 +1,13 @@
 // The allocation as a knapsack problem: pick one choice for each item, at the least total cost, so
 // that in each row the items' loads add up to no more than its budget.
+import ./simplex { Plotted }
 
 pub data Choice { load: Int, cost: F64 }
+
+pub Choice is Plotted {
+  fn height(self) -> F64 { @cost }
+  fn distance_to(self, larger: Choice) -> F64 { F64(larger.load - @load) }
+}
 
 // Along `choices`, the load rises and the cost never does. An item has the same load in each row.
 pub data Item { choices: List<Choice>, rows: List<Int> }

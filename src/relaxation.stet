@@ -4,8 +4,8 @@
 // and the prices move until the loads fit. Its answers only guide the search, which checks all that
 // it relies on, so a rounding error here can cost time but can't give a wrong result.
 import ./knapsack { Choice, Problem, Range }
+import ./simplex { add_multiple, cheapest_corner, eliminate, gain_between, lower_hull, negligible }
 
-const negligible = 1e-9  // Entries of the inverse are simple fractions, so a smaller one is a zero.
 const load_tolerance = 1e-6
 
 // An item, or the slack of a row.
@@ -213,32 +213,12 @@ fn Relaxation.exchange(edit self, position: Int, entering: Int) {
   @variables[entering].is_blending = true
 }
 
-// Rewrites `entries` for a basis that has `column` at `position`.
-pub fn eliminate(edit entries: [F64], column: [F64], position: Int) {
-  factor = entries[position] / column[position]
-  if factor.abs() < negligible {
-    entries[position] = 0.0
-    return
-  }
-
-  add_multiple(edit entries, column, -factor)
-  entries[position] = factor
-}
-
-pub fn add_multiple(edit totals: [F64], terms: [F64], factor: F64) {
-  require totals.size == terms.size
-
-  if factor == 0.0 { return }
-  for at in 0..totals.size { totals[at] += factor * terms[at] }
-}
-
 // The price stays as it is, so the prices of the last solution are still a valid start.
 fn Variable.restrict(edit self, choices: [Choice], range: Range) {
   if @range == range { return }
   @range = range
   @corners = lower_hull(choices[range.first..range.last + 1])
-  @seat =
-    (@corners.size - 1).partition_point(at => gain_between(@corners[at], @corners[at + 1]) > @price)
+  @seat = cheapest_corner(@corners, @price)
   @is_blending = false
 }
 
@@ -249,28 +229,4 @@ fn Variable.width(self) -> F64 {
 fn Variable.blend(self, offset: F64) -> Blend {
   seat = @corners[@seat]
   Blend { load: F64(seat.load) + offset, cost: seat.cost - @price * offset }
-}
-
-// What each unit of load saves.
-fn gain_between(tighter: Choice, looser: Choice) -> F64 {
-  (tighter.cost - looser.cost) / F64(looser.load - tighter.load)
-}
-
-fn lower_hull(choices: [Choice]) -> List<Choice> {
-  var hull = List<Choice>()
-  for choice in choices {
-    while hull.last_items(2) is [before, middle] and not is_corner(before, middle, choice) {
-      hull.truncate(hull.size - 1)
-    }
-
-    hull.push(choice)
-  }
-
-  hull
-}
-
-// A choice that's only below the line by a rounding error isn't a corner.
-fn is_corner(before: Choice, middle: Choice, after: Choice) -> Bool {
-  on_line = before.cost - gain_between(before, after) * F64(middle.load - before.load)
-  middle.cost < on_line - 1e-14 * before.cost
 }
