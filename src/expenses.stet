@@ -1,8 +1,9 @@
 // Works out what each row of a solved problem costs to keep, by solving again without it.
+import ./branches { least_worthwhile_saving }
 import ./groups
 import ./knapsack { Problem }
 import ./relaxation { Relaxation }
-import ./search { first_relaxation, search_from, unprintable }
+import ./search { first_relaxation, search_from }
 import ./shift_solver
 import ./shifting { Shifting }
 import ./solver { Solution, solve }
@@ -159,7 +160,10 @@ fn Estimate.within(self, least: F64, most: F64) -> Estimate {
 }
 
 fn between(least: F64, most: F64) -> Estimate {
-  Estimate { amount: least, margin: if most - least < unprintable { 0.0 } else { most - least } }
+  Estimate {
+    amount: least,
+    margin: if most - least < least_worthwhile_saving { 0.0 } else { most - least },
+  }
 }
 
 // Whether it comes to at least 0.0001 once it's rounded.

@@ -1,9 +1,9 @@
 // Decides whether sizes are worth moving, and by how much.
+import ./branches { least_worthwhile_saving }
 import ./curves { Cost }
 import ./drafts { Dimension }
 import ./knapsack { Picks, Problem }
 import ./linkage { Linkage }
-import ./search { unprintable }
 import ./shift_solver
 import ./shifting { Shifting }
 import ./solver { Solution }
@@ -25,7 +25,7 @@ pub fn choose(
   if not are_zero(start.shifts) { return Shifted { solution, shifts } }
 
   saving = shifting.saving(start.solution.picks, solution.picks)
-  if saving >= unprintable {
+  if saving >= least_worthwhile_saving {
     looks_dearer = printed_saving(dimensions, start.solution.picks, solution.picks) < 0
     if not are_zero(shifts) and not looks_dearer { return Shifted { solution, shifts } }
     solution.gap += saving

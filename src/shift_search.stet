@@ -4,10 +4,10 @@
 // Its variables are the items and then the rows' spreads. An item's size is its tolerance, in which
 // either stacking is convex, so a row is cut off by its tangents. The shifts need no variables,
 // since all that they do is rule out the spreads that jam.
+import ./branches { Branch, Outcome, Progress, halves }
 import ./cutting { Corner, Cut, Cutting, Floor }
 import ./knapsack { Picks, Problem, Range }
 import ./linkage { Jam, Linkage }
-import ./search { Outcome, max_queued_ranges, target_for }
 import ./shifting { Room, Shifting }
 import ./solver
 import ./splits { History, Split }
@@ -19,10 +19,6 @@ const rounding_error = 1e-5
 const roughly = 0.5
 const near_enough = 1e-3
 
-// The picks within some ranges, none of which cost less than `floor`. Only the whole problem comes
-// from no split.
-type Branch { ranges: List<Range>, floor: F64, split: Split? }
-
 type Search {
   options: List<List<Corner>>,  // each item's choices
   members: List<List<Int>>,     // the items in each row
@@ -31,10 +27,7 @@ type Search {
   linkage: Linkage,
   jams: List<Cut> = [],  // those that have been met so far
   history: History,
-  queued: Heap<Branch> = Heap(),
-  urgent: List<Branch> = [],  // taken first, so that the search dives until it reaches an answer
-  picks: Picks? = none,
-  cost: F64,
+  progress: Progress,
   own_work: Int = 0,
   max_work: Int,
 }
@@ -45,21 +38,16 @@ pub fn search(shifting: Shifting, cost_to_beat: F64, max_work: Int, overtime: In
   var state = Search(shifting, cost_to_beat, max(max(max_work, overtime), least_work))
   ranges = shifting.widest().full_ranges()
     + shifting.rooms.map(room => Range { first: max(room.spreads.low, 0), last: room.spreads.high })
-  state.examine(shifting, Branch { ranges, floor: 0.0, split: none })
-  while state.work() < max_work {
-    branch = state.urgent.pop() else state.queued.pop(is_lower) else break
-    if branch.floor < state.target() { state.examine(shifting, branch) }
+  state.examine(shifting, Branch { ranges, floor: 0.0 })
+  while state.work() < max_work and state.progress.next_branch() is some(branch) {
+    state.examine(shifting, branch)
   }
 
-  var floor = state.cost
-  for branch in state.urgent + state.queued.unordered() {
-    if branch.floor < state.target() { floor = min(floor, branch.floor) }
-  }
-
-  Outcome { picks: state.picks, cost: state.cost, floor, work: state.work() }
+  work = state.work()
+  state.progress.outcome(work)
 }
 
-fn Search.new(shifting: Shifting, cost: F64, max_work: Int) -> Search {
+fn Search.new(shifting: Shifting, cost_to_beat: F64, max_work: Int) -> Search {
   is_statistical = shifting.rooms.any(room => room.width is not none)
   options = shifting.items.map(item => item.choices.map(choice => Corner {
     size: if is_statistical { F64(choice.load).sqrt() } else { F64(choice.load) },
@@ -79,17 +67,14 @@ fn Search.new(shifting: Shifting, cost: F64, max_work: Int) -> Search {
     offered: List.filled(count, none),
     linkage: Linkage(shifting.windows),
     history: History(count),
-    cost,
+    progress: Progress(cost_to_beat),
     max_work,
   }
 }
 
-fn is_lower(a: Branch, b: Branch) -> Bool { a.floor < b.floor }
-
 fn Search.work(self) -> Int { @own_work + @cutting.work + @linkage.work }
 
-fn Search.target(self) -> F64 { target_for(@cost) }
-
+// Only the whole problem comes from no split.
 fn Search.examine(edit self, shifting: Shifting, take branch: Branch) {
   Branch { ranges: given, floor: known_floor, split } = take branch
   var ranges = given
@@ -101,13 +86,13 @@ fn Search.examine(edit self, shifting: Shifting, take branch: Branch) {
   if split is none { @relax(shifting, ranges, roughly) }
   @relax(shifting, ranges, near_enough)
   bound = @cutting.floor()
-  if split is some(made) { @history.record(made, min(bound.cost, @cost)) }
+  if split is some(made) { @history.record(made, min(bound.cost, @progress.cost)) }
   floor = max(known_floor, bound.cost)
-  if floor >= @target() { return }
+  if floor >= @progress.target() { return }
 
   if split is none { @solve_at_relaxed_shifts(shifting) }
   @consider(shifting, @rounded_down(ranges))
-  if floor >= @target() { return }
+  if floor >= @progress.target() { return }
 
   @narrow(bound, edit ranges)
   @divide(shifting, ranges, floor, bound.cost)
@@ -256,17 +241,12 @@ fn Search.consider(edit self, shifting: Shifting, take picks: Picks) {
   @own_work += 100 * picks.size
   if @settle(shifting, shifting.spreads_for(picks)) is not none { return }
   problem = Problem { items: shifting.items, budgets: shifting.budgets_at(@linkage) }
-  problem.loosen(edit picks)
-  cost = problem.cost(picks)
-  if cost < @cost {
-    @cost = cost
-    @picks = picks
-  }
+  @progress.consider(problem, picks)
 }
 
 // Trims from each range's ends what can't be part of picks that are worth finding.
 fn Search.narrow(self, floor: Floor, edit ranges: [Range]) {
-  allowance = @target() - floor.cost
+  allowance = @progress.target() - floor.cost
   for index, edit range in ranges {
     while floor.penalty(index, @option(index, range.first)) >= allowance { range.first += 1 }
     while floor.penalty(index, @option(index, range.last)) >= allowance { range.last -= 1 }
@@ -277,7 +257,9 @@ fn Search.option(self, index: Int, at: Int) -> Corner {
   if index < @options.size { @options[index][at] } else { spread_option(at) }
 }
 
-// Splits the most promising range, and goes on with the nearer half.
+// Splits the most promising range, and goes on with the nearer half. The plain search goes by what
+// an item loses by rounding. Here a spread, which costs nothing itself, may be split too, so this
+// also goes by how much earlier splits have raised the cost.
 fn Search.divide(edit self, shifting: Shifting, ranges: [Range], floor: F64, relaxed_cost: F64) {
   count = @options.size
   rounded = @rounded_down(ranges) + @spreads(ranges, rounding_error)
@@ -301,19 +283,9 @@ fn Search.divide(edit self, shifting: Shifting, ranges: [Range], floor: F64, rel
 
   variable = promises.find_max_by(promise => promise) else panic("some item has a choice left")
   last = min(rounded[variable], ranges[variable].last - 1)
-  split = Split { variable, is_upper: false, cost_before: relaxed_cost }
-  var near = Branch { ranges, floor, split }
-  var far = Branch { ranges, floor, split: Split { ..split, is_upper: true } }
-  near.ranges[variable].last = last
-  far.ranges[variable].first = last + 1
   middle = (@option(variable, last).size + @option(variable, last + 1).size) / 2.0
-  if @cutting.sizes[variable] > middle { swap(edit near, edit far) }
-
-  if @queued.size * far.ranges.size < max_queued_ranges {
-    @queued.push(far, is_lower)
-  } else {
-    @urgent.push(far)
-  }
-
-  @urgent.push(near)
+  var (lower, upper) = halves(Branch { ranges, floor }, variable, last)
+  lower.split = Split { variable, is_upper: false, cost_before: relaxed_cost }
+  upper.split = Split { variable, is_upper: true, cost_before: relaxed_cost }
+  @progress.open(lower, upper, is_upper_nearer: @cutting.sizes[variable] > middle)
 }

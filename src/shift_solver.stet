@@ -1,7 +1,7 @@
 // Solves a problem with shifts, a part at a time.
+import ./branches { least_worthwhile_saving }
 import ./bundles { Bundling }
 import ./knapsack { Picks }
-import ./search { unprintable }
 import ./shift_search
 import ./shifting { Shifting }
 import ./solver { Solution }
@@ -21,7 +21,7 @@ pub fn solve(
     own_start = part.items.map(index => start[index])
     var found = solve_part(part.shifting, copy own_start, share)
     part.shifting.trim(edit found.picks)
-    if part.shifting.saving(own_start, found.picks) >= unprintable {
+    if part.shifting.saving(own_start, found.picks) >= least_worthwhile_saving {
       for at, index in part.items { solution.picks[index] = found.picks[at] }
     }
 
