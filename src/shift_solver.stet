@@ -6,6 +6,14 @@ import ./shift_search
 import ./shifting { Shifting }
 import ./solver { Solution }
 
+// As in the plain solver, each stage gets one part in so many of the work, and changing one changes
+// the answers that are cut short. A branch takes far more work here, so the short search needs a
+// larger part to get close, and the long one keeps more of what's left.
+const hopeful_parts = 20  // It's mostly wasted if the rows' best shifts turn out to jam.
+const short_search_parts = 10
+const polishing_parts = 10  // It's a plain search that only has to improve on the short one.
+const bundling_parts = 4    // of what's left
+
 // `start` has to fit, and a part keeps those picks unless others are cheaper. The `dropped` rows
 // are left out.
 pub fn solve(
@@ -36,7 +44,8 @@ pub fn solve(
 fn solve_part(shifting: Shifting, take start: Picks, max_work: Int) -> Solution {
   widest = shifting.widest()
   has_tug = shifting.has_tug()
-  var hopeful = solver.solve(widest, start, if has_tug { max_work / 20 } else { max_work })
+  hopeful_work = if has_tug { max_work / hopeful_parts } else { max_work }
+  var hopeful = solver.solve(widest, start, hopeful_work)
   shifting.trim(edit hopeful.picks)
   fits = shifting.fits(hopeful.picks)
   if not has_tug or (fits and hopeful.gap == 0.0) { return hopeful }
@@ -48,30 +57,23 @@ fn solve_part(shifting: Shifting, take start: Picks, max_work: Int) -> Solution 
 }
 
 // As in the plain solver, a short search rules out most choices, and a long one takes on bundles of
-// the rest.
+// the rest. In between, the picks are polished, since the cheaper they are, the more they rule out.
 fn solve_tug(shifting: Shifting, take start: Picks, max_work: Int) -> Solution {
   widest = shifting.widest()
-  short = shift_search.search(shifting, widest.cost(start), max_work / 10, overtime: max_work)
-  var solution = Solution {
-    picks: short.picks else start,
-    gap: short.cost - short.floor,
-    work: short.work,
-  }
-
+  short_work = max_work / short_search_parts
+  short = shift_search.search(shifting, widest.cost(start), short_work, overtime: max_work)
+  var solution = Solution.of(short, start)
   if solution.gap == 0.0 or solution.work >= max_work { return solution }
-  polish(shifting, edit solution, max_work / 10)
+
+  polish(shifting, edit solution, max_work / polishing_parts)
   cost = widest.cost(solution.picks)
   bound = solver.bound_of(widest)
   if bound.floor >= cost { return Solution { ..solution, gap: 0.0 } }
 
-  bundling = Bundling(widest, bound, cost, (max_work - solution.work) / 4)
+  bundling = Bundling(widest, bound, cost, (max_work - solution.work) / bundling_parts)
   bundled = Shifting { ..shifting, items: bundling.problem.items }
   long = shift_search.search(bundled, cost, max_work - solution.work - bundling.work)
-  Solution {
-    picks: long.picks.map(found => bundling.unpack(found)) else solution.picks,
-    gap: max(long.cost - max(short.floor, long.floor), 0.0),
-    work: solution.work + bundling.work + long.work,
-  }
+  solution.followed_by(bundling, long, known_floor: short.floor)
 }
 
 // Holds some shifts that suit the picks, and lets the plain solver look for cheaper ones.

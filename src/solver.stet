@@ -1,10 +1,16 @@
 // Solves a knapsack problem, a group at a time.
 import ./bounds { Bound }
+import ./branches { Outcome }
 import ./bundles { Bundling }
 import ./groups
 import ./knapsack { Picks, Problem }
 import ./relaxation { Relaxation }
 import ./search { search }
+
+// Each of these stages gets one part in so many of the work. They're rules of thumb, but changing
+// one changes the answers of searches that are cut short.
+const short_search_parts = 50  // It only has to get close, and each branch is quick.
+const bundling_parts = 2       // of what's left, so that the long search has at least as much
 
 // The picks fit, and no others that do are cheaper by more than `gap`.
 pub data Solution { picks: Picks, gap: F64, work: Int }
@@ -29,20 +35,37 @@ pub fn solve(problem: Problem, start: [Int], max_work: Int) -> Solution {
 // A short search settles most groups. Otherwise its answer is close enough to the least cost to
 // rule out most choices, and a long search takes on bundles of the rest.
 fn solve_group(problem: Problem, take start: Picks, max_work: Int) -> Solution {
-  short = search(problem, problem.cost(start), max_work / 50)
-  picks = short.picks else start
-  if short.floor == short.cost or short.work >= max_work {
-    return Solution { picks, gap: short.cost - short.floor, work: short.work }
-  }
+  short = search(problem, problem.cost(start), max_work / short_search_parts)
+  solution = Solution.of(short, start)
+  if solution.gap == 0.0 or solution.work >= max_work { return solution }
 
   bound = bound_of(problem)
-  if bound.floor >= short.cost { return Solution { picks, gap: 0.0, work: short.work } }
-  bundling = Bundling(problem, bound, short.cost, (max_work - short.work) / 2)
-  long = search(bundling.problem, short.cost, max_work - short.work - bundling.work)
+  if bound.floor >= short.cost { return Solution { ..solution, gap: 0.0 } }
+  bundling = Bundling(problem, bound, short.cost, (max_work - solution.work) / bundling_parts)
+  long = search(bundling.problem, short.cost, max_work - solution.work - bundling.work)
+  solution.followed_by(bundling, long, known_floor: short.floor)
+}
+
+// What a search found, if it had to beat `start`.
+pub fn Solution.of(outcome: Outcome, take start: Picks) -> Solution {
   Solution {
-    picks: long.picks.map(found => bundling.unpack(found)) else picks,
-    gap: max(long.cost - max(short.floor, long.floor), 0.0),
-    work: short.work + bundling.work + long.work,
+    picks: outcome.picks else start,
+    gap: outcome.cost - outcome.floor,
+    work: outcome.work,
+  }
+}
+
+// Adds what a long search of the bundles found, if it had to beat this solution.
+pub fn Solution.followed_by(
+  take self,
+  bundling: Bundling,
+  long: Outcome,
+  known_floor: F64,
+) -> Solution {
+  Solution {
+    picks: long.picks.map(found => bundling.unpack(found)) else @picks,
+    gap: max(long.cost - max(known_floor, long.floor), 0.0),
+    work: @work + bundling.work + long.work,
   }
 }
 
