@@ -1,37 +1,44 @@
 import ./samples { least_cost, least_shifted_cost, small_problem, small_shifting }
 
-// The least cost if only some of the rows have to fit.
-fn least_cost_keeping(problem: Problem, is_kept: fn(Int) -> Bool) -> F64 {
-  budgets = List.filled_by(problem.budgets.size, row => if is_kept(row) {
-    problem.budgets[row]
-  } else {
-    1000
-  })
+// A row's true figures, from trying every way.
+data Truth { if_dropped: F64, by_itself: F64 }
 
+// `least_keeping` gives the least cost if only the rows that it's given have to fit.
+fn truths(rows: [Int], least_keeping: fn([Int]) -> F64) -> List<Truth> {
+  (with_all, with_none) = (least_keeping(rows), least_keeping([]))
+  rows.map(row => Truth {
+    if_dropped: with_all - least_keeping(rows.filter(other => other != row)),
+    by_itself: least_keeping([row]) - with_none,
+  })
+}
+
+// Each figure is within its margin, and a row that's left out is worth nothing.
+fn expect_true(expenses: [Expense], rows: [Truth]) {
+  for row, truth in rows {
+    if expenses.first_where(each => each.clearance == row) is some(expense) {
+      expect expense.if_dropped.amount.is_near(truth.if_dropped, expense.if_dropped.margin + 1e-9)
+      expect expense.by_itself.amount.is_near(truth.by_itself, expense.by_itself.margin + 1e-9)
+    } else {
+      expect truth.if_dropped == 0.0 and truth.by_itself == 0.0
+    }
+  }
+}
+
+fn least_cost_keeping(problem: Problem, kept: [Int]) -> F64 {
+  var budgets = problem.budgets.map(_ => 1000)
+  for row in kept { budgets[row] = problem.budgets[row] }
   least_cost(problem.items, budgets)
 }
 
-fn expect_true(problem: Problem, max_work: Int) -> List<Expense> {
-  clearances = List.filled_by(problem.budgets.size, row => row)
-  expenses = rank(problem, solve(problem, problem.tightest(), max_work), clearances, max_work)
-  (with_all, with_none) =
-    (least_cost_keeping(problem, _ => true), least_cost_keeping(problem, _ => false))
-  for row in 0..problem.budgets.size {
-    if_dropped = with_all - least_cost_keeping(problem, other => other != row)
-    by_itself = least_cost_keeping(problem, other => other == row) - with_none
-    if expenses.first_where(each => each.clearance == row) is some(expense) {
-      expect expense.if_dropped.amount.is_near(if_dropped, expense.if_dropped.margin + 1e-9)
-      expect expense.by_itself.amount.is_near(by_itself, expense.by_itself.margin + 1e-9)
-    } else {
-      expect if_dropped == 0.0 and by_itself == 0.0
-    }
-  }
-
+fn checked_expenses(problem: Problem, max_work: Int) -> List<Expense> {
+  rows = List.filled_by(problem.budgets.size, row => row)
+  expenses = rank(problem, solve(problem, problem.tightest(), max_work), rows, max_work)
+  expect_true(expenses, truths(rows, kept => least_cost_keeping(problem, kept)))
   expenses
 }
 
 test "the expenses are those of trying every way, dearest first" (seed: Int) {
-  expenses = expect_true(small_problem(seed), Int.max_value())
+  expenses = checked_expenses(small_problem(seed), Int.max_value())
   expect expenses.all(each => each.if_dropped.margin == 0.0 and each.by_itself.margin == 0.0)
   for at in 1..expenses.size {
     expect expenses[at - 1].if_dropped.amount >= expenses[at].if_dropped.amount
@@ -39,18 +46,18 @@ test "the expenses are those of trying every way, dearest first" (seed: Int) {
 }
 
 test "with no work allowed, they're within their margins" (seed: Int) {
-  _ = expect_true(small_problem(seed), 0)
+  _ = checked_expenses(small_problem(seed), 0)
 }
 
 test "they're within their margins however the work is limited" (seed: Int, max_work: u16) {
-  _ = expect_true(small_problem(seed), Int(max_work) / each(1, 8))
+  _ = checked_expenses(small_problem(seed), Int(max_work) / each(1, 8))
 }
 
 // The least cost, with any shifts, if only some of the rows have to fit.
-fn least_shifted_cost_keeping(shifting: Shifting, is_kept: fn(Int) -> Bool) -> F64 {
+fn least_shifted_cost_keeping(shifting: Shifting, kept: [Int]) -> F64 {
   var eased = copy shifting
   for row, edit window in eased.windows {
-    if not is_kept(row) { (window.least, window.most) = (-100, 100) }
+    if not kept.has(row) { (window.least, window.most) = (-100, 100) }
   }
 
   least_shifted_cost(eased)
@@ -59,23 +66,16 @@ fn least_shifted_cost_keeping(shifting: Shifting, is_kept: fn(Int) -> Bool) -> F
 test "with shifts, each figure is within its margin of trying every way" (seed: Int) {
   (shifting, max_work) = (small_shifting(seed), each(0, 20_000, Int.max_value()))
   solution = shift_solver.solve(shifting, shifting.widest().tightest(), max_work)
-  expenses = rank_with_shifts(shifting, solution, List.filled_by(9, row => row), max_work)
-  with_all = least_shifted_cost(shifting)
-  with_none = least_shifted_cost_keeping(shifting, _ => false)
-  for row in 0..shifting.rooms.size {
-    if_dropped = with_all - least_shifted_cost_keeping(shifting, other => other != row)
-    by_itself = least_shifted_cost_keeping(shifting, other => other == row) - with_none
-    expense = expenses.first_where(each => each.clearance == row) else {
-      expect by_itself == 0.0 and if_dropped == 0.0
-      continue
-    }
+  rows = List.filled_by(shifting.rooms.size, row => row)
+  expenses = rank_with_shifts(shifting, solution, rows, max_work)
+  exact = truths(rows, kept => least_shifted_cost_keeping(shifting, kept))
+  expect_true(expenses, exact)
+  if max_work < Int.max_value() { return }
 
-    expect expense.if_dropped.amount.is_near(if_dropped, expense.if_dropped.margin + 1e-9)
-    expect expense.by_itself.amount.is_near(by_itself, expense.by_itself.margin + 1e-9)
-    if max_work == Int.max_value() {
-      expect expense.if_dropped.margin + expense.by_itself.margin == 0.0
-      expect if_dropped + by_itself > 0.0
-    }
+  // With all the work that it wants, every figure is settled, and no row is ranked for nothing.
+  for expense in expenses {
+    expect expense.if_dropped.margin + expense.by_itself.margin == 0.0
+    expect exact[expense.clearance].if_dropped + exact[expense.clearance].by_itself > 0.0
   }
 }
 
@@ -106,7 +106,8 @@ test "a second look keeps each saving within its margin, and settles it given th
     exact = if row >= few.rooms.size - 1 {
       0.0
     } else {
-      least_shifted_cost(few) - least_shifted_cost_keeping(few, other => other != row)
+      others = List.filled_by(few.rooms.size, other => other).filter(other => other != row)
+      least_shifted_cost(few) - least_shifted_cost_keeping(few, others)
     }
 
     expect saving.amount - 1e-9 <= exact <= saving.most() + 1e-9
