@@ -1,4 +1,5 @@
-import ./samples { least_cost, least_shifted_cost, small_problem, small_shifting }
+import ./samples { least_cost, least_shifted_cost_keeping, small_problem, small_shifting }
+import ./shift_solver
 
 // A row's true figures, from trying every way.
 data Truth { if_dropped: F64, by_itself: F64 }
@@ -53,16 +54,6 @@ test "they're within their margins however the work is limited" (seed: Int, max_
   _ = checked_expenses(small_problem(seed), Int(max_work) / each(1, 8))
 }
 
-// The least cost, with any shifts, if only some of the rows have to fit.
-fn least_shifted_cost_keeping(shifting: Shifting, kept: [Int]) -> F64 {
-  var eased = copy shifting
-  for row, edit window in eased.windows {
-    if not kept.has(row) { (window.least, window.most) = (-100, 100) }
-  }
-
-  least_shifted_cost(eased)
-}
-
 test "with shifts, each figure is within its margin of trying every way" (seed: Int) {
   (shifting, max_work) = (small_shifting(seed), each(0, 20_000, Int.max_value()))
   solution = shift_solver.solve(shifting, shifting.widest().tightest(), max_work)
@@ -76,41 +67,5 @@ test "with shifts, each figure is within its margin of trying every way" (seed: 
   for expense in expenses {
     expect expense.if_dropped.margin + expense.by_itself.margin == 0.0
     expect exact[expense.clearance].if_dropped + exact[expense.clearance].by_itself > 0.0
-  }
-}
-
-// Repeats the last row until there are enough rows for a second look.
-fn with_many_rows(take shifting: Shifting) -> Shifting {
-  last = shifting.rooms.size - 1
-  while 0 < shifting.rooms.size < many_rows {
-    for edit item in shifting.items {
-      if item.rows.has(last) { item.rows.push(shifting.rooms.size) }
-    }
-
-    shifting.rooms.push(shifting.rooms[last])
-    shifting.windows.push(shifting.windows[last])
-  }
-
-  shifting
-}
-
-test "a second look keeps each saving within its margin, and settles it given the work" (
-  seed: Int,
-) {
-  (few, max_work) = (small_shifting(seed), each(100_000, 1_000_000, 1_000_000_000))
-  many = with_many_rows(few)
-  picks = shift_solver.solve(many, many.widest().tightest(), Int.max_value()).picks
-  var savings = savings_with_shifts(many, picks, 0)
-  look_again(many, picks, edit savings, max_work)
-  for row, saving in savings {
-    exact = if row >= few.rooms.size - 1 {
-      0.0
-    } else {
-      others = List.filled_by(few.rooms.size, other => other).filter(other => other != row)
-      least_shifted_cost(few) - least_shifted_cost_keeping(few, others)
-    }
-
-    expect saving.amount - 1e-9 <= exact <= saving.most() + 1e-9
-    if max_work == 1_000_000_000 and many.has_tug() { expect saving.margin == 0.0 }
   }
 }

@@ -3,11 +3,12 @@
 import graph { UnionFind }
 import ./knapsack { Item, Problem }
 
-// `items` and `rows` say where the group's own stand in the whole problem.
-pub data Group { problem: Problem, items: List<Int>, rows: List<Int> }
+// A problem of its own, with or without shifts. `items` and `rows` say where its own stand in the
+// whole problem.
+pub data Group<P> { problem: P, items: List<Int>, rows: List<Int> }
 
 // Returns the smallest groups first. Rows that even the loosest picks fit are left out.
-pub fn split(problem: Problem) -> List<Group> {
+pub fn split(problem: Problem) -> List<Group<Problem>> {
   slack = problem.slack(problem.loosest())
   var sets = UnionFind.new(), first_member = Map<Int, Int>()
   for index, item in problem.items {
@@ -27,7 +28,7 @@ pub fn split(problem: Problem) -> List<Group> {
 }
 
 // The problem of just these items, and those of their rows that are wanted.
-pub fn extract(problem: Problem, items: [Int], is_wanted: fn(Int) -> Bool) -> Group {
+pub fn extract(problem: Problem, items: [Int], is_wanted: fn(Int) -> Bool) -> Group<Problem> {
   var renumbered = Map<Int, Int>(), own_items = List<Item>()
   for index in items {
     var rows = List<Int>()

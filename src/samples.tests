@@ -153,3 +153,13 @@ pub fn least_shifted_cost(shifting: Shifting) -> F64 {
 
   least
 }
+
+// The least cost, with any shifts, if only these rows have to fit.
+pub fn least_shifted_cost_keeping(shifting: Shifting, kept: [Int]) -> F64 {
+  var eased = copy shifting
+  for row, edit window in eased.windows {
+    if not kept.has(row) { (window.least, window.most) = (-100, 100) }
+  }
+
+  least_shifted_cost(eased)
+}

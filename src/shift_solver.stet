@@ -27,9 +27,9 @@ pub fn solve(
   for done, part in parts {
     share = (max_work - solution.work) / (parts.size - done)
     own_start = part.items.map(index => start[index])
-    var found = solve_part(part.shifting, copy own_start, share)
-    part.shifting.trim(edit found.picks)
-    if part.shifting.saving(own_start, found.picks) >= least_worthwhile_saving {
+    var found = solve_part(part.problem, copy own_start, share)
+    part.problem.trim(edit found.picks)
+    if part.problem.saving(own_start, found.picks) >= least_worthwhile_saving {
       for at, index in part.items { solution.picks[index] = found.picks[at] }
     }
 

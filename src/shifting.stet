@@ -3,6 +3,7 @@
 // The loads in a row spread its clearance's gap by some whole micrometers, at each end. Picks fit
 // if some shifts leave room for all of those spreads at once.
 import graph { UnionFind }
+import ./groups { Group }
 import ./knapsack { Item, Picks, Problem }
 import ./lengths { Span }
 import ./linkage { Linkage, Window }
@@ -117,12 +118,9 @@ pub fn Shifting.trim(self, edit picks: Picks) {
   }
 }
 
-// `items` and `rows` say where the part's own stand in the whole.
-pub data Part { shifting: Shifting, items: List<Int>, rows: List<Int> }
-
 // Splits it into parts that can be solved apart, smallest first. It leaves out the `dropped` rows,
 // and rows that the loosest picks fit with any shifts.
-pub fn Shifting.split(self, dropped: Set<Int> = Set()) -> List<Part> {
+pub fn Shifting.split(self, dropped: Set<Int> = Set()) -> List<Group<Shifting>> {
   needed = @spreads_for(@items.map(item => item.choices.size - 1))
   is_kept = List.filled_by(needed.size, row => {
     not dropped.has(row) and @rooms[row].spreads.low < needed[row]
@@ -151,7 +149,7 @@ pub fn Shifting.split(self, dropped: Set<Int> = Set()) -> List<Part> {
   members.map((_, (items, rows)) => @part(items, rows)).sorted_by(part => part.items.size)
 }
 
-fn Shifting.part(self, items: [Int], rows: [Int]) -> Part {
+fn Shifting.part(self, items: [Int], rows: [Int]) -> Group<Shifting> {
   item_numbers = Map.of_pairs(List.filled_by(items.size, at => (items[at], at)))
   row_numbers = Map.of_pairs(List.filled_by(rows.size, at => (rows[at], at)))
   var windows = rows.map(row => @windows[row])
@@ -165,5 +163,5 @@ fn Shifting.part(self, items: [Int], rows: [Int]) -> Part {
   })
 
   shifting = Shifting { items: own_items, rooms: rows.map(row => @rooms[row]), windows }
-  Part { shifting, items, rows }
+  Group { problem: shifting, items, rows }
 }

@@ -26,6 +26,6 @@ test "picks fit the whole just when they fit each part" (seed: Int) {
     == List.filled_by(shifting.items.size, at => at)
   for picks in all_picks(shifting.items) {
     expect shifting.fits(picks)
-      == parts.all(part => part.shifting.fits(part.items.map(index => picks[index])))
+      == parts.all(part => part.problem.fits(part.items.map(index => picks[index])))
   }
 }
