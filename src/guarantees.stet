@@ -3,7 +3,7 @@ import ./allocation { Effort, allocate }
 import ./chains { Step, leads, start_of }
 import ./conflicts { keeps }
 import ./drafts { Draft, Surface }
-import ./inches { lies_within }
+import ./inches/tick_spans { TickSpan, lies_within }
 import ./lengths { Span }
 import ./loops { are_joined, links_of }
 import ./plans { Plan }
@@ -103,7 +103,7 @@ pub proof fn conforming_parts_fit(plan: Plan, places: Map<Surface, Int>, index: 
   )
 }
 
-spec fn passes_either_gauge(size: Int, limits: Span, inches: Span?) -> Bool {
+spec fn passes_either_gauge(size: Int, limits: Span, inches: TickSpan?) -> Bool {
   limits.low <= size <= limits.high
     or (inches is some(ticks) and 25_400 * ticks.low <= 10_000 * size <= 25_400 * ticks.high)
 }
@@ -112,7 +112,7 @@ spec fn passes_either_gauge(size: Int, limits: Span, inches: Span?) -> Bool {
 // `inches` is what `limits_in_inches` claims.
 pub proof fn parts_gauged_in_either_unit_fit(
   plan: Plan,
-  inches: [Span?],
+  inches: [TickSpan?],
   places: Map<Surface, Int>,
   index: Size,
 ) {

@@ -1,22 +1,15 @@
-// Lengths, which are whole micrometers except where they're in inches.
+// Lengths, which are whole micrometers.
 
 const max_length = 1_000_000_000  // A kilometer. It keeps sums and squares exact.
 
 // A distance along the connector's axis. It's negative if it runs backward.
 pub type Length = Int where -max_length <= it <= max_length
 
-// A tick is 0.0001 in. Both units are whole numbers of hundredths of a micrometer, so comparing
-// them that way is exact.
+// How many hundredths a micrometer has. Tolerances in inches are whole numbers of those too.
 pub const micrometer = 100
-pub const tick = 254
 
 // The sizes from `low` to `high`, both included.
 pub data Span { low: Int, high: Int }
-
-// It's none if there are no such sizes.
-pub fn between(low: Int, high: Int) -> Span? {
-  if low <= high { Span { low, high } } else { none }
-}
 
 // The tolerance of limits that are centered on a whole micrometer.
 pub spec fn half_width(span: Span) -> Int { (span.high - span.low) / 2 }

@@ -5,8 +5,9 @@ import ./chains { describe }
 import ./curves { Cost }
 import ./drafts { Dimension }
 import ./expenses { Estimate, is_printable }
-import ./inch_notes { inch_notes }
-import ./inches { in_inches, inch_text, limits_in_inches }
+import ./inches/conversion { limits_in_inches }
+import ./inches/notes { inch_notes }
+import ./inches/tick_spans { TickSpan, in_inches, inch_text }
 import ./lengths { Span, half_width, in_mm, mm_text, signed_mm, signed_mm_text }
 import ./name_order { NameOrder }
 import ./plans { Charge, Plan }
@@ -119,7 +120,7 @@ fn limit_row(plan: Plan, index: Size) -> Row {
   row + sizing
 }
 
-spec fn shows_inches(row: Row, dimension: Dimension, inches: Span?) -> Bool {
+spec fn shows_inches(row: Row, dimension: Dimension, inches: TickSpan?) -> Bool {
   row is [name, side, low, high]
     and name == dimension.name
     and side == dimension.from.side
@@ -130,7 +131,7 @@ spec fn shows_inches(row: Row, dimension: Dimension, inches: Span?) -> Bool {
     }
 }
 
-fn inch_rows(plan: Plan, inches: [Span?]) -> List<Row> {
+fn inch_rows(plan: Plan, inches: [TickSpan?]) -> List<Row> {
   require inches.size == plan.draft.dimensions.size
   claim result.size == 1 + plan.draft.dimensions.size
   claim result[0] is ["dimension", "side", "low", "high"]
@@ -144,7 +145,7 @@ fn inch_rows(plan: Plan, inches: [Span?]) -> List<Row> {
   rows
 }
 
-fn inch_row(dimension: Dimension, inches: Span?) -> Row {
+fn inch_row(dimension: Dimension, inches: TickSpan?) -> Row {
   claim shows_inches(result, dimension, inches)
 
   span = inches else return [dimension.name, dimension.from.side, "mm only", "mm only"]

@@ -1,63 +1,50 @@
 import random { Rng }
-import ./allocation { allocate }
-import ./drafts { Clearance }
-import ./lengths { Length }
-import ./parsing { read_draft }
-import ./stacks
-
-fn shown(inches: Span?) -> Text {
-  span = inches else return "none"
-  "{in_inches(span.low)} {in_inches(span.high)}"
-}
-
-fn rounded(low: Int, high: Int) -> Text { shown(rounded_inward(Span { low, high })) }
-
-test "limits that are whole ticks stay as they are" {
-  expect rounded(6223, 6477) == "0.2450 0.2550"
-  expect rounded(-254, 0) == "-0.0100 0.0000"
-  expect rounded(25_400, 25_400) == "1.0000 1.0000"
-}
-
-test "others round inward, though a tick outside is nearer" {
-  expect rounded(7980, 8021) == "0.3142 0.3157"  // 0.31417 and 0.31579
-  expect rounded(-8021, -7980) == "-0.3157 -0.3142"
-  expect rounded(1, 10) == "0.0001 0.0003"  // 0.00004 and 0.00039
-  expect rounded(-2, 2) == "0.0000 0.0000"
-}
-
-test "close limits may have one tick between them, or none" {
-  expect rounded(999, 1001) == "0.0394 0.0394"
-  expect rounded(1001, 1003) == "none" and rounded(1000, 1000) == "none"
-}
-
-test "limits that are 3 µm apart always have a tick between them" (low: Length) {
-  expect rounded(low, low + 3) != "none"
-}
+import ../allocation { allocate }
+import ../drafts { Clearance }
+import ../lengths { Span }
+import ../parsing { read_draft }
+import ../stacks
+import ./tick_spans { shown }
 
 fn plan_for(lines: [Text]) -> Plan { allocate(read_draft(lines.join("\n")), 0).plan }
 
-fn just_rounded(plan: Plan) -> List<Span?> { plan.limits.map(limits => rounded_inward(limits)) }
+fn just_rounded(plan: Plan) -> List<TickSpan?> { plan.limits.map(limits => rounded_inward(limits)) }
 
-// Whether every clearance is kept, by the plan's own check, if just these sides are made in inches.
-fn fits(plan: Plan, inches: [Span?], sides: [Str]) -> Bool {
+// A tick is 2.54 µm, so both units are whole numbers of fiftieths of a micrometer. These are worked
+// out apart from the program's own constants.
+const fiftieths_per_tick = 127
+const fiftieths_per_um = 50
+
+fn in_fiftieths(limits: Span, inches: TickSpan?) -> Span {
+  if inches is some(span) {
+    Span { low: span.low * fiftieths_per_tick, high: span.high * fiftieths_per_tick }
+  } else {
+    Span { low: limits.low * fiftieths_per_um, high: limits.high * fiftieths_per_um }
+  }
+}
+
+// Whether every clearance is kept if just these sides are made in inches. It's judged by the plan's
+// own check, which works in any one unit, so every length is scaled to fiftieths.
+fn fits(plan: Plan, inches: [TickSpan?], sides: [Str]) -> Bool {
   made = List.filled_by(inches.size, index => {
-    if sides.has(plan.draft.dimensions[index].from.side) and inches[index] is some(span) {
-      return Span { low: span.low * 127, high: span.high * 127 }
-    }
-
-    Span { low: plan.limits[index].low * 50, high: plan.limits[index].high * 50 }
+    is_in_inches = sides.has(plan.draft.dimensions[index].from.side)
+    in_fiftieths(plan.limits[index], if is_in_inches { inches[index] } else { none })
   })
 
   for at, clearance in plan.draft.clearances {
-    (least, most) = (clearance.min.map(um => 50 * um), clearance.max.map(um => 50 * um))
-    scaled = Clearance { ..clearance, min: least, max: most }
+    scaled = Clearance {
+      ..clearance,
+      min: clearance.min.map(um => um * fiftieths_per_um),
+      max: clearance.max.map(um => um * fiftieths_per_um),
+    }
+
     if not stacks.is_kept(plan.draft.stacking, scaled, plan.chains[at], made) { return false }
   }
 
   true
 }
 
-fn fits_in_any_units(plan: Plan, inches: [Span?]) -> Bool {
+fn fits_in_any_units(plan: Plan, inches: [TickSpan?]) -> Bool {
   mixes: List<List<Str>> = [
     ["a"],
     ["b"],
@@ -221,13 +208,13 @@ fn tight_chain(seed: Int, clearance_count: Int) -> Plan {
 }
 
 // Tries every way to narrow the dimensions from `first` on that aren't frozen, short of `mm only`.
-fn others_can_keep(plan: Plan, inches: [Span?], first: Int = 0) -> Bool {
+fn others_can_keep(plan: Plan, inches: [TickSpan?], first: Int = 0) -> Bool {
   dimension = plan.draft.dimensions.get(first) else return fits(plan, inches, ["a"])
   if dimension.sizing is :free(_, _, _) and inches[first] is some(span) {
     var tried = copy inches
     for low in span.low..=span.high {
       for high in low..=span.high {
-        tried[first] = Span { low, high }
+        tried[first] = TickSpan { low, high }
         if others_can_keep(plan, tried, first + 1) { return true }
       }
     }
@@ -238,7 +225,7 @@ fn others_can_keep(plan: Plan, inches: [Span?], first: Int = 0) -> Bool {
   others_can_keep(plan, inches, first + 1)
 }
 
-fn narrowed_frozen(plan: Plan, inches: [Span?]) -> List<Int> {
+fn narrowed_frozen(plan: Plan, inches: [TickSpan?]) -> List<Int> {
   List
     .filled_by(inches.size, index => index)
     .filter(
@@ -247,7 +234,7 @@ fn narrowed_frozen(plan: Plan, inches: [Span?]) -> List<Int> {
     )
 }
 
-fn giving_back(plan: Plan, take inches: List<Span?>, index: Int) -> List<Span?> {
+fn giving_back(plan: Plan, take inches: List<TickSpan?>, index: Int) -> List<TickSpan?> {
   inches[index] = rounded_inward(plan.limits[index])
   inches
 }
@@ -319,7 +306,7 @@ test "a side's other dimensions go first in chains that are shared, or cross to 
   expect fits_in_any_units(plan, limits_in_inches(plan))
 }
 
-fn by_name(plan: Plan) -> Map<Text, Span?> {
+fn by_name(plan: Plan) -> Map<Text, TickSpan?> {
   inches = limits_in_inches(plan)
   Map.of_pairs(List.filled_by(inches.size, at => (plan.draft.dimensions[at].name, inches[at])))
 }

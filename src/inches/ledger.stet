@@ -1,29 +1,11 @@
 // Keeps account of whether each statistical clearance holds, whichever sides are made in inches, as
 // dimensions are narrowed. As in `stacks`, centers and tolerances are doubled to stay whole.
-import ./chains { Step }
-import ./inches { lies_within }
-import ./lengths { Span, between, micrometer, tick }
-import ./name_order { NameOrder }
-import ./plans { Plan }
-import ./stacks
-
-// How many ticks a dimension gives up at each end, once it's rounded inward.
-pub data Trim { low: Size = 0, high: Size = 0 }
-
-// Gives up a tick at the high end if `lean` is upward, and otherwise at the low end.
-pub fn Trim.one_more(self, lean: Int) -> Trim {
-  if lean > 0 { Trim { ..self, high: @high + 1 } } else { Trim { ..self, low: @low + 1 } }
-}
-
-// It's none if no tick is left.
-pub fn trimmed(rounded: Span?, trim: Trim) -> Span? {
-  claim every limits: Span {
-    if lies_within(rounded, limits) { lies_within(result, limits) }
-  }
-
-  span = try rounded
-  between(span.low + trim.low, span.high - trim.high)
-}
+import ../chains { Step }
+import ../lengths { Span, micrometer }
+import ../name_order { NameOrder }
+import ../plans { Plan }
+import ../stacks
+import ./tick_spans { TickSpan, Trim, tick, trimmed }
 
 // `sign` is 1 if the dimension at `index` adds to the gap, and -1 if it takes from it.
 pub data Member { index: Size, sign: Int }
@@ -55,7 +37,7 @@ pub data Account { bounds: List<Bound>, legs: List<Int> }
 
 pub type Ledger {
   limits: List<Span>,
-  rounded: List<Span?>,
+  rounded: List<TickSpan?>,
   pub readonly trims: List<Trim>,
   pub readonly seats: List<List<Seat>>,  // for each dimension
   // These are in order of the clearances' names, so the order of the lines doesn't matter.
@@ -63,8 +45,8 @@ pub type Ledger {
   pub readonly legs: List<Leg> = [],
 }
 
-// `rounded` has each dimension's limits in ticks, rounded inward.
-pub fn Ledger.new(plan: Plan, rounded: [Span?]) -> Ledger {
+// `rounded` has each dimension's limits, rounded inward.
+pub fn Ledger.new(plan: Plan, rounded: [TickSpan?]) -> Ledger {
   (trims, seats) = (rounded.map(_ => Trim {}), rounded.map(_ => List<Seat>()))
   var ledger = Ledger { limits: plan.limits, rounded, trims, seats }
   for at in NameOrder(plan.draft.clearances.map(each => each.name)).positions {

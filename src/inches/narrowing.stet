@@ -2,14 +2,14 @@
 //
 // Rounding moves each center. Those moves add up, while the narrower widths only count by their
 // squares.
-import ./ledger { Account, Bound, Ledger, Trim }
-import ./lengths { Span, tick }
-import ./plans { Plan }
+import ../plans { Plan }
+import ./ledger { Account, Bound, Ledger }
 import ./sparing { spare_frozen }
+import ./tick_spans { TickSpan, Trim, tick }
 
 // What each dimension gives up of `rounded`, so that every clearance is kept whichever sides are
 // made in inches.
-pub fn trims(plan: Plan, rounded: [Span?]) -> List<Trim> {
+pub fn trims(plan: Plan, rounded: [TickSpan?]) -> List<Trim> {
   var books = Ledger(plan, rounded)
   straighten(plan, edit books)
   spare_frozen(plan, books)

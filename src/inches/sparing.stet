@@ -2,8 +2,9 @@
 //
 // Every clearance is kept before and after each attempt. So one that's lost during an attempt is
 // lost by that side's leg, at the bound that the leg leans toward.
-import ./ledger { Ledger, Member, Seat, Trim }
-import ./plans { Plan }
+import ../plans { Plan }
+import ./ledger { Ledger, Member, Seat }
+import ./tick_spans { Trim }
 
 // A member of a leg that has `width` ticks to give. It's stale if that has since changed.
 data Offer { width: Int, member: Int }

@@ -1,14 +1,14 @@
 // The notes under the table of inches, which tell a maker what's worse than it is in mm.
-import ./curves { Cost }
-import ./drafts { Dimension }
-import ./inches { is_narrowed }
-import ./lengths { Span, half_width, micrometer, tick }
-import ./plans { Plan }
+import ../curves { Cost }
+import ../drafts { Dimension }
+import ../lengths { Span, half_width, micrometer }
+import ../plans { Plan }
+import ./tick_spans { TickSpan, is_narrowed, tick }
 
 type Penalty = off_curve | dearer(in_inches: Cost, in_mm: Cost)
 
 // Each is a whole line, and they're in the draft's order.
-pub fn inch_notes(plan: Plan, inches: [Span?]) -> Text {
+pub fn inch_notes(plan: Plan, inches: [TickSpan?]) -> Text {
   var text = ""
   for index, dimension in plan.draft.dimensions {
     name = dimension.name
@@ -28,7 +28,7 @@ pub fn inch_notes(plan: Plan, inches: [Span?]) -> Text {
 }
 
 // A frozen dimension has none, and nor does one that's only made in mm.
-fn penalty(dimension: Dimension, limits: Span, inches: Span?) -> Penalty? {
+fn penalty(dimension: Dimension, limits: Span, inches: TickSpan?) -> Penalty? {
   claim if dimension.sizing is :free(_, curve, _) and inches is some(span) {
     // It's in hundredths of a micrometer, at 25,400 µm to the inch.
     tolerance = 100 * 25_400 * (span.high - span.low) / 10_000 / 2
