@@ -7,7 +7,8 @@
 // 3. sparing.stet gives frozen dimensions their ticks back, where others can be trimmed instead.
 // 4. notes.stet compares the result with the limits in mm, for the notes under the report's table.
 //
-// Steps 2 and 3 ask ledger.stet whether a clearance is kept.
+// Steps 2 and 3 ask ledger.stet whether a clearance is kept, and allowances.stet has the inequality
+// that decides it.
 import ../plans { Plan }
 import ./narrowing
 import ./tick_spans { TickSpan, holds_same_sizes, lies_within, rounded_inward, trimmed }

@@ -3,7 +3,8 @@
 // Rounding moves each center. Those moves add up, while the narrower widths only count by their
 // squares.
 import ../plans { Plan }
-import ./ledger { Account, Bound, Ledger }
+import ./allowances { Allowance }
+import ./ledger { Account, Ledger }
 import ./sparing { spare_frozen }
 import ./tick_spans { TickSpan, Trim, tick }
 
@@ -22,7 +23,9 @@ fn straighten(plan: Plan, edit books: Ledger) {
     // They're all judged by the same limits, so the order of the lines doesn't matter.
     var culprits = Set<Size>()
     for account in books.accounts {
-      for bound in account.bounds { culprits.extend(to_narrow(plan, books, account, bound)) }
+      for allowance in account.allowances {
+        culprits.extend(to_narrow(plan, books, account, allowance))
+      }
     }
 
     if culprits.is_empty() { return }
@@ -32,19 +35,20 @@ fn straighten(plan: Plan, edit books: Ledger) {
   }
 }
 
-// Picks about enough dimensions to keep the gap within the bound, and none if it's already there.
-fn to_narrow(plan: Plan, books: Ledger, account: Account, bound: Bound) -> List<Size> {
-  // The sides with the most strain give it up first, each by its widest dimensions that lean.
-  var picked = List<Size>(), excess = bound.excess()
-  for at in account.legs.sorted_by(at => -bound.strain(books.legs[at].drift)) {
+// Picks about enough dimensions to keep the gap within the limit, and none if it's already there.
+fn to_narrow(plan: Plan, books: Ledger, account: Account, allowance: Allowance) -> List<Size> {
+  // The sides with the greatest demand give way first, each by its widest dimensions that lean.
+  var picked = List<Size>(), excess = allowance.excess()
+  for at in account.sides.sorted_by(at => -allowance.demand(books.chain_sides[at].drift)) {
     if excess <= 0 { break }
-    strain = bound.strain(books.legs[at].drift)
-    var owed = min(strain, excess)
-    excess -= strain
-    for member in books.legs[at].members.sorted_by(member => reluctance(plan, member.index)) {
-      if owed > 0 and books.drift(member.index).lean * member.sign * bound.direction > 0 {
+    side = books.chain_sides[at]
+    demand = allowance.demand(side.drift)
+    var owed = min(demand, excess)
+    excess -= demand
+    for member in side.members.sorted_by(member => reluctance(plan, member.index)) {
+      if owed > 0 and books.drift(member.index).lean * member.sign * allowance.direction > 0 {
         picked.push(member.index)
-        owed -= 2 * bound.room * tick
+        owed -= 2 * allowance.room * tick
       }
     }
   }

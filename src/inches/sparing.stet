@@ -1,31 +1,32 @@
 // Gives frozen dimensions their inches back, where others on their side can be narrowed instead.
 //
 // Every clearance is kept before and after each attempt. So one that's lost during an attempt is
-// lost by that side's leg, at the bound that the leg leans toward.
+// lost by that side's dimensions, at the limit that they lean toward.
 import ../plans { Plan }
-import ./ledger { Ledger, Member, Seat }
+import ./ledger { Ledger, Member, Membership }
 import ./tick_spans { Trim }
 
-// A member of a leg that has `width` ticks to give. It's stale if that has since changed.
+// A member of a chain side that has `width` ticks to give. It's stale if that has since changed.
 data Offer { width: Int, member: Int }
 
 type Sparing {
   books: Ledger,
   is_frozen: List<Bool>,
-  offers: List<Heap<Offer>>,  // for each leg
+  offers: List<Heap<Offer>>,  // for each chain side
 }
 
 // The ledger has to keep every clearance, and so do the trims that this returns.
 pub fn spare_frozen(plan: Plan, take books: Ledger) -> List<Trim> {
   is_frozen = plan.draft.dimensions.map(dimension => dimension.sizing is :frozen(_))
-  legs = books.legs.map(leg => leg.members.map(member => member.index))
-  var state = Sparing { books, is_frozen, offers: legs.map(_ => Heap<Offer>()) }
+  sides = books.chain_sides.map(side => side.members.map(member => member.index))
+  var state = Sparing { books, is_frozen, offers: sides.map(_ => Heap<Offer>()) }
   for index in 0..is_frozen.size { state.offer(index) }
 
-  // Each leg starts again from plain rounding, apart from what it shares with one that already has.
+  // Each side of a chain starts again from plain rounding, apart from what it shares with one that
+  // already has.
   var restarted = Set<Size>()
-  for leg in legs {
-    own = leg.filter(index => not restarted.has(index))
+  for side in sides {
+    own = side.filter(index => not restarted.has(index))
     if own.any(index => state.is_narrowed_frozen(index)) {
       restarted.extend(own)
       _ = state.attempt(own)
@@ -33,7 +34,7 @@ pub fn spare_frozen(plan: Plan, take books: Ledger) -> List<Trim> {
   }
 
   // Where they can't all be spared, some may be. Sparing one can make room for another.
-  var left = Set.of(legs.flat_map(leg => leg.filter(index => state.is_narrowed_frozen(index))))
+  var left = Set.of(sides.flat_map(side => side.filter(index => state.is_narrowed_frozen(index))))
   loop {
     count = left.size
     left.retain(index => not state.attempt([index]))
@@ -52,25 +53,25 @@ fn Sparing.is_narrowed_frozen(self, index: Size) -> Bool {
 // tick moves the gap's center away from its nearer limit, so by the last two the center is as good
 // as it can be, with the least spread that it can have there.
 fn Sparing.attempt(edit self, indexes: [Size]) -> Bool {
-  var before = Map<Size, Trim>(), unchecked = List<Seat>()
+  var before = Map<Size, Trim>(), unchecked = List<Membership>()
   for index in indexes {
     before[index] = @books.trims[index]
     @set(index, Trim {})
-    unchecked.extend(@books.seats[index])
+    unchecked.extend(@books.memberships[index])
   }
 
-  while unchecked.pop() is some(Seat { leg, .. }) {
-    if @books.is_kept(leg) { continue }
-    widest = @widest(leg) else {
+  while unchecked.pop() is some(Membership { side, .. }) {
+    if @books.is_kept(side) { continue }
+    widest = @widest(side) else {
       for index, trim in before { @set(index, trim) }
       return false
     }
 
-    Member { index, sign } = @books.legs[leg].members[widest]
+    Member { index, sign } = @books.chain_sides[side].members[widest]
     trim = @books.trims[index]
     _ = before.get_or_insert(index, trim)
-    @set(index, trim.one_more(sign * @books.legs[leg].drift.lean))
-    unchecked.extend(@books.seats[index])
+    @set(index, trim.one_more(sign * @books.chain_sides[side].drift.lean))
+    unchecked.extend(@books.memberships[index])
   }
 
   true
@@ -84,16 +85,16 @@ fn Sparing.set(edit self, index: Size, trim: Trim) {
 fn Sparing.offer(edit self, index: Size) {
   width = @books.width(index)
   if @is_frozen[index] or width == 0 { return }
-  for seat in @books.seats[index] {
-    @offers[seat.leg].push(Offer { width, member: seat.member }, is_wider)
+  for membership in @books.memberships[index] {
+    @offers[membership.side].push(Offer { width, member: membership.member }, is_wider)
   }
 }
 
-// Takes up the leg's best offer, and returns its member.
-fn Sparing.widest(edit self, leg: Int) -> Int? {
+// Takes up the chain side's best offer, and returns its member.
+fn Sparing.widest(edit self, side: Int) -> Int? {
   loop {
-    Offer { width, member } = try @offers[leg].pop(is_wider)
-    if width == @books.width(@books.legs[leg].members[member].index) { return member }
+    Offer { width, member } = try @offers[side].pop(is_wider)
+    if width == @books.width(@books.chain_sides[side].members[member].index) { return member }
   }
 }
 
