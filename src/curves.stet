@@ -85,104 +85,59 @@ pub fn Curve.tightest(self) -> Tolerance { @points[0].tolerance }
 pub fn Curve.loosest(self) -> Tolerance { @points[@points.size - 1].tolerance }
 pub fn Curve.covers(self, tolerance: Int) -> Bool { @tightest() <= tolerance <= @loosest() }
 
-// How far the cost has fallen from the tighter point, times the distance between the two points.
-spec fn fall(tighter: Point, looser: Point, tolerance: Int) -> Int {
-  (tighter.price.units - looser.price.units) * (tolerance - tighter.tolerance)
-}
-
-// Returns the cost in a Cost's units, as a numerator and a denominator.
-fn Curve.fraction(self, tolerance: Int) -> (Int, Int) {
-  require @covers(tolerance)
-  claim if tolerance == @points[0].tolerance {
-    result.0 == @points[0].price.units and result.1 == 1
-  }
-
-  claim result.0 >= 0 and every at in 1..@points.size {
-    if @points[at - 1].tolerance < tolerance <= @points[at].tolerance {
-      result.1 == @points[at].tolerance - @points[at - 1].tolerance
-        and result.0
-          == @points[at - 1].price.units * result.1 - fall(@points[at - 1], @points[at], tolerance)
-    }
-  }
-
-  next = @points.partition_point(point => point.tolerance < tolerance)
-  if next == 0 { return (@points[0].price.units, 1) }
-  (tighter, looser) = (@points[next - 1], @points[next])
-  numerator = tighter.price.units * (looser.tolerance - tolerance)
-    + looser.price.units * (tolerance - tighter.tolerance)
-  (numerator, looser.tolerance - tighter.tolerance)
-}
-
 // Whether the cost is on the straight line between two points, rounded half up to four places.
-spec fn is_on_line(tighter: Point, looser: Point, tolerance: Int, cost: Cost) -> Bool {
-  run = looser.tolerance - tighter.tolerance
-  exact = tighter.price.units * run - fall(tighter, looser, tolerance)
-  -run < 2 * (cost.units * run - exact) <= run
-}
-
-// Whether the curve gives this cost for a tolerance that it covers.
-pub spec fn Curve.gives(self, tolerance: Int, cost: Cost) -> Bool {
-  (if tolerance == @points[0].tolerance { cost == @points[0].price })
-    and every at in 1..@points.size {
-      if @points[at - 1].tolerance < tolerance <= @points[at].tolerance {
-        is_on_line(@points[at - 1], @points[at], tolerance, cost)
-      }
-    }
-}
-
-// The cost as it's printed, rounded to four places.
-pub fn Curve.cost(self, tolerance: Int) -> Cost {
-  claim @gives(tolerance, result)
-
-  (numerator, denominator) = @fraction(tolerance)
-  rounded(numerator, denominator)
-}
-
-fn rounded(numerator: Int, denominator: Int) -> Cost {
-  claim if numerator >= 0 {
-    -denominator < 2 * (result.units * denominator - numerator) <= denominator
-  }
-
-  Cost.units(numerator).div(denominator, :half_up)
-}
-
-// Like `gives`, for a tolerance in hundredths of a micrometer.
-pub spec fn Curve.gives_finely(self, hundredths: Int, cost: Cost) -> Bool {
-  (if hundredths == 100 * @points[0].tolerance { cost == @points[0].price })
-    and every at in 1..@points.size {
-      if 100 * @points[at - 1].tolerance < hundredths <= 100 * @points[at].tolerance {
-        is_finely_on_line(@points[at - 1], @points[at], hundredths, cost)
-      }
-    }
-}
-
-spec fn is_finely_on_line(tighter: Point, looser: Point, hundredths: Int, cost: Cost) -> Bool {
+spec fn is_on_line(tighter: Point, looser: Point, hundredths: Int, cost: Cost) -> Bool {
   run = 100 * (looser.tolerance - tighter.tolerance)
   exact = tighter.price.units * run
     - (tighter.price.units - looser.price.units) * (hundredths - 100 * tighter.tolerance)
   -run < 2 * (cost.units * run - exact) <= run
 }
 
-// Like `cost`, for a tolerance in hundredths of a micrometer. That takes wider numbers.
-pub fn Curve.fine_cost(self, hundredths: Int) -> Cost {
-  require micrometer * @tightest() <= hundredths <= micrometer * @loosest()
-  claim @gives_finely(hundredths, result)
+// Whether the curve gives this cost for a tolerance that it covers, in hundredths of a micrometer.
+pub spec fn Curve.gives(self, hundredths: Int, cost: Cost) -> Bool {
+  (if hundredths == 100 * @points[0].tolerance { cost == @points[0].price })
+    and every at in 1..@points.size {
+      if 100 * @points[at - 1].tolerance < hundredths <= 100 * @points[at].tolerance {
+        is_on_line(@points[at - 1], @points[at], hundredths, cost)
+      }
+    }
+}
 
-  next = @points.partition_point(point => micrometer * point.tolerance < hundredths)
-  if next == 0 { return @points[0].price }
+// The cost of a whole tolerance as it's printed, rounded to four places.
+pub fn Curve.cost(self, tolerance: Int) -> Cost {
+  claim @gives(100 * tolerance, result)
+
+  @fine_cost(micrometer * tolerance)
+}
+
+// The same, for a tolerance in hundredths of a micrometer, as one in inches is.
+pub fn Curve.fine_cost(self, hundredths: Int) -> Cost {
+  claim @gives(hundredths, result)
+
+  (numerator, denominator) = @exact_cost(hundredths, scale: micrometer)
+  Cost.units(Int((2 * numerator + denominator) / (2 * denominator)))
+}
+
+// The cost in a Cost's units, as a numerator and a denominator. `scale` is how many of the
+// tolerance's units make a micrometer.
+inline fn Curve.exact_cost(self, tolerance: Int, scale: Int) -> (i128, Int) {
+  require scale * @tightest() <= tolerance <= scale * @loosest()
+
+  next = @points.partition_point(point => scale * point.tolerance < tolerance)
+  if next == 0 { return (@points[0].price.units, 1) }
   (tighter, looser) = (@points[next - 1], @points[next])
-  (start, end) = (micrometer * tighter.tolerance, micrometer * looser.tolerance)
+  (start, end) = (scale * tighter.tolerance, scale * looser.tolerance)
   numerator =
-    i128(tighter.price.units) * (end - hundredths) + i128(looser.price.units) * (hundredths - start)
-  Cost.units(Int((2 * numerator + end - start) / (2 * (end - start))))
+    i128(tighter.price.units) * (end - tolerance) + i128(looser.price.units) * (tolerance - start)
+  (numerator, end - start)
 }
 
 // How much more this tolerance costs than the loosest. The search uses this: it isn't rounded,
 // which would put bumps in a straight line, and a fixed cost takes up none of the float's digits.
 pub fn Curve.extra_cost(self, tolerance: Int) -> F64 {
-  (numerator, denominator) = @fraction(tolerance)
+  (numerator, denominator) = @exact_cost(tolerance, scale: 1)
   fixed = @points[@points.size - 1].price.units
-  F64(numerator - fixed * denominator) / (F64(denominator) * 10_000.0)
+  F64(Int(numerator) - fixed * denominator) / (F64(denominator) * 10_000.0)
 }
 
 // Each point's tolerance, and how many of a Cost's units it costs above the loosest. It's the same

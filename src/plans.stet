@@ -93,7 +93,7 @@ pub spec fn Plan.costs(self, index: Int, cost: Cost) -> Bool {
   dimension = @draft.dimensions.get(index) else return false
   match dimension.sizing {
     :frozen(_) => cost == 0
-    :free(_, curve, _) => curve.gives(half_width(@limits[index]), cost)
+    :free(_, curve, _) => curve.gives(100 * half_width(@limits[index]), cost)
   }
 }
 

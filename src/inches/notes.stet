@@ -37,8 +37,8 @@ fn penalty(dimension: Dimension, limits: Span, inches: TickSpan?) -> Penalty? {
     } else {
       any dear: Cost {
         any cheap: Cost {
-          curve.gives_finely(tolerance, dear)
-            and curve.gives(half_width(limits), cheap)
+          curve.gives(tolerance, dear)
+            and curve.gives(100 * half_width(limits), cheap)
             and if dear.units > 2 * cheap.units {
               result == :dearer(dear, cheap)
             } else {
