@@ -3,11 +3,12 @@
 // their names, so the same lines in any order make the same problem.
 import ./chains { Step }
 import ./conflicts { Conflict, are_in_conflict }
-import ./drafts { Clearance, Dimension, Draft, Stacking }
+import ./drafts { Clearance, Draft, Stacking }
 import ./expenses { Expense }
-import ./knapsack { Choice, Item, Problem }
+import ./knapsack { Item, Problem }
 import ./lengths { Span }
 import ./linkage { Linkage, Window }
+import ./loads { choices_from_tightest, items_from_zero }
 import ./loops { Loops, dimensions_on_loops, has_loop }
 import ./name_order { NameOrder }
 import ./plans { Plan }
@@ -63,7 +64,8 @@ pub fn allocate(draft: Draft, effort: Effort = 1) -> Allocation {
   ties.even_out(problem, dimensions, edit answer.solution.picks)
 
   ranked = if draft.has_shifts() {
-    shifting = shifting_for(draft, rows.sorted(chains), windows, dimensions, problem.items)
+    from_zero = items_from_zero(draft.stacking, dimensions, problem.items)
+    shifting = shifting_for(draft, rows.sorted(chains), windows, from_zero)
     answer = shift_choice.choose(shifting, dimensions, answer, max_work)
     expenses.rank_with_shifts(shifting, answer.solution, rows.positions, 2 * max_work)
   } else {
@@ -92,7 +94,7 @@ fn problem_for(
   row_order: NameOrder,
 ) -> Problem {
   var items = item_order.positions.map(index => Item {
-    choices: choices(draft.stacking, draft.dimensions[index]),
+    choices: choices_from_tightest(draft.stacking, draft.dimensions[index]),
     rows: [],
   })
 
@@ -112,21 +114,6 @@ fn problem_for(
   }
 
   Problem { items, budgets }
-}
-
-// A load is what a tolerance adds to a stack, beyond what the tightest one does.
-fn choices(stacking: Stacking, dimension: Dimension) -> List<Choice> {
-  :free(_, curve, _) = dimension.sizing else return [Choice { load: 0, cost: 0.0 }]
-  tightest = curve.tightest()
-  List.filled_by(curve.loosest() - tightest + 1, loosening => {
-    tolerance = tightest + loosening
-    load = match stacking {
-      :worst_case => tolerance - tightest
-      :statistical => tolerance * tolerance - tightest * tightest
-    }
-
-    Choice { load, cost: curve.extra_cost(tolerance) }
-  })
 }
 
 // The most load that the chain can take on before the clearance is lost.

@@ -2,6 +2,7 @@
 // that in each row the items' loads add up to no more than its budget.
 import ./simplex { Plotted }
 
+// loads.stet says what a dimension's load is, and where it's counted from.
 pub data Choice { load: Int, cost: F64 }
 
 pub Choice is Plotted {

@@ -15,7 +15,7 @@ pub data Room {
   spreads: Span,  // what its worst and its best shifts leave room for, up to what it could use
 }
 
-// There's a room and a window for each row. A load here is a whole tolerance, or its square.
+// There's a room and a window for each row. Loads here are counted from zero (see loads.stet).
 pub data Shifting { items: List<Item>, rooms: List<Room>, windows: List<Window> }
 
 pub fn Room.budget(self, spread: Int) -> Int {

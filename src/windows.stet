@@ -1,7 +1,7 @@
 // Describes a draft's clearances by how their gaps may move and spread.
 import graph { UnionFind }
 import ./chains { Chain }
-import ./drafts { Dimension, Draft, Surface }
+import ./drafts { Draft, Surface }
 import ./knapsack { Item }
 import ./lengths { Span }
 import ./linkage { Slide, Window }
@@ -50,20 +50,16 @@ fn rigid_pieces(draft: Draft) -> Map<Surface, Int> {
   pieces
 }
 
-// `items` are those of the plain problem, for these dimensions, and `chains` has the windows'.
+// The items' loads are counted from zero, and `chains` has the windows'.
 pub fn shifting_for(
   draft: Draft,
   chains: [Chain],
   take windows: List<Window>,
-  dimensions: [Dimension],
   take items: List<Item>,
 ) -> Shifting {
   var bases = List.filled(windows.size, 0), loosest_loads = copy bases
-  for index, edit item in items {
-    :free(_, curve, _) = dimensions[index].sizing else continue
-    base = if draft.stacking == :statistical { curve.tightest().pow(2) } else { curve.tightest() }
-    for edit choice in item.choices { choice.load += base }
-    item.charge(edit bases, -base)
+  for item in items {
+    item.charge(edit bases, -item.choices[0].load)
     item.charge(edit loosest_loads, -item.choices[item.choices.size - 1].load)
   }
 
