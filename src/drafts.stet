@@ -22,8 +22,8 @@ pub type Sizing = free(nominal: Length, curve: Curve, shift: Play?) | frozen(lim
 // How far `to` lies beyond `from`. Both are on one side, since no maker can control another's part.
 pub data Dimension { name: Text, from: Surface, to: Surface, sizing: Sizing }
 
-// Two surfaces that touch once the connector is assembled.
-pub data Mate { from: Surface, to: Surface }
+// Two surfaces that touch once the connector is assembled, and the line that says so.
+pub data Mate { from: Surface, to: Surface, line: Int }
 
 // How far `to` has to lie beyond `from` once the connector is assembled.
 pub data Clearance { name: Text, from: Surface, to: Surface, min: Length?, max: Length? }

@@ -150,6 +150,6 @@ fn main() -> u8 {
     return complain(lost_output, ["the report is incomplete: {e.text()}"])
   }
 
-  tell(warnings(text, draft))
+  tell(warnings(draft))
   0
 }

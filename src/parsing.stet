@@ -75,7 +75,7 @@ fn Reader.read_line(edit self, line: Int, words: [Str]) {
   }
 
   var problem: Text? = none
-  @read_statement(words) catch e {
+  @read_statement(line, words) catch e {
     problem = match e {
       BadLine(bad) => bad.reason
       BadCurve(bad) => bad.reason
@@ -90,7 +90,7 @@ fn Reader.read_line(edit self, line: Int, words: [Str]) {
   if problem is some(reason) { @mistakes.push(Mistake { line, reason }) }
 }
 
-fn Reader.read_statement(edit self, words: [Str]) {
+fn Reader.read_statement(edit self, line: Int, words: [Str]) {
   claim if begins(words, "curve") {
     identical(@draft, old @draft) and adds_curve(old @curves, words, @curves, succeeds)
   } else {
@@ -138,7 +138,7 @@ fn Reader.read_statement(edit self, words: [Str]) {
       if from.side == to.side { fail BadLine { reason: "a mate joins two different sides" } }
       @declare("the mate of {first} and {second}")
       @declared.add("the mate of {second} and {first}")  // It's the same mate either way round.
-      @draft.mates.push(Mate { from, to })
+      @draft.mates.push(Mate { from, to, line })
     }
     ["clearance", name, "from", first, "to", second, ..] => {
       @declare("clearance {name}")

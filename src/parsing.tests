@@ -26,7 +26,8 @@ test "reads every kind of statement" {
     == ["nose plug.shoulder plug.tip", "bore socket.face socket.floor"]
   expect draft.dimensions[0].sizing is :free(8000, curve, _) and curve.loosest() == 40
   expect draft.dimensions[1].sizing == :frozen(Span { low: 8200, high: 8255 })
-  expect draft.mates.map(mate => "{mate.from} {mate.to}") == ["plug.shoulder socket.face"]
+  expect draft.mates.map(mate => "{mate.line}: {mate.from} {mate.to}")
+    == ["5: plug.shoulder socket.face"]
   expect draft.clearances is [gap] and gap.name == "tip-gap" and gap.min == 50 and gap.max == 400
 }
 
@@ -99,15 +100,22 @@ test "damaged text is read or refused, and never panics" (position: u16, new_byt
 }
 
 test "spacing, comments and line endings don't change the draft" (seed: Int) {
-  var rng = random.new(seed), text = ""
+  var rng = random.new(seed), text = "", mate_line = 0
   spaces = [" ", "\t", "   ", "\u{a0}"]
   ends = ["\n", "\r\n", "\r", "\n\n", " # mate a.b c.d\n", "# one # two\r\n", " #\r"]
   for line in sample.replace("# A comment", "").lines() {
+    if line.starts_with("mate") {
+      mate_line = 1 + text.count("\n") + text.count("\r") - text.count("\r\n")
+    }
+
     for word in line.words() { text.add("{spaces[rng.below(spaces.size)]}{word}") }
     text.add(ends[rng.below(ends.size)])
   }
 
-  expect read_draft(text) == read_draft(sample)
+  // Blank lines move the mate down, and its line is the only thing that may differ.
+  var expected = read_draft(sample)
+  expected.mates[0].line = mate_line
+  expect read_draft(text) == expected
 }
 
 test "a comment ends at a lone carriage return, and doesn't hide the clearance after it" {
