@@ -1,6 +1,7 @@
 import random
 import ./curves { Cost }
 import ./parsing { read_draft }
+import ./samples { curve_with_ties }
 
 fn tolerances(text: Str) -> List<Int> {
   allocate(read_draft(text)).plan.limits.map(limits => (limits.high - limits.low) / 2)
@@ -88,16 +89,7 @@ test "like parts share a statistical clearance evenly where their curve is flat"
 fn draft_with_ties(seed: Int, overhead: Int = 0, has_shifts: Bool = false) -> Draft {
   var rng = random.new(seed), text = if rng.chance(0.5) { "stacking statistical\n" } else { "" }
   for at in 0..2 {
-    var tolerance = 1 + rng.below(5), price = overhead + 100
-    text.add("curve c{at}")
-    for _ in 0..2 + rng.below(3) {
-      text.add(" {tolerance}um={price}")
-      run = 1 + rng.below(16)
-      tolerance += run
-      price -= if rng.chance(0.5) { 0 } else { run * rng.below(3) }
-    }
-
-    text.add("\n")
+    text.add(curve_with_ties(edit rng, "c{at}", :with_flats, overhead) + "\n")
   }
 
   size = 2 + rng.below(5)

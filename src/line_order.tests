@@ -5,6 +5,7 @@ import ./command/printed
 import ./conflicts { Conflict }
 import ./parsing { read_draft }
 import ./report { report }
+import ./samples { curve_with_ties }
 
 // In order of their code points, which isn't that of a dictionary or of UTF-16.
 const names: List<Text> = ["10", "9", "Z", "a", "a-b", "ab", "z", "é", "ﬁ", "🔌"]
@@ -13,17 +14,7 @@ const names: List<Text> = ["10", "9", "Z", "a", "a-b", "ab", "z", "é", "ﬁ", "
 // just two curves, with steps and equal slopes, so that many allocations tie.
 fn lines_with_ties(edit rng: Rng, stacking: Str) -> List<Text> {
   var lines: List<Text> = ["stacking {stacking}"]
-  for at in 0..2 {
-    var tolerance = 1 + rng.below(5), price = 100, line = "curve c{at}"
-    for _ in 0..2 + rng.below(3) {
-      line.add(" {tolerance}um={price}")
-      run = if rng.chance(0.3) { 1 } else { 1 + rng.below(12) }
-      tolerance += run
-      price -= if run == 1 { 10 } else { run * rng.below(3) }
-    }
-
-    lines.push(line)
-  }
+  for at in 0..2 { lines.push(curve_with_ties(edit rng, "c{at}", :with_steps)) }
 
   // Each dimension is listed by its two surfaces.
   var ends = List<(Text, Text)>()

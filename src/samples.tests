@@ -1,4 +1,4 @@
-// Knapsack problems and windows for the tests of the solver's modules.
+// Knapsack problems, windows and curves for the tests of the solver's modules.
 import random
 import ./drafts { Play }
 import ./knapsack { Choice, Item, Problem }
@@ -162,4 +162,28 @@ pub fn least_shifted_cost_keeping(shifting: Shifting, kept: [Int]) -> F64 {
   }
 
   least_shifted_cost(eased)
+}
+
+// Besides stretches of equal slope, a curve has sudden drops in price, or many flat stretches.
+pub type Ties = with_steps | with_flats
+
+// The line for a curve on which many allocations cost the same. Every price has `overhead` added.
+pub fn curve_with_ties(edit rng: random.Rng, name: Str, ties: Ties, overhead: Int = 0) -> Text {
+  var tolerance = 1 + rng.below(5), price = overhead + 100, line = "curve {name}"
+  for _ in 0..2 + rng.below(3) {
+    line.add(" {tolerance}um={price}")
+    run = match ties {
+      :with_steps => if rng.chance(0.3) { 1 } else { 1 + rng.below(12) }
+      :with_flats => 1 + rng.below(16)
+    }
+
+    tolerance += run
+    price -= match ties {
+      :with_steps if run == 1 => 10
+      :with_flats if rng.chance(0.5) => 0
+      else => run * rng.below(3)
+    }
+  }
+
+  line
 }

@@ -1,22 +1,9 @@
 // Like real_size.stet, but two dimensions of each standard may shift a little. The exact answer
 // tries every way to shift them. Given a number, it tries that many seeds.
-import error
-import system
 import ./standards { Standard }
-import ./verdicts { check_standard }
+import ./verdicts { check_samples }
 
-fn main() {
-  seed_count = Env.args().first()?.to_int() else 4
-  for seed in 0..seed_count {
-    for is_statistical in [false, true] {
-      for shape, standard in samples(seed, is_statistical) {
-        _ = check_standard(standard) catch e {
-          fail error.other("seed {seed}, shape {shape}, statistical {is_statistical}: {e}")
-        }
-      }
-    }
-  }
-}
+fn main() { _ = check_samples(usual_seed_count: 4, samples) }
 
 fn samples(seed: Int, is_statistical: Bool) -> List<Standard> {
   [

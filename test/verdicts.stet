@@ -1,11 +1,37 @@
 // Checks what the built program says of a standard's costs against exact answers.
+import error
+import system
 import ./exact { least_shifted_cost }
 import ./reports { Report, check, numbers_after }
 import ./standards { Standard }
 
+// How many standards were checked, and how many got an answer above the least cost with no effort.
+pub data Tally { count: Int = 0, dearer: Int = 0 }
+
+// Checks the samples for each seed, under each stacking. If the script was given a number, it tries
+// that many seeds.
+pub fn check_samples(usual_seed_count: Int, samples: fn(Int, Bool) -> List<Standard>) -> Tally {
+  var tally = Tally {}
+  seed_count = Env.args().first()?.to_int() else usual_seed_count
+  for seed in 0..seed_count {
+    for is_statistical in [false, true] {
+      for shape, standard in samples(seed, is_statistical) {
+        was_dearer = check_standard(standard) catch e {
+          fail error.other("seed {seed}, shape {shape}, statistical {is_statistical}: {e}")
+        }
+
+        tally.count += 1
+        if was_dearer { tally.dearer += 1 }
+      }
+    }
+  }
+
+  tally
+}
+
 // With no effort the search is cut short, so that it has a gap to tell the truth about. Returns
 // whether that answer was dearer than the least.
-pub fn check_standard(standard: Standard) -> Bool {
+fn check_standard(standard: Standard) -> Bool {
   least = least_shifted_cost(standard)
   (hasty, usual) = (reports.run(standard, effort: 0), reports.run(standard, effort: 1))
   for report in [hasty, usual] {
