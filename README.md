@@ -1,51 +1,69 @@
 # Connector Tolerance Allocator
 
-`tolerances` shares manufacturing tolerance among a connector's dimensions at least cost, so that
-plugs and sockets from different makers still fit. You give it a draft of the standard. It finds the
-chain of dimensions behind each clearance, and prints the limits, each side's share of the cost, and
-the clearances that are most expensive to keep.
+`tolerances` is a command for a working group that is drafting a connector standard. The group has
+to decide how far each dimension may stray, and tighter tolerances cost more to make. The command
+finds the cheapest limits with which plugs and sockets from different makers still fit.
+
+## A first draft
+You describe the connector in a text file, called a draft. This one is examples/pin.draft:
+
+```
+# What one dimension costs to make at each ± tolerance.
+curve turned 10um=0.52 25um=0.24 50um=0.14
+
+dimension pin from plug.face to plug.tip nominal 4.5mm curve turned
+dimension depth from socket.face to socket.floor frozen 4.58mm 4.62mm
+mate plug.face socket.face
+clearance tip-gap from plug.tip to socket.floor min 50um
+```
+
+A plug's pin goes into a hole in a socket, until their faces touch, which is what the `mate` says.
+The pin's tolerance is still to be chosen, and its `curve` says what each choice costs. The hole's
+depth is *frozen*: an earlier edition of the standard set its limits, and they can't change. The
+`clearance` asks for at least 50 µm between the pin's tip and the hole's floor.
+
+Build the command and run it:
 
     stet build -o tmp/tolerances
-    tmp/tolerances examples/coax.draft
-    tmp/tolerances examples/coax.draft --stacking statistical
+    tmp/tolerances examples/pin.draft
 
-The first run prints:
+It prints this report:
 
 ```
 Limits in mm, under worst-case stacking
-dimension   side      low   high  tolerance    cost
-nose        plug    1.860  1.940     ±0.040  0.2267
-pin-length  plug    2.475  2.525     ±0.025  0.2400
-recess      socket  1.980  2.030     frozen
-setback     socket  0.060  0.140     ±0.040  0.2267
-depth       socket  2.475  2.525     ±0.025  0.2400
-barrel      plug    4.560  4.580     ±0.010  0.3500
-bore        socket  4.590  4.630     ±0.020  0.3333
+dimension  side      low   high  tolerance    cost
+pin        plug    4.470  4.530     ±0.030  0.2200
+depth      socket  4.580  4.620     frozen
 
 Clearances in mm, checked with those limits
-clearance   required        at worst        chain
-air-gap     0.020 to 0.200  0.040 to 0.170  -nose (plug.shoulder = socket.face) +recess
-tip-gap     at least 0.050  0.050 to 0.360  -pin-length -nose (plug.shoulder = socket.face) +recess +setback +depth
-engagement  at least 2.000  2.165 to 2.425  -setback -recess (socket.face = plug.shoulder) +nose +pin-length
-slide       0.010 to 0.080  0.010 to 0.070  -barrel (plug.left = socket.left) +bore
+clearance  required        at worst        chain
+tip-gap    at least 0.050  0.050 to 0.150  -pin (plug.face = socket.face) +depth
 
 Shares of the cost
-side      cost  share
-plug    0.8167  50.5%
-socket  0.8000  49.5%
-total   1.6167
+side      cost   share
+plug    0.2200  100.0%
+socket  0.0000    0.0%
+total   0.2200
 That is the least possible cost.
 
 Clearances that are most expensive to keep
-clearance   saved if dropped  cost by itself
-tip-gap               0.5267          0.5733
-slide                 0.3333          0.3333
-engagement            0.0000          0.0467
-air-gap               0.0000          0.0400
+clearance  saved if dropped  cost by itself
+tip-gap              0.0800          0.0800
 ```
 
-A clearance's *cost by itself* is what it would add if it were the only one. Here `engagement` saves
-nothing if it's dropped, because `tip-gap` holds the same dimensions tighter.
+The report has four parts:
+- **The limits** are the answer. The pin may stray by 0.030 mm either way.
+- **The clearances** are checked again with those limits. A clearance's *chain* is the path of
+  dimensions and mates from one of its surfaces to the other, which the command finds for you. This
+  one goes back along the pin, across the mate, and down the hole. *Stacking* is how the tolerances
+  along a chain are combined. Under worst-case stacking they add up, so the longest pin still clears
+  the shallowest hole.
+- **The shares** say what each side costs to make. A *side* is a part that one maker produces.
+- **The ranking** says which clearances are worth relaxing. It goes by what would be *saved if* a
+  clearance were *dropped*. Its *cost by itself* is what it would add if it were the only one.
+
+examples/coax.draft is a larger draft with four clearances. There `engagement` has a cost by itself,
+but saves nothing if it's dropped, because `tip-gap` holds the same dimensions tighter.
 
 ## Writing a draft
 Each line is one statement, in any order, and `#` begins a comment.
@@ -61,10 +79,10 @@ clearance tip-gap from plug.tip to socket.floor min 50um max 0.2mm
 
 - **A length** has its unit, `mm` or `um` (or `µm`), and is a whole number of micrometers, up to 1
   km.
-- **A surface** is written `side.name`. A side is a part that one maker produces.
+- **A surface** is written `side.name`.
 - **`stacking`** is `worst-case`, the default, where tolerances add up, or `statistical`, where
-  their squares do. Statistical stacking lets a few unlucky pairs miss a clearance, so its report
-  also shows each gap at worst.
+  their squares do. It applies to the whole draft. Statistical stacking lets a few unlucky pairs
+  miss a clearance, so its report also shows each gap at worst.
 - **`curve`** gives the cost of one dimension at each ± tolerance, from 1 µm to 10 mm. The cost runs
   straight between the points, and can't rise as the tolerance loosens. It has up to four decimal
   places, and is at most a billion. No tolerance outside the points is used. For a change of
@@ -77,6 +95,9 @@ clearance tip-gap from plug.tip to socket.floor min 50um max 0.2mm
   again, in either order, is a mistake.
 - **`clearance`** says how far its `to` surface has to lie beyond its `from` surface. It has a
   `min`, a `max` or both. A negative one is an interference fit.
+
+A clearance is refused by name if it has no chain, has two, or can't be kept by any limits that the
+draft allows. No limits are printed then.
 
 A dimension is *on a loop* if other dimensions or mates, or both, also join its two surfaces. Such
 parts may not go together, so the draft is refused, even if the sizes agree or are frozen. Each
@@ -216,14 +237,7 @@ only one of two like parts, `bore` and `pin`, can have a cheaper process, `pin` 
 - `-` in place of the file reads standard input.
 - `--stacking worst-case` or `--stacking statistical` overrides the draft.
 - `--inches` also gives the limits in inches, as above.
-- `--effort N` lets the search run N times as long. The usual is up to a few seconds. A draft with
-  dozens of entangled clearances may need more, above all under statistical stacking. The report
-  then says how far above the least its cost may be, and marks unsettled figures with `~`. Hundreds
-  of clearances take longer at any effort. A connector with one for each of 1,000 pins takes about
-  15 seconds, and it can take a minute or more if their chains are hundreds of dimensions long. With
-  shifts, 40 dimensions and 20 clearances still take seconds, though under statistical stacking the
-  search is often cut short, typically within 0.1% of the least. Where hundreds of clearances pull
-  the shifts both ways, it can take twice as long as without them, and leave a gap of 20% or so.
+- `--effort N` lets the search run N times as long, as below.
 
 | Code | Meaning |
 |-|-|
@@ -232,13 +246,26 @@ only one of two like parts, `bore` and `pin`, can have a cheaper process, `pin` 
 | 2 | The options or the draft can't be read. Each bad line is listed. |
 | 3 | The report couldn't be written. |
 
-## What's proved, and what isn't
-"Limits" here are those in mm, unless it says inches.
+The usual search takes up to a few seconds. A draft with dozens of entangled clearances may need
+more effort, above all under statistical stacking. A search that's cut short prints the best limits
+that it found. The report then says how far above the least its cost may be, and marks unsettled
+figures with `~`. Effort is counted in steps, so a slower machine gets the same report.
 
-The searches for chains, limits and shifts aren't proved. Their answers are **checked on every
-run,** in exact integers, by checks that are proved to be right and that no report can bypass. If an
-answer ever failed one, the command would stop with a panic, and print no limits. That this never
-happens is only tested.
+Hundreds of clearances take longer at any effort. A connector with one for each of 1,000 pins takes
+about 15 seconds, and it can take a minute or more if their chains are hundreds of dimensions long.
+With shifts, 40 dimensions and 20 clearances still take seconds, though under statistical stacking
+the search is often cut short, typically within 0.1% of the least. Where hundreds of clearances pull
+the shifts both ways, it can take twice as long as without them, and leave a gap of 20% or so.
+
+## What's proved, and what's only tested
+In short, the printed limits are checked on every run to keep your clearances. It's proved that the
+report is about your draft, and that its costs add up. That no cheaper limits exist is only tested.
+Below, "limits" are those in mm, unless it says inches.
+
+### Checked on every run
+The searches for chains, limits and shifts aren't proved. Their answers are checked in exact
+integers, by checks that are proved to be right and that no report can bypass. If an answer ever
+failed one, the command would stop with a panic, and print no limits.
 - Each clearance has exactly one chain, and the final, whole-micrometer limits keep it.
 - Frozen dimensions keep exactly their limits.
 - Every other dimension has a tolerance that its curve covers. It's centered on its nominal, or on a
@@ -247,77 +274,69 @@ happens is only tested.
 - Clearances that are refused together can't all be kept by any limits that the draft allows.
 - A clearance that's refused for having no dimension chain, or two, doesn't have exactly one.
 
-**Proved,** for every run that doesn't panic:
-- **The draft is the one that you wrote.** It has one dimension, mate or clearance for each such
-  line of the input, with that line's names and numbers. Each dimension's curve has the points that
-  were written, and no line is passed over. The stacking is the option's, or else the draft's. This
-  starts from each line's words: splitting the text into lines, words and comments is only tested.
+### Proved
+These hold for every run that doesn't panic.
+- **The draft is the one that you wrote.** Given each line's words, it has one dimension, mate or
+  clearance for each such line, with that line's names and numbers. Each curve has the points that
+  were written, no line is passed over, and the stacking is the option's, or else the draft's.
 - **A draft that can be met is never refused,** at any effort, once it's been read and isn't empty.
-  There are just three grounds. The first that applies is given, and no report is printed:
-  1. Clearances that have no dimension chain, have two, or can't be kept by any limits that the
-     draft allows, shifted or not.
-  2. Dimensions that are on loops.
-  3. Clearances that can't be kept together, in a draft with a `shift`.
-
-  For the first two, exactly those at fault get a message with their name, in the draft's order. The
-  rest of a message, and writing it out, are only tested.
+  The final check never rejects good limits.
+- **There are just three grounds for refusal,** and the first that applies is given, with no report.
+  The first is clearances that have no dimension chain, have two, or can't be kept by any limits
+  that the draft allows. The second is dimensions on loops. For those two, exactly the ones at fault
+  get a message that begins with their name, in the draft's order. The third is clearances that
+  can't be kept together, in a draft with a `shift`.
 - **The parts can be assembled.** Whatever size each dimension is made to, the surfaces can be
   placed so that every mate touches. A distance that no dimensions give is taken to be free.
-- The final check never rejects good limits.
+- **Under worst-case stacking, any parts within the limits have every clearance** once they're
+  mated, whether they pass in mm or in inches. Under statistical stacking, the root of the sum of
+  squares keeps each clearance in mm, and a given pair of parts may miss it.
 - **The printed limits are the ones that were checked.** The report is printed once, for that draft.
-  Its tables hold those limits, their costs and their shifts, each clearance's requirement and
-  range, and each side's share. This stops at the tables' cells: a library lines them up, which is
-  only tested, as are the written chains and the percentages.
-- Under worst-case stacking, any parts within those limits have every clearance once they're mated.
-  Under statistical stacking, only the root of the sum of squares is proved to keep each clearance,
-  and a given pair of parts may miss it.
-- **Limits in inches lie within those in mm,** and their table has a row for each dimension. For the
-  same limits in mm, `--inches` adds that table and its notes to the report, and changes nothing
-  else.
-- A dimension is judged to be narrowed in inches, tighter than its curve covers, or more than twice
-  as dear just when it is, and both of its costs are those on its curve. Turning those judgments
-  into the notes is only tested.
-- Under worst-case stacking, parts that pass in either unit have every clearance. The limits in
-  inches then take in every four-place size within those in mm, and a row says `mm only` only if
-  there's no such size.
-- A dimension's cost is the one on its curve, rounded half up, and is charged to its own side. A
-  side's share is the sum of its charges, and the shares add up to the total.
+  The cells of its tables hold those limits, their costs and their shifts, each clearance's
+  requirement and range, and each side's share.
+- **The costs add up.** A dimension's cost is the one on its curve, rounded half up, and is charged
+  to its own side. A side's share is the sum of its charges, and the shares add up to the total.
+- **Limits in inches lie within those in mm,** and their table has a row for each dimension. Under
+  worst-case stacking they take in every four-place size within those in mm, and a row says
+  `mm only` only if there's no such size. For the same limits in mm, `--inches` adds that table and
+  its notes to the report, and changes nothing else.
+- **The judgments behind the notes on inches are right.** A dimension is judged to be narrowed,
+  tighter than its curve covers, or more than twice as dear just when it is, and both of its costs
+  are those on its curve.
 
-**Only tested:**
-- That the cost is the least, or within the gap that's printed, and what each clearance costs to
-  keep. The search uses floats, and passes over a saving of less than 0.000001 in each group of
-  linked dimensions. If the clearances add a hundred billion or more to the cost, the last decimal
-  places may be off.
-  - Small drafts, including ones with loops and with surfaces that nothing joins, are compared with
-    a model that tries every path, every tolerance and every shift.
-  - 480 drafts of 10 to 40 dimensions, with sloping or stepped curves to 100 µm or so, are solved
-    again exactly, by another method (test/real_size.stet). That checks the cost, the gap of a
-    search that's cut short, and the dearest clearance's figures.
-  - So are 24 drafts of 10 to 20 or so dimensions, two of which shift by up to 3 µm
-    (test/real_shifts.stet). With more shifts than that, drafts of a real size are only shown to
-    keep their clearances, and to cost less than without them (test/many_shifts.stet).
-  - Two drafts of about 600 dimensions are solved exactly too, for the cost and the gap
-    (test/large.stet).
-  - Where many clearances cross on sloping curves, that method only solves small drafts. For a large
-    one, under each stacking, the cost is only shown to be within 1.5% of the least, and the
-    smaller gap that's printed isn't confirmed.
-- That a clearance which is left out of the ranking saves and costs too little to show, at any
-  effort. Small drafts are compared with the model. Large ones are only shown to rank first the two
-  clearances that hold a shared dimension tight (test/many_pins.stet).
-- That a draft never costs more than it would without its shifts, that it keeps those limits unless
-  shifting is cheaper, and that the printed shifts are the least.
-- That clearances which are refused together could be kept without any one of them, and the message
-  that names them.
-- That tolerances are evened out where that costs nothing, that names settle ties, and that the
-  order of the lines changes no number.
-- That under statistical stacking, the limits in inches keep every clearance whichever sides are
-  made to them. This isn't checked again on each run. Small drafts are tried with every choice of
-  sides.
-- That a draft with one side has no limit in inches narrowed, if rounding inward keeps its
-  clearances. Where it doesn't, more may be narrowed than is needed.
-- That frozen dimensions are narrowed last. Small chains on one side are compared with every way to
-  narrow the others.
-- That `--inches` changes no limit in mm, message or exit code.
-- That just the surfaces which only one mate names get a warning, with that mate's line.
-- That a well-written draft is accepted, that a name or a mate can't be declared twice, and how
-  mistakes are listed.
+### Only tested
+- **The cost is the least,** or within the gap that's printed, and each clearance costs what the
+  ranking says. The search uses floats, and passes over a saving of less than 0.000001 in each group
+  of linked dimensions. If the clearances add a hundred billion or more to the cost, the last
+  decimal places may be off.
+- **A clearance that's left out of the ranking** saves and costs too little to show, at any effort.
+- **No run panics** because a search's answer failed its check.
+- **Shifts are only made if they pay.** A draft never costs more than it would without them, it
+  keeps those limits unless shifting is cheaper, and the printed shifts are the least.
+- **Clearances that are refused together** could be kept without any one of them, and the message
+  names them.
+- **Ties are settled as above.** Tolerances are evened out where that costs nothing, names settle
+  the rest, and the order of the lines changes no number.
+- **Under statistical stacking, the limits in inches keep every clearance,** whichever sides are
+  made to them. This isn't checked again on each run.
+- **Frozen dimensions are narrowed last in inches.** A draft with one side has nothing narrowed if
+  rounding inward keeps its clearances. Where it doesn't, more may be narrowed than is needed.
+- **`--inches` changes no limit in mm,** message or exit code.
+- **The text is read as described.** It's split into lines, words and comments, a well-written draft
+  is accepted, a name or a mate can't be declared twice, and mistakes are listed.
+- **The text is written as described.** That covers lining up the tables, the written chains, the
+  percentages, the wording of the notes on inches, and wording and printing the refusals.
+- **Warnings** go to just the surfaces that only one mate names, with that mate's line.
+
+The tests of costs and of inches go this far:
+
+| Drafts | What they're compared with |
+|-|-|
+| Small ones, including loops and surfaces that nothing joins | A model tries every path, every tolerance and every shift. |
+| 480 of 10 to 40 dimensions, with sloping or stepped curves to 100 µm or so (test/real_size.stet) | Another method solves them exactly. That checks the cost, the gap of a search that's cut short, and the dearest clearance's figures. |
+| 24 of 10 to 20 or so dimensions, two of which shift by up to 3 µm (test/real_shifts.stet) | They're solved exactly in the same way. |
+| Ones of a real size with more shifts (test/many_shifts.stet) | They're only shown to keep their clearances, and to cost less than without shifts. |
+| Two of about 600 dimensions (test/large.stet) | They're solved exactly, for the cost and the gap. |
+| A large one whose many clearances cross on sloping curves, under each stacking (test/large.stet) | The cost is only shown to be within 1.5% of the least. The smaller gap that's printed isn't confirmed. |
+| Hundreds of pins on one body (test/many_pins.stet) | The ranking is only shown to begin with the two clearances that hold the body tight. |
+| Small statistical ones, in inches | Every choice of sides is tried. For a chain on one side, so is every way to narrow the dimensions that aren't frozen. |
