@@ -85,12 +85,21 @@ pub fn Curve.tightest(self) -> Tolerance { @points[0].tolerance }
 pub fn Curve.loosest(self) -> Tolerance { @points[@points.size - 1].tolerance }
 pub fn Curve.covers(self, tolerance: Int) -> Bool { @tightest() <= tolerance <= @loosest() }
 
-// Whether the cost is on the straight line between two points, rounded half up to four places.
+// Here and below, `scale` is how many of a tolerance's units make a micrometer.
+spec fn run_between(tighter: Point, looser: Point, scale: Int) -> Int {
+  scale * (looser.tolerance - tighter.tolerance)
+}
+
+// The cost on the straight line between two points. It's multiplied by their run, to stay whole.
+spec fn cost_times_run(tighter: Point, looser: Point, tolerance: Int, scale: Int) -> Int {
+  tighter.price.units * run_between(tighter, looser, scale)
+    - (tighter.price.units - looser.price.units) * (tolerance - scale * tighter.tolerance)
+}
+
+// Whether the cost is on that line, rounded half up to four places.
 spec fn is_on_line(tighter: Point, looser: Point, hundredths: Int, cost: Cost) -> Bool {
-  run = 100 * (looser.tolerance - tighter.tolerance)
-  exact = tighter.price.units * run
-    - (tighter.price.units - looser.price.units) * (hundredths - 100 * tighter.tolerance)
-  -run < 2 * (cost.units * run - exact) <= run
+  run = run_between(tighter, looser, 100)
+  -run < 2 * (cost.units * run - cost_times_run(tighter, looser, hundredths, 100)) <= run
 }
 
 // Whether the curve gives this cost for a tolerance that it covers, in hundredths of a micrometer.
@@ -118,10 +127,21 @@ pub fn Curve.fine_cost(self, hundredths: Int) -> Cost {
   Cost.units(Int((2 * numerator + denominator) / (2 * denominator)))
 }
 
-// The cost in a Cost's units, as a numerator and a denominator. `scale` is how many of the
-// tolerance's units make a micrometer.
-inline fn Curve.exact_cost(self, tolerance: Int, scale: Int) -> (i128, Int) {
+type Scale = Int where it == 1 or it == micrometer
+
+// The cost in a Cost's units, as a numerator and a denominator.
+inline fn Curve.exact_cost(self, tolerance: Int, scale: Scale) -> (i128, Int) {
   require scale * @tightest() <= tolerance <= scale * @loosest()
+  claim if tolerance == scale * @points[0].tolerance {
+    result.0 == @points[0].price.units and result.1 == 1
+  }
+
+  claim result.0 >= 0 and every at in 1..@points.size {
+    if scale * @points[at - 1].tolerance < tolerance <= scale * @points[at].tolerance {
+      result.1 == run_between(@points[at - 1], @points[at], scale)
+        and result.0 == cost_times_run(@points[at - 1], @points[at], tolerance, scale)
+    }
+  }
 
   next = @points.partition_point(point => scale * point.tolerance < tolerance)
   if next == 0 { return (@points[0].price.units, 1) }
